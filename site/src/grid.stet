@@ -1,0 +1,57 @@
+// The squares of the map, and which of them touch.
+
+// A crater is at most ten squares across, and has a margin of open air on every side.
+pub const side = 12
+pub const area = side * side
+
+// Squares are numbered in reading order, from the northwest corner.
+pub type Square = Int where 0 <= it < area
+
+pub const squares: List<Square> = List.filled_by(area, index => Square(index))
+
+pub table Direction | columns: Int | rows: Int {
+  north             | 0            | -1
+  east              | 1            | 0
+  south             | 0            | 1
+  west              | -1           | 0
+}
+
+pub fn column(square: Square) -> Int { square % side }
+
+pub fn row(square: Square) -> Int { square / side }
+
+pub fn square_at(x: Int, y: Int) -> Square? {
+  if 0 <= x < side and 0 <= y < side { Square(y * side + x) } else { none }
+}
+
+pub fn step(square: Square, direction: Direction) -> Square? {
+  square_at(column(square) + direction.columns, row(square) + direction.rows)
+}
+
+// Squares that meet only at a corner aren't adjacent, for ash, water or boats.
+pub fn are_adjacent(a: Square, b: Square) -> Bool {
+  (column(a) - column(b)).abs() + (row(a) - row(b)).abs() == 1
+}
+
+// The order is north, east, south, west, and it settles every tie in the water's course.
+pub fn neighbors(square: Square) -> List<Square> {
+  claim every other in result { are_adjacent(square, other) }
+  claim every other: Square {
+    if are_adjacent(square, other) { result.has(other) }
+  }
+
+  var found = List<Square>()
+  if row(square) > 0 { found.push(square - side) }
+  if column(square) < side - 1 { found.push(square + 1) }
+  if row(square) < side - 1 { found.push(square + side) }
+  if column(square) > 0 { found.push(square - 1) }
+  found
+}
+
+// A name such as "C4". The first square inside the margin is A1.
+pub fn name(square: Square) -> Text { "{Char(u8(64 + column(square)))}{row(square)}" }
+
+// This is for names that are written in the source, so a wrong one is a bug.
+pub fn named(wanted: Str) -> Square {
+  squares.first_where(square => name(square) == wanted) else panic("no square has that name")
+}
