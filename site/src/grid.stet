@@ -55,3 +55,9 @@ pub fn name(square: Square) -> Text { "{Char(u8(64 + column(square)))}{row(squar
 pub fn named(wanted: Str) -> Square {
   squares.first_where(square => name(square) == wanted) else panic("no square has that name")
 }
+
+pub fn squares_where(is_wanted: pure fn(Square) -> Bool) -> [Bool; area] {
+  var chosen = [false; area]
+  for square in 0..area { chosen[square] = is_wanted(square) }
+  chosen
+}
