@@ -1,0 +1,110 @@
+// What is true of water that has come to rest, and of the way that it got there.
+//
+// Levels are in centimeters, and water is counted in whole barrels. One barrel covers one square to
+// a depth of one centimeter, so nothing is ever rounded.
+import ./grid { Square, are_adjacent, area, squares_where }
+import ./land { max_height }
+import ./reach { spread }
+
+pub const block = 100
+pub const max_level = max_height * block
+
+pub type Level = Int where 0 <= it <= max_level
+
+// `surface` is the top of the water, or of the ground where that's dry. A lake rises a whole
+// centimeter at a time, and keeps the barrels that don't yet make up another as `spare`.
+pub type Water {
+  pub readonly ground: [Level; area],
+  pub readonly surface: [Level; area],
+  pub readonly spare: [Size; area],
+}
+  claim is_at_rest(@ground, @surface)
+  claim every square: Square {
+    if @spare[square] > 0 { @surface[square] > @ground[square] }
+  }
+
+pub fn Water.new(ground: [Level; area], surface: [Level; area], spare: [Size; area]) -> Water {
+  proved require is_at_rest(ground, surface)
+  proved require every square: Square {
+    if spare[square] > 0 { surface[square] > ground[square] }
+  }
+
+  Water { ground, surface, spare }
+}
+
+// Nothing next to a wet square is lower than its surface. So a lake is level, and its shore holds
+// it.
+pub spec fn is_at_rest(ground: [Level; area], surface: [Level; area]) -> Bool {
+  (every square: Square { surface[square] >= ground[square] })
+    and (every square: Square {
+      if ground[square] == 0 { surface[square] == 0 }
+    })
+    and every wet: Square {
+      every next: Square {
+        if surface[wet] > ground[wet] and are_adjacent(wet, next) { surface[next] >= surface[wet] }
+      }
+    }
+}
+
+pub fn Water.depth(self, square: Square) -> Int { @surface[square] - @ground[square] }
+
+pub fn Water.is_wet(self, square: Square) -> Bool { @depth(square) > 0 }
+
+// All the barrels in all the lakes.
+pub fn Water.barrels(self) -> Int { @surface.sum() - @ground.sum() + @spare.sum() }
+
+// The squares of each lake.
+pub fn Water.lakes(self) -> List<List<Square>> {
+  var is_unlisted = squares_where(square => @is_wet(square))
+  var lakes = List<List<Square>>()
+  for square in 0..area {
+    if not is_unlisted[square] { continue }
+    lake = spread([square], is_unlisted).squares
+    for part in lake { is_unlisted[part] = false }
+    lakes.push(lake)
+  }
+
+  lakes
+}
+
+// Some barrels that ran from one square to the next.
+pub data Flow { from: Square, to: Square, barrels: Size }
+
+pub spec fn gain(flow: Flow, square: Square) -> Int {
+  (if flow.to == square { flow.barrels } else { 0 })
+    - (if flow.from == square { flow.barrels } else { 0 })
+}
+
+// Water doesn't jump, and doesn't climb onto ground that's above it.
+pub spec fn is_natural(flow: Flow, ground: [Level; area], surface: [Level; area]) -> Bool {
+  are_adjacent(flow.from, flow.to) and ground[flow.to] <= surface[flow.from]
+}
+
+// The way is all under water, so both of its ends are in one lake.
+spec fn is_in_one_lake(water: Water, way: [Square]) -> Bool {
+  way.size > 0
+    and (every square in way { water.is_wet(square) })
+    and every at in 1..way.size { are_adjacent(way[at - 1], way[at]) }
+}
+
+pub proof fn a_lake_is_level(water: Water, way: [Square]) {
+  require is_in_one_lake(water, way)
+  claim every at in 0..way.size { water.surface[way[at]] == water.surface[way[0]] }
+}
+
+// If water ran from a lake onto dry land, the lake is full to that spot, and no other spot on its
+// shore is lower.
+pub proof fn a_lake_spills_at_its_lowest_outlet(
+  water: Water,
+  spill: Flow,
+  way: [Square],
+  shore: Square,
+) {
+  require is_natural(spill, water.ground, water.surface) and not water.is_wet(spill.to)
+  require is_in_one_lake(water, way) and way[0] == spill.from
+  require are_adjacent(way[way.size - 1], shore) and not water.is_wet(shore)
+  claim water.ground[spill.to] == water.surface[spill.from]
+  claim water.ground[spill.to] <= water.ground[shore]
+
+  a_lake_is_level(water, way)
+}
