@@ -6,7 +6,7 @@
 // spill and merge.
 import ./grid { Square, are_adjacent, area, neighbors, squares_where }
 import ./reach { Reach, Step, spread }
-import ./water { Flow, Level, Water, gain, is_at_rest, is_natural, max_level }
+import ./water { Flow, Level, Water, gain, in_lakes, is_at_rest, is_natural, max_level }
 
 // `lost` is the number of barrels that went over the outer rim.
 pub data Settled { water: Water, lost: Int, flows: List<Flow> }
@@ -15,8 +15,7 @@ pub data Settled { water: Water, lost: Int, flows: List<Flow> }
 // crater, as after any rain.
 pub fn settle(ground: [Level; area], poured: [Size; area]) -> Settled {
   claim result.water.ground == ground and result.lost >= 0
-  claim result.water.surface.sum() - ground.sum() + result.water.spare.sum() + result.lost
-    == poured.sum()
+  claim in_lakes(result.water) + result.lost == poured.sum()
   claim every flow in result.flows { is_natural(flow, ground, result.water.surface) }
 
   // The flows tell the whole story, since no square gains or loses water in any other way.

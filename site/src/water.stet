@@ -51,7 +51,15 @@ pub fn Water.depth(self, square: Square) -> Int { @surface[square] - @ground[squ
 pub fn Water.is_wet(self, square: Square) -> Bool { @depth(square) > 0 }
 
 // All the barrels in all the lakes.
-pub fn Water.barrels(self) -> Int { @surface.sum() - @ground.sum() + @spare.sum() }
+pub spec fn in_lakes(water: Water) -> Int {
+  water.surface.sum() - water.ground.sum() + water.spare.sum()
+}
+
+pub fn Water.barrels(self) -> Int {
+  claim result == in_lakes(self)
+
+  @surface.sum() - @ground.sum() + @spare.sum()
+}
 
 // The squares of each lake.
 pub fn Water.lakes(self) -> List<List<Square>> {

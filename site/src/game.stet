@@ -1,0 +1,179 @@
+// A turn of the game: one block moves, the rain falls, and the boats sail if they can.
+import ./boats { channel, is_afloat, is_on_mark }
+import ./crater { Crater, Rain }
+import ./flood { settle }
+import ./grid { Square, area, neighbors }
+import ./land { Land, Move }
+import ./water { Flow, Level, Water, block, in_lakes, is_natural }
+
+pub type Outcome = playing | won | flooded | out_of_rain
+
+// `fallen` counts every barrel that has entered the crater, including those that were there at the
+// start, and `lost` those that have gone over the outer rim. `flows` are from the latest rain.
+pub type Game {
+  pub readonly crater: Frozen<Crater>,
+  pub readonly land: Land,
+  pub readonly water: Water,
+  pub readonly flows: List<Flow>,
+  pub readonly boats: List<Square>,
+  pub readonly moves: List<Move>,
+  pub readonly fallen: Int,
+  pub readonly lost: Int,
+}
+  claim @fallen == in_lakes(@water) + @lost
+  claim every square: Square { @water.ground[square] == @land.height(square) * block }
+  claim @boats.size == @crater.voyages.size
+  claim every flow in @flows { is_natural(flow, @water.ground, @water.surface) }
+
+// A centimeter of drizzle has already fallen, which leaves a puddle to show each hollow.
+pub fn Game.new(crater: Crater) -> Game {
+  var poured = shower(crater.land, 1)
+  for (square, barrels) in crater.lakes { poured[square] += barrels }
+  water = settle(ground_of(crater.land), poured).water
+  Game {
+    crater: Frozen.of(crater),
+    land: crater.land,
+    water,
+    flows: [],
+    boats: crater.voyages.map(voyage => voyage.start),
+    moves: [],
+    fallen: water.barrels(),
+    lost: 0,
+  }
+}
+
+pub fn Game.outcome(self) -> Outcome {
+  claim (result == :flooded) == any house in @crater.village { @water.depth(house) > 0 }
+  claim (result == :won)
+    == (result != :flooded and every boat, voyage in @crater.voyages {
+      @boats[boat] == voyage.jetty
+        and @water.depth(voyage.jetty) >= 20
+        and -5 <= @water.surface[voyage.jetty] - voyage.mark <= 5
+    })
+
+  if @crater.village.any(house => @water.is_wet(house)) { return :flooded }
+  if @are_all_home() { return :won }
+  if @moves.size < @crater.forecast.size { :playing } else { :out_of_rain }
+}
+
+// A boat is home while it floats at its jetty, with the lake at the mark.
+pub fn Game.is_home(self, boat: Int) -> Bool {
+  voyage = @crater.voyages[boat]
+  @boats[boat] == voyage.jetty
+    and is_afloat(@water, voyage.jetty)
+    and is_on_mark(@water.surface[voyage.jetty], voyage.mark)
+}
+
+fn Game.are_all_home(self) -> Bool {
+  for boat in 0..@boats.size {
+    if not @is_home(boat) { return false }
+  }
+
+  true
+}
+
+// Whether a house, a jetty or a boat is there.
+pub fn Game.is_occupied(self, square: Square) -> Bool {
+  @crater.village.has(square)
+    or @boats.has(square)
+    or @crater.voyages.any(voyage => voyage.jetty == square)
+}
+
+pub fn Game.allows(self, move: Move) -> Bool {
+  @outcome() == :playing and @land.allows(move) and not @is_occupied(move.to)
+}
+
+// The squares that a square's top block may be dropped on.
+pub fn Game.drops_from(self, from: Square) -> List<Square> {
+  neighbors(from).filter(to => @allows(Move { from, to }))
+}
+
+// The game after a move and its rain, or none if the move isn't allowed.
+pub fn Game.after(self, move: Move) -> Game? {
+  claim (result is not none) == @allows(move)
+  claim if result is some(next) {
+    next.land == @land.after(move)
+      and next.moves == @moves + [move]
+      and next.fallen
+        == @fallen + @crater.forecast[@moves.size] * @land.rock.count(rock => rock > 0)
+  }
+
+  // Water that has left never comes back, and nobody's house is buried.
+  claim if result is some(next) {
+    next.lost >= @lost
+      and every house in @crater.village { next.land.ash[house] <= @land.ash[house] }
+  }
+
+  if not @allows(move) { return none }
+  land = @land.after(move)
+  rain = shower(land, @crater.forecast[@moves.size])
+  settled = settle(ground_of(land), with_lakes(rain, @water))
+  Game {
+    crater: @crater,
+    land,
+    water: settled.water,
+    flows: settled.flows,
+    boats: @boats_after_sailing(settled.water),
+    moves: @moves + [move],
+    fallen: @fallen + rain.sum(),
+    lost: @lost + settled.lost,
+  }
+}
+
+fn Game.boats_after_sailing(self, water: Water) -> List<Square> {
+  List.filled_by(@boats.size, boat => {
+    jetty = @crater.voyages[boat].jetty
+    if channel(water, @boats[boat], jetty) is none { @boats[boat] } else { jetty }
+  })
+}
+
+fn ground_of(land: Land) -> [Level; area] {
+  claim every square: Square { result[square] == land.height(square) * block }
+
+  var ground: [Level; area] = [0; area]
+  for square in 0..area { ground[square] = Level(land.height(square) * block) }
+  ground
+}
+
+// The barrels that a rain puts on each square.
+fn shower(land: Land, rain: Rain) -> [Size; area] {
+  claim every square: Square {
+    result[square] == if land.is_inside(square) { rain } else { 0 }
+  }
+
+  claim result.sum() == rain * land.rock.count(rock => rock > 0)
+
+  var poured: [Size; area] = [0; area]
+  for square in 0..area {
+    invariant poured.sum() == rain * land.rock[..square].count(rock => rock > 0)
+    invariant every other: Square {
+      poured[other] == if other < square and land.is_inside(other) { rain } else { 0 }
+    }
+
+    if land.is_inside(square) { poured[square] = rain }
+  }
+
+  poured
+}
+
+// A move can split a lake or breach it, so each square's water is poured afresh along with its
+// rain.
+fn with_lakes(rain: [Size; area], water: Water) -> [Size; area] {
+  claim result.sum() == rain.sum() + in_lakes(water)
+  claim every square: Square {
+    result[square] == rain[square] + water.depth(square) + water.spare[square]
+  }
+
+  var poured = rain
+  for square in 0..area {
+    invariant poured.sum()
+      == rain.sum()
+        + water.surface[..square].sum()
+        - water.ground[..square].sum()
+        + water.spare[..square].sum()
+
+    poured[square] += water.depth(square) + water.spare[square]
+  }
+
+  poured
+}
