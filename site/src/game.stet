@@ -2,7 +2,7 @@
 import ./boats { channel, is_afloat, is_on_mark }
 import ./crater { Crater, Rain }
 import ./flood { settle }
-import ./grid { Square, area, neighbors }
+import ./grid { Square, area, neighbors, squares }
 import ./land { Land, Move }
 import ./water { Flow, Level, Water, block, in_lakes, is_natural }
 
@@ -86,6 +86,10 @@ pub fn Game.allows(self, move: Move) -> Bool {
 // The squares that a square's top block may be dropped on.
 pub fn Game.drops_from(self, from: Square) -> List<Square> {
   neighbors(from).filter(to => @allows(Move { from, to }))
+}
+
+pub fn Game.allowed_moves(self) -> List<Move> {
+  squares.flat_map(from => @drops_from(from).map(to => Move { from, to }))
 }
 
 // The game after a move and its rain, or none if the move isn't allowed.
