@@ -1,0 +1,41 @@
+// The canvas that shows the crater.
+import browser
+import ./camera { Angle, Camera }
+import ./paint/brush { Brush }
+import ./paint/picture { paint }
+import ./play
+
+pub view Board() {
+  <canvas role="img" aria-label="The crater" on.mount={await keep_painting(element)}></canvas>
+}
+
+// The camera frames the crater as it began, so that a move doesn't shift the picture.
+fn camera_for(width: F64, height: F64) -> Camera {
+  Camera(play.game.crater.land, Angle {}, width, height)
+}
+
+fn keep_painting(canvas: HTMLCanvasElement) {
+  pen = canvas.get_context("2d") else return
+  loop {
+    now = await Window.next_frame()
+    box = canvas.get_bounding_client_rect()
+    clear(pen, box.width, box.height)
+    paint(
+      Brush { pen, camera: camera_for(box.width, box.height), time: now / 1000.0 },
+      play.game.land,
+    )
+  }
+}
+
+// Gives the canvas a pixel for each of the screen's, and leaves the pen measuring in CSS pixels.
+fn clear(pen: CanvasRenderingContext2D, width: F64, height: F64) {
+  ratio = window.device_pixel_ratio
+  canvas = pen.canvas
+  across = (width * ratio).round().to_int_clamped(1, 8192)
+  down = (height * ratio).round().to_int_clamped(1, 8192)
+  if canvas.width != across { canvas.width = across }
+  if canvas.height != down { canvas.height = down }
+  pen.reset_transform()
+  pen.clear_rect(0, 0, across, down)
+  pen.scale(ratio, ratio)
+}

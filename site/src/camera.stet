@@ -1,0 +1,131 @@
+// Projects the crater onto the canvas, and finds the square that's under the pointer.
+import math { tau }
+import ./grid { Direction, Square, column, row, squares }
+import ./land { Land }
+import ./water { Water, block }
+
+// A place in the world. x runs east and y south, in squares, and z runs up, in blocks.
+pub data Spot { x: F64, y: F64, z: F64 }
+
+// A place on the canvas, in CSS pixels.
+pub data Point { x: F64, y: F64 }
+
+pub fn middle(square: Square, z: F64) -> Spot {
+  Spot { x: F64(column(square)) + 0.5, y: F64(row(square)) + 0.5, z }
+}
+
+pub fn in_blocks(level: Int) -> F64 { F64(level) / F64(block) }
+
+pub fn mix(from: F64, to: F64, part: F64) -> F64 { from + (to - from) * part }
+
+pub fn Spot.plus(self, x: F64, y: F64, z: F64) -> Spot { Spot { x: @x + x, y: @y + y, z: @z + z } }
+
+pub fn Spot.at_height(self, z: F64) -> Spot { Spot { ..self, z } }
+
+pub fn Spot.toward(self, other: Spot, part: F64) -> Spot {
+  Spot { x: mix(@x, other.x, part), y: mix(@y, other.y, part), z: mix(@z, other.z, part) }
+}
+
+// The corners of a level square around this spot.
+pub fn Spot.tile(self, size: F64 = 1.0) -> List<Spot> {
+  half = size / 2.0
+  [(-half, -half), (half, -half), (half, half), (-half, half)].map(((x, y)) => @plus(x, y, 0.0))
+}
+
+// The two ends of one edge of that square.
+pub fn Spot.edge(self, direction: Direction, size: F64 = 1.0) -> (Spot, Spot) {
+  corners = @tile(size: size)
+  (corners[Int(direction)], corners[(Int(direction) + 1) % 4])
+}
+
+// The upright face below that edge.
+pub fn Spot.wall(self, direction: Direction, bottom: F64, size: F64 = 1.0) -> List<Spot> {
+  (left, right) = @edge(direction, size: size)
+  [left, right, right.at_height(bottom), left.at_height(bottom)]
+}
+
+// `turns` counts quarter turns. `tilt` goes from 0, for a flat map, to 1.
+pub data Angle { turns: F64 = 0.0, tilt: F64 = 1.0 }
+
+// The view is a little off square, so that two faces of each block show.
+const skew = 0.36
+const margin = 14.0
+
+// A flag or a lifted block needs this many blocks of room above the ground.
+const headroom = 1.5
+
+pub type Camera {
+  sine: F64,
+  cosine: F64,
+  pub readonly tilt: F64,
+  // The pixels across one square.
+  pub readonly scale: F64 = 1.0,
+  origin: Point = Point { x: 0.0, y: 0.0 },
+}
+
+// Makes the land as large as will fit on the canvas.
+pub fn Camera.new(land: Land, angle: Angle, width: F64, height: F64) -> Camera {
+  bearing = skew * angle.tilt + angle.turns * tau / 4.0
+  unscaled = Camera { sine: bearing.sin(), cosine: bearing.cos(), tilt: angle.tilt }
+  points = squares
+    .filter(square => land.is_inside(square))
+    .flat_map(
+      square => middle(square, 0.0).tile()
+        + middle(square, F64(land.height(square)) + headroom).tile()
+    )
+    .map(spot => unscaled.project(spot))
+  (left, right) = extent(points.map(point => point.x))
+  (top, bottom) = extent(points.map(point => point.y))
+  fitted = min((width - 2.0 * margin) / (right - left), (height - 2.0 * margin) / (bottom - top))
+  scale = max(fitted, 1.0)
+  origin = Point {
+    x: (width - (left + right) * scale) / 2.0,
+    y: (height - (top + bottom) * scale) / 2.0,
+  }
+
+  Camera { ..unscaled, scale, origin }
+}
+
+fn extent(values: [F64]) -> (F64, F64) { (values.min() else 0.0, values.max() else 1.0) }
+
+fn Camera.nearness(self, x: F64, y: F64) -> F64 { x * @sine + y * @cosine }
+
+pub fn Camera.project(self, spot: Spot) -> Point {
+  across = spot.x * @cosine - spot.y * @sine
+  down = @nearness(spot.x, spot.y) * mix(1.0, 0.78, @tilt) - spot.z * 0.24 * @tilt
+  Point { x: @origin.x + across * @scale, y: @origin.y + down * @scale }
+}
+
+// How squarely a wall faces the viewer, from 1 down to 0 or less if it can't be seen.
+pub fn Camera.facing(self, direction: Direction) -> F64 {
+  @nearness(F64(direction.columns), F64(direction.rows))
+}
+
+pub fn Camera.visible_sides(self) -> List<Direction> {
+  Direction.all.filter(direction => @facing(direction) > 0.0)
+}
+
+pub fn Camera.back_to_front(self) -> List<Square> {
+  squares.sorted_by(square => @nearness(F64(column(square)), F64(row(square))))
+}
+
+// The nearest square whose top or side covers the point.
+pub fn Camera.pick(self, water: Water, point: Point) -> Square? {
+  @back_to_front().last_where(square => {
+    top = middle(square, in_blocks(water.surface[square]))
+    water.ground[square] > 0
+      and (@covers(top.tile(), point)
+        or @visible_sides().any(side => @covers(top.wall(side, 0.0), point)))
+  })
+}
+
+// A point is in a convex shape if it's on the same side of every edge.
+fn Camera.covers(self, shape: [Spot], point: Point) -> Bool {
+  sides = List.filled_by(shape.size, index => {
+    from = @project(shape[index])
+    to = @project(shape[(index + 1) % shape.size])
+    (to.x - from.x) * (point.y - from.y) - (to.y - from.y) * (point.x - from.x)
+  })
+
+  sides.any(side => side > 0.0) != sides.any(side => side < 0.0)
+}
