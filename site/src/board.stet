@@ -4,6 +4,7 @@ import ./camera { Angle, Camera }
 import ./paint/brush { Brush }
 import ./paint/picture { paint }
 import ./play
+import ./scene { Scene }
 
 pub view Board() {
   <canvas role="img" aria-label="The crater" on.mount={await keep_painting(element)}></canvas>
@@ -22,7 +23,7 @@ fn keep_painting(canvas: HTMLCanvasElement) {
     clear(pen, box.width, box.height)
     paint(
       Brush { pen, camera: camera_for(box.width, box.height), time: now / 1000.0 },
-      play.game.land,
+      Scene(play.game),
     )
   }
 }

@@ -26,6 +26,13 @@ pub fn Spot.toward(self, other: Spot, part: F64) -> Spot {
   Spot { x: mix(@x, other.x, part), y: mix(@y, other.y, part), z: mix(@z, other.z, part) }
 }
 
+pub fn Spot.square(self) -> Square {
+  Square(
+    @y.floor().to_int_clamped(0, grid.side - 1) * grid.side
+      + @x.floor().to_int_clamped(0, grid.side - 1)
+  )
+}
+
 // The corners of a level square around this spot.
 pub fn Spot.tile(self, size: F64 = 1.0) -> List<Spot> {
   half = size / 2.0
@@ -89,6 +96,8 @@ pub fn Camera.new(land: Land, angle: Angle, width: F64, height: F64) -> Camera {
 fn extent(values: [F64]) -> (F64, F64) { (values.min() else 0.0, values.max() else 1.0) }
 
 fn Camera.nearness(self, x: F64, y: F64) -> F64 { x * @sine + y * @cosine }
+
+pub fn Camera.is_nearer(self, a: Spot, b: Spot) -> Bool { @nearness(a.x - b.x, a.y - b.y) > 0.0 }
 
 pub fn Camera.project(self, spot: Spot) -> Point {
   across = spot.x * @cosine - spot.y * @sine

@@ -95,8 +95,13 @@ pub fn Brush.set_font(self, pixels: F64) {
   @pen.text_baseline = :middle
 }
 
-pub fn Brush.write(self, text: Str, spot: Spot, color: Color) {
+// Writes in the far left corner of a square, which is the last part of it to be hidden.
+pub fn Brush.write_in_corner(self, text: Str, spot: Spot, color: Color) {
   point = @camera.project(spot)
   @pen.fill_style = color.css()
-  @pen.fill_text(text, point.x, point.y)
+  @pen.fill_text(
+    text,
+    point.x - mix(0.32, 0.2, @camera.tilt) * @camera.scale,
+    point.y - 0.28 * @camera.scale,
+  )
 }

@@ -1,16 +1,46 @@
 // The whole picture, painted from the back to the front.
 import browser
-import ../land { Land }
-import ./brush { Brush }
+import ../boats { draft }
+import ../camera { in_blocks }
+import ../fleet { Boat }
+import ../grid { Square }
+import ../scene { Scene }
+import ./brush { Brush, rgb }
+import ./labels { paint_labels }
+import ./lakes { paint_streams, paint_water }
+import ./props { paint_boat, paint_houses, paint_jetty }
 import ./terraces { paint_column, paint_height }
 
-pub fn paint(brush: Brush, land: Land) {
+pub fn paint(brush: Brush, scene: Scene) {
   brush.pen.line_join = :round
   brush.pen.line_cap = :round
   brush.set_font(max(brush.camera.scale * 0.18, 9.0))
   for square in brush.camera.back_to_front() {
-    if not land.is_inside(square) { continue }
-    paint_column(brush, land, square)
-    paint_height(brush, land, square)
+    if scene.land.is_inside(square) { paint_ground(brush, scene, square) }
+    paint_streams(brush, scene, square)
+    paint_buildings(brush, scene, square)
+  }
+
+  // Boats come after all the ground, so that a cliff never hides one.
+  for boat, spot in scene.boats {
+    is_afloat = scene.depth(spot.square()) > in_blocks(draft) - 0.001
+    paint_boat(brush, spot, is_afloat, rgb(Boat.all[boat].color))
+  }
+
+  paint_labels(brush, scene)
+}
+
+fn paint_ground(brush: Brush, scene: Scene, square: Square) {
+  paint_column(brush, scene.land, square)
+  if scene.depth(square) > 0.0 { paint_water(brush, scene, square) }
+  paint_height(brush, scene.land, square, scene.top(square))
+}
+
+fn paint_buildings(brush: Brush, scene: Scene, square: Square) {
+  crater = scene.game.crater
+  if crater.village.has(square) { paint_houses(brush, scene.top(square)) }
+  for boat, voyage in crater.voyages {
+    if voyage.jetty != square { continue }
+    paint_jetty(brush, scene.top(square), in_blocks(voyage.mark), rgb(Boat.all[boat].color))
   }
 }

@@ -87,9 +87,17 @@ fn paint_grit(brush: Brush, top: Spot, size: F64) {
   }
 }
 
-pub fn paint_height(brush: Brush, land: Land, square: Square) {
+// The height of a lake's bed is written faintly on its surface.
+pub fn paint_height(brush: Brush, land: Land, square: Square, surface: Spot) {
   height = land.height(square)
   is_dark = land.ash[square] == 0 and height <= 2
-  ink = if is_dark { white.faded(0.7) } else { night.faded(0.65) }
-  brush.write("{height}", middle(square, F64(height)).plus(-0.3, -0.26, 0.0), ink)
+  ink = if surface.z > F64(height) {
+    night.faded(0.35)
+  } else if is_dark {
+    white.faded(0.7)
+  } else {
+    night.faded(0.65)
+  }
+
+  brush.write_in_corner("{height}", surface, ink)
 }

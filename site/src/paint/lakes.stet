@@ -1,0 +1,81 @@
+// Lakes, streams and waterfalls.
+import browser
+import ../camera { Spot }
+import ../grid { Direction, Square, step }
+import ../scene { Scene }
+import ./brush { Brush, rgb, scatter, shaded, white }
+import ./terraces { ground_color }
+
+const shallows = rgb(0x55cde6)
+const deeps = rgb(0x1769b8)
+
+pub fn paint_water(brush: Brush, scene: Scene, square: Square) {
+  depth = scene.depth(square)
+  top = scene.top(square)
+
+  // The ground shows through a puddle, and ash shows at any depth, since it can still be lifted.
+  cover = min(0.5 + depth * 1.6, if scene.land.ash[square] > 0 { 0.6 } else { 0.95 })
+  color =
+    ground_color(scene.land, square).toward(shallows.toward(deeps, min(depth / 2.0, 1.0)), cover)
+  for side in brush.camera.visible_sides() {
+    brush.fill(top.wall(side, top.z - depth), shaded(color, brush.camera.facing(side)))
+  }
+
+  brush.fill(top.tile(), color)
+  paint_glints(brush, top, square)
+  for side in Direction.all {
+    if step(square, side) is some(next) and scene.depth(next) == 0.0 {
+      paint_foam(brush, top, side)
+    }
+  }
+}
+
+fn paint_glints(brush: Brush, top: Spot, square: Square) {
+  for glint in 0..2 {
+    swell = (brush.time * 1.1 + scatter(square, glint) * 7.0).sin()
+    x = (scatter(square, glint + 2) - 0.5) * 0.55 + swell * 0.04
+    spot = top.plus(x, (scatter(square, glint + 4) - 0.5) * 0.7, 0.0)
+    brush.line(
+      [spot.plus(-0.08, 0.03, 0.0), spot.plus(0.08, -0.03, 0.0)],
+      white.faded(0.2 + 0.18 * swell),
+      0.02,
+    )
+  }
+}
+
+fn paint_foam(brush: Brush, top: Spot, side: Direction) {
+  (left, right) = top.edge(side)
+  reach = 0.05 + 0.015 * (brush.time * 1.6).sin()
+  (x, y) = (-reach * F64(side.columns), -reach * F64(side.rows))
+  brush.fill([left, right, right.plus(x, y, 0.0), left.plus(x, y, 0.0)], white.faded(0.4))
+}
+
+// Each square paints its own half of a stream, so that nearer ground can hide the rest.
+pub fn paint_streams(brush: Brush, scene: Scene, square: Square) {
+  var courses = List<(List<Spot>, F64)>()
+  for stream in scene.streams {
+    if stream.from != square and stream.to != square { continue }
+    (from, to) = (scene.top(stream.from), scene.top(stream.to))
+    brink = from.toward(to, 0.5).at_height(from.z)
+    foot = brink.at_height(to.z)
+    width = min(0.03 + F64(stream.barrels).sqrt() * 0.016, 0.34)
+    if scene.depth(square) == 0.0 {
+      courses.push((if stream.from == square { [from, brink] } else { [foot, to] }, width))
+    }
+
+    if stream.to == square and brush.camera.is_nearer(to, from) {
+      courses.push(([brink, foot], width))
+    }
+  }
+
+  for (course, width) in courses { brush.line(course, shallows, width) }
+  for (course, width) in courses { paint_current(brush, course, width) }
+}
+
+fn paint_current(brush: Brush, course: [Spot], width: F64) {
+  scale = brush.camera.scale
+  brush.pen.set_line_dash([0.07 * scale, 0.18 * scale])
+  brush.pen.line_dash_offset = -brush.time * 0.6 * scale
+  brush.line(course, white.faded(0.75), width * 0.28)
+  brush.pen.set_line_dash(List<F64>())
+}
