@@ -57,7 +57,31 @@ main {
   display: grid;
   grid-template: minmax(0, 1fr) auto / minmax(0, 1fr);
 
-  canvas { width: 100%; height: 100% }
+  canvas { width: 100%; height: 100%; touch-action: none; user-select: none }
+  .grab { cursor: grab }
+  .grabbing { cursor: grabbing }
+}
+
+.good { color: var(--good) }
+.bad { color: var(--bad) }
+
+/* This keeps one height whatever it says, or the map would shift under the pointer. */
+.controls {
+  display: flex;
+  align-items: center;
+  gap: 0.25rem 1rem;
+  height: 3.75rem;
+  padding: 0.5rem 0.75rem 0.5rem 1rem;
+  border-radius: 14px;
+  background: var(--panel);
+
+  p { flex: 1; font-size: 1rem; line-height: 1.2 }
+  .row { --gap: 0.25rem; flex-wrap: nowrap }
+}
+
+/* A mouse drops a block by a click, and would lose its preview on the way to this button. */
+@media (hover: hover) {
+  .controls .primary:disabled, canvas:hover ~ .controls .primary { display: none }
 }
 
 @media (width < 52rem) {
@@ -67,4 +91,6 @@ main {
   main { grid-template: "intro" auto "stage" auto "panel" 1fr / minmax(0, 1fr); padding-inline: 0.75rem }
   .intro h2 { font-size: 1.5rem }
   .stage canvas { height: min(100vw, 75dvh) }
+  .controls { flex-direction: column; height: 6.5rem; padding-inline: 0.5rem; text-align: center }
+  .controls p { align-content: center }
 }

@@ -1,4 +1,5 @@
 import ./board { Board }
+import ./controls { Controls }
 import ./play
 
 view Page() {
@@ -9,7 +10,7 @@ view Page() {
         <h2>{play.game.crater.name}</h2>
         <p>{play.game.crater.story}</p>
       </section>
-      <section class="stage"><Board/></section>
+      <section class="stage"><Board/><Controls/></section>
     </main>
   </div>
 }

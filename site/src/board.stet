@@ -1,13 +1,32 @@
 // The canvas that shows the crater.
 import browser
-import ./camera { Angle, Camera }
+import ./camera { Angle, Camera, Point }
 import ./paint/brush { Brush }
 import ./paint/picture { paint }
 import ./play
-import ./scene { Scene }
+import ./grid { Square }
+import ./pointer
+import ./scene { choosing }
+
+live shown = choosing(play.session, play.cursor)
 
 pub view Board() {
-  <canvas role="img" aria-label="The crater" on.mount={await keep_painting(element)}></canvas>
+  <canvas
+    role="img"
+    aria-label="The crater"
+    on.mount={await keep_painting(element)}
+    on.pointerdown={if event.button == 0 { pointer.down(event.id, square_under(event)) }}
+    on.pointermove={pointer.move(event.id, square_under(event))}
+    on.pointerup={pointer.up(event.id, square_under(event))}
+    on.pointercancel={pointer.cancel(event.id)}
+    on.pointerleave={if not event.touch and not event.pen { pointer.move(event.id, none) }}
+    class.grab={play.cursor is some(square) and not play.game.drops_from(square).is_empty()}
+    class.grabbing={play.session.held is not none}
+  ></canvas>
+}
+
+fn square_under(event: PointerEvent) -> Square? {
+  camera_for(event.width, event.height).pick(play.game.water, Point { x: event.x, y: event.y })
 }
 
 // The camera frames the crater as it began, so that a move doesn't shift the picture.
@@ -21,10 +40,7 @@ fn keep_painting(canvas: HTMLCanvasElement) {
     now = await Window.next_frame()
     box = canvas.get_bounding_client_rect()
     clear(pen, box.width, box.height)
-    paint(
-      Brush { pen, camera: camera_for(box.width, box.height), time: now / 1000.0 },
-      Scene(play.game),
-    )
+    paint(Brush { pen, camera: camera_for(box.width, box.height), time: now / 1000.0 }, @shown)
   }
 }
 

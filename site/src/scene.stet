@@ -3,6 +3,7 @@ import ./camera { Spot, in_blocks, middle }
 import ./game { Game }
 import ./grid { Square, squares }
 import ./land { Land }
+import ./session { Session }
 import ./streams { streams }
 import ./water { Flow }
 
@@ -13,12 +14,44 @@ pub data Scene {
   levels: List<F64>,
   streams: List<Flow>,
   boats: List<Spot>,
+  // The underside of the block that's in the air.
+  lifted: Spot? = none,
+  drops: List<Square> = [],
+  cursor: Square? = none,
+  // The game that the previewed move leads to.
+  coming: Game? = none,
 }
 
 pub fn Scene.new(game: Game) -> Scene {
   levels = squares.map(square => in_blocks(game.water.surface[square]))
   boats = game.boats.map(square => middle(square, levels[square]))
   Scene { game, land: game.land, levels, streams: streams_of(game), boats }
+}
+
+// How many blocks above the surface a lifted one hangs.
+pub const hover = 1.1
+
+// The game while the player is choosing a move.
+pub fn choosing(session: Session, cursor: Square?) -> Scene {
+  var scene = Scene(session.game)
+  scene.cursor = cursor
+  held = session.held else return scene
+  scene.take_block(held)
+  scene.drops = session.drops()
+  scene.lifted = scene.top(session.aimed_at() else held).plus(0.0, 0.0, hover)
+  scene.streams = []
+  if session.preview is some(preview) {
+    scene.coming = preview.game
+    scene.streams = streams_of(preview.game)
+  }
+
+  scene
+}
+
+// The water waits for the block to be dropped before it runs into the gap.
+pub fn Scene.take_block(edit self, square: Square) {
+  if @depth(square) == 0.0 { @levels[square] -= 1.0 }
+  @land.ash[square] -= 1
 }
 
 // A stream has to carry more than the rain of two squares.

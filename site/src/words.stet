@@ -1,6 +1,62 @@
 // The figures and sentences that the page shows.
+import ./fleet { Boat }
+import ./game { Game, Outcome }
+import ./grid { Square, name }
+import ./session { Session }
 import ./water { block }
 
 pub fn meters(level: Int) -> Text { "{level / block}.{(level % block).zero_pad(2)}" }
 
 expect meters(305) == "3.05"
+
+// What to do next, or what the previewed move would do.
+pub fn advice(session: Session, cursor: Square?) -> Text {
+  game = session.game
+  if game.outcome() != :playing { return verdict(game.outcome()) }
+  if session.preview is some(preview) { return prospect(preview.game) }
+  if session.held is not none {
+    return "Choose a square next to it, and see what the rain will do."
+  }
+
+  if cursor is some(square) { return describe(game, square) }
+  "Lift one of the pale blocks of ash."
+}
+
+table verdict(outcome: Outcome) -> Str {
+  :playing     => ""
+  :won         => "Every boat is home."
+  :flooded     => "The village is flooded."
+  :out_of_rain => "The rains are over."
+}
+
+fn prospect(coming: Game) -> Text {
+  match coming.outcome() {
+    :playing =>
+      "This is the flood after {coming.crater.forecast[coming.moves.size - 1]} cm of rain."
+    :won => "This brings every boat home."
+    :flooded => "This floods the village!"
+    :out_of_rain => "This is the last rain, and it doesn’t bring every boat home."
+  }
+}
+
+fn describe(game: Game, square: Square) -> Text {
+  ash = game.land.ash[square]
+  ground = if ash > 0 {
+    ash.with_noun("block of ash", "blocks of ash")
+  } else {
+    fixture(game, square)
+  }
+
+  depth = game.water.depth(square)
+  water = if depth > 0 { ", under {depth} cm of water" } else { "" }
+  "{name(square)}: {ground}, {game.land.height(square)} m up{water}."
+}
+
+fn fixture(game: Game, square: Square) -> Text {
+  if game.crater.village.has(square) { return "the village" }
+  if game.crater.voyages.find_where(voyage => voyage.jetty == square) is some(boat) {
+    return "{Boat.all[boat].label}’s jetty"
+  }
+
+  if game.boats.find(square) is some(boat) { Boat.all[boat].label } else { "solid rock" }
+}

@@ -64,6 +64,14 @@ pub fn Brush.line(self, spots: [Spot], color: Color, width: F64) {
   @pen.stroke()
 }
 
+// The dashes run along the line, at so many squares a second.
+pub fn Brush.dashes(self, spots: [Spot], color: Color, width: F64, speed: F64) {
+  @pen.set_line_dash([0.08 * @camera.scale, 0.17 * @camera.scale])
+  @pen.line_dash_offset = -@time * speed * @camera.scale
+  @line(spots, color, width)
+  @pen.set_line_dash(List<F64>())
+}
+
 pub fn Brush.outline(self, shape: [Spot], color: Color, width: F64) {
   @line(shape + [shape[0]], color, width)
 }

@@ -9,9 +9,9 @@ import ./brush { Brush, Color, night, rgb, white }
 import ./props { signpost_top }
 
 pub fn paint_labels(brush: Brush, scene: Scene) {
-  for lake in scene.game.water.lakes() {
+  for lake in (scene.coming else scene.game).water.lakes() {
     square = clearest(scene, lake)
-    text = "{meters(scene.game.water.surface[square])} m"
+    text = level_text(scene, square)
     paint_sign(brush, text, brush.camera.project(scene.top(square)), night.faded(0.7), white)
   }
 
@@ -19,6 +19,14 @@ pub fn paint_labels(brush: Brush, scene: Scene) {
     point = brush.camera.project(signpost_top(scene.top(voyage.jetty), in_blocks(voyage.mark)))
     paint_sign(brush, "mark {meters(voyage.mark)}", point, rgb(Boat.all[boat].color), night)
   }
+}
+
+// In a preview, a sign also gives the level that's there now.
+fn level_text(scene: Scene, square: Square) -> Text {
+  now = scene.game.water
+  level = (scene.coming else scene.game).water.surface[square]
+  if not now.is_wet(square) or now.surface[square] == level { return "{meters(level)} m" }
+  "{meters(now.surface[square])} → {meters(level)} m"
 }
 
 // The square of a lake that's farthest from any boat, jetty or ash, which a sign mustn't cover.

@@ -63,19 +63,11 @@ pub fn paint_streams(brush: Brush, scene: Scene, square: Square) {
       courses.push((if stream.from == square { [from, brink] } else { [foot, to] }, width))
     }
 
-    if stream.to == square and brush.camera.is_nearer(to, from) {
+    if stream.to == square and from.z > to.z and brush.camera.is_nearer(to, from) {
       courses.push(([brink, foot], width))
     }
   }
 
   for (course, width) in courses { brush.line(course, shallows, width) }
-  for (course, width) in courses { paint_current(brush, course, width) }
-}
-
-fn paint_current(brush: Brush, course: [Spot], width: F64) {
-  scale = brush.camera.scale
-  brush.pen.set_line_dash([0.07 * scale, 0.18 * scale])
-  brush.pen.line_dash_offset = -brush.time * 0.6 * scale
-  brush.line(course, white.faded(0.75), width * 0.28)
-  brush.pen.set_line_dash(List<F64>())
+  for (course, width) in courses { brush.dashes(course, white.faded(0.75), width * 0.28, 0.6) }
 }

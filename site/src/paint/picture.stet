@@ -6,10 +6,11 @@ import ../fleet { Boat }
 import ../grid { Square }
 import ../scene { Scene }
 import ./brush { Brush, rgb }
+import ./guides { paint_guides }
 import ./labels { paint_labels }
 import ./lakes { paint_streams, paint_water }
 import ./props { paint_boat, paint_houses, paint_jetty }
-import ./terraces { paint_column, paint_height }
+import ./terraces { paint_column, paint_height, paint_lifted_block }
 
 pub fn paint(brush: Brush, scene: Scene) {
   brush.pen.line_join = :round
@@ -18,6 +19,7 @@ pub fn paint(brush: Brush, scene: Scene) {
   for square in brush.camera.back_to_front() {
     if scene.land.is_inside(square) { paint_ground(brush, scene, square) }
     paint_streams(brush, scene, square)
+    paint_guides(brush, scene, square)
     paint_buildings(brush, scene, square)
   }
 
@@ -27,6 +29,7 @@ pub fn paint(brush: Brush, scene: Scene) {
     paint_boat(brush, spot, is_afloat, rgb(Boat.all[boat].color))
   }
 
+  if scene.lifted is some(block) { paint_lifted_block(brush, block, scene.top(block.square())) }
   paint_labels(brush, scene)
 }
 

@@ -29,6 +29,14 @@ pub fn paint_column(brush: Brush, land: Land, square: Square) {
   if land.ash[square] > 0 { paint_grit(brush, top, 1.0) } else { paint_grass(brush, top, square) }
 }
 
+pub fn paint_lifted_block(brush: Brush, underside: Spot, ground: Spot) {
+  size = 0.66
+  brush.fill(underside.at_height(ground.z).tile(size: size), night.faded(0.3))
+  top = underside.plus(0.0, 0.0, 1.0 + 0.08 * (brush.time * 3.0).sin())
+  brush.box(top, top.z - 1.0, size, ash)
+  paint_grit(brush, top, size)
+}
+
 fn height_beside(land: Land, square: Square, side: Direction) -> Int {
   if step(square, side) is some(next) { land.height(next) } else { 0 }
 }

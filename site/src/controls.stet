@@ -1,0 +1,40 @@
+// The strip under the map, which says what's happening and has the buttons for a move.
+import icons { Icon }
+import ./play
+import ./words { advice }
+
+pub view Controls() {
+  live coming = play.session.preview.map(preview => preview.game.outcome())
+
+  <div class="controls">
+    <p role="status" class.good={@coming == :won} class.bad={@coming == :flooded}>
+      {advice(play.session, play.cursor)}
+    </p>
+    <div class="row">
+      <button class="primary" disabled={@coming is none} on.click={play.drop()}>
+        "Let it rain"
+      </button>
+      <button class="ghost" disabled={not play.session.can_undo()} on.click={play.undo()}>
+        <Icon name={icons.undo_2}/>"Undo"
+      </button>
+      <button
+        class="ghost icon"
+        aria-label="Redo"
+        title="Redo"
+        disabled={not play.session.can_redo()}
+        on.click={play.redo()}
+      >
+        <Icon name={icons.redo_2}/>
+      </button>
+      <button
+        class="ghost icon"
+        aria-label="Start over"
+        title="Start over"
+        disabled={not play.session.can_undo()}
+        on.click={play.start_over()}
+      >
+        <Icon name={icons.skip_back}/>
+      </button>
+    </div>
+  </div>
+}

@@ -1,0 +1,57 @@
+// What a person does with the page, for the page tests.
+import test_tabs { BrowserTab, TestColor, css, open_blank_tab, role, wait }
+import ./camera { Angle, Camera, Point, in_blocks, middle }
+import ./game { Game }
+import ./grid { named }
+
+pub const map = css("canvas")
+
+pub fn open_game() -> BrowserTab {
+  tab = open_blank_tab()
+  tab.resize(1100, 720)
+  tab.set_frame_rate(4)
+  tab.visit("/")
+  tab
+}
+
+// Where a square of this game is on the canvas. It's off center, to be clear of signs and streams.
+pub fn place(tab: BrowserTab, game: Game, name: Str, angle: Angle = Angle {}) -> Point {
+  box = tab.bounding_box(map)
+  square = named(name)
+  top = middle(square, in_blocks(game.water.surface[square])).plus(0.22, -0.3, 0.0)
+  Camera(game.crater.land, angle, box.width, box.height).project(top)
+}
+
+pub fn hover(tab: BrowserTab, game: Game, name: Str) {
+  point = place(tab, game, name)
+  tab.point_at(map, point.x, point.y)
+}
+
+pub fn click(tab: BrowserTab, game: Game, name: Str) {
+  hover(tab, game, name)
+  tab.pointer_down()
+  tab.pointer_up()
+}
+
+pub fn touch(tab: BrowserTab, game: Game, name: Str, finger: Int = 1) {
+  point = place(tab, game, name)
+  tab.finger_down(map, point.x, point.y, finger: finger)
+}
+
+pub fn color_of(tab: BrowserTab, game: Game, name: Str) -> TestColor {
+  point = place(tab, game, name)
+  tab.color_at(map, point.x, point.y)
+}
+
+// Which of these squares are painted blue.
+pub fn blue_among(tab: BrowserTab, game: Game, names: Str) -> Text {
+  wait(300ms)
+  blue = names.words().list().filter(name => {
+    color = color_of(tab, game, name)
+    color.b > color.r + 50 and color.b > color.g - 15
+  })
+
+  blue.join(" ")
+}
+
+pub fn status(tab: BrowserTab) -> Text { tab.texts(css(".controls p")).join("") }

@@ -1,0 +1,66 @@
+import test_tabs { wait }
+import ./helpers { played }
+import ./player { blue_among, click, hover, map, open_game, status, touch }
+
+with test_tabs
+
+test "a click lifts a block, pointing previews, and a second click drops it" {
+  tab = open_game()
+  click(tab, played(0), "C4")
+  expect status(tab) == "Choose a square next to it, and see what the rain will do."
+  hover(tab, played(0), "D4")
+  expect status(tab) == "This brings every boat home." and tab.is_disabled("Undo")
+  click(tab, played(0), "D4")
+  expect status(tab) == "Every boat is home."
+}
+
+test "a block can be dragged" {
+  tab = open_game()
+  hover(tab, played(0), "C4")
+  tab.pointer_down()
+  hover(tab, played(0), "B4")
+  tab.pointer_up()
+  expect status(tab) == "Every boat is home."
+}
+
+test "a drag that passes over a good square and ends off the map makes no move" {
+  tab = open_game()
+  hover(tab, played(0), "C4")
+  tab.pointer_down()
+  hover(tab, played(0), "B4")
+  tab.point_at(map, -5.0, 20.0)
+  tab.pointer_up()
+  expect tab.is_disabled("Undo")
+  expect status(tab) == "Choose a square next to it, and see what the rain will do."
+}
+
+test "rock can't be lifted, and a second click puts a block back" {
+  tab = open_game()
+  click(tab, played(0), "D2")
+  expect status(tab) == "D2: solid rock, 2 m up, under 185 cm of water."
+  click(tab, played(0), "C4")
+  click(tab, played(0), "C4")
+  expect status(tab) == "C4: 1 block of ash, 4 m up."
+}
+
+test "a finger previews with one tap, and drops with the next" {
+  tab = open_game()
+  for name in ["C4", "B4", "D4"] {
+    touch(tab, played(0), name)
+    tab.finger_up()
+  }
+
+  expect status(tab) == "This brings every boat home."
+  touch(tab, played(0), "D4")
+  tab.finger_up()
+  expect status(tab) == "Every boat is home."
+}
+
+test "a second finger doesn't drop the block that the first is holding" {
+  tab = open_game()
+  touch(tab, played(0), "C4")
+  touch(tab, played(0), "D4", finger: 2)
+  tab.finger_up(finger: 2)
+  tab.finger_up()
+  expect status(tab) == "Choose a square next to it, and see what the rain will do."
+}
