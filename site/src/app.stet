@@ -1,5 +1,6 @@
 import ./board { Board }
 import ./controls { Controls }
+import ./panel { Panel }
 import ./play
 
 view Page() {
@@ -11,6 +12,7 @@ view Page() {
         <p>{play.game.crater.story}</p>
       </section>
       <section class="stage"><Board/><Controls/></section>
+      <Panel/>
     </main>
   </div>
 }
