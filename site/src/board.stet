@@ -8,7 +8,11 @@ import ./grid { Square }
 import ./pointer
 import ./scene { choosing }
 
-live shown = choosing(play.session, play.cursor)
+live shown = if play.playback is some(playback) {
+  playback.scene()
+} else {
+  choosing(play.session, play.cursor)
+}
 
 pub view Board() {
   <canvas
@@ -38,9 +42,10 @@ fn keep_painting(canvas: HTMLCanvasElement) {
   pen = canvas.get_context("2d") else return
   loop {
     now = await Window.next_frame()
+    time = if play.prefers_stillness() { 0.0 } else { now / 1000.0 }
     box = canvas.get_bounding_client_rect()
     clear(pen, box.width, box.height)
-    paint(Brush { pen, camera: camera_for(box.width, box.height), time: now / 1000.0 }, @shown)
+    paint(Brush { pen, camera: camera_for(box.width, box.height), time }, @shown)
   }
 }
 

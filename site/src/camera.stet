@@ -16,7 +16,10 @@ pub fn middle(square: Square, z: F64) -> Spot {
 
 pub fn in_blocks(level: Int) -> F64 { F64(level) / F64(block) }
 
-pub fn mix(from: F64, to: F64, part: F64) -> F64 { from + (to - from) * part }
+// The far end is exact, or rounding could leave a film of water on dry ground.
+pub fn mix(from: F64, to: F64, part: F64) -> F64 {
+  if part == 1.0 { to } else { from + (to - from) * part }
+}
 
 pub fn Spot.plus(self, x: F64, y: F64, z: F64) -> Spot { Spot { x: @x + x, y: @y + y, z: @z + z } }
 
@@ -56,7 +59,10 @@ pub data Angle { turns: F64 = 0.0, tilt: F64 = 1.0 }
 
 // The view is a little off square, so that two faces of each block show.
 const skew = 0.36
-const margin = 14.0
+const margin = 4.0
+
+// At sea level, each square has this many squares of beach and surf around it, from side to side.
+const beach = 2.6
 
 // A flag or a lifted block needs this many blocks of room above the ground.
 const headroom = 1.5
@@ -77,7 +83,7 @@ pub fn Camera.new(land: Land, angle: Angle, width: F64, height: F64) -> Camera {
   points = squares
     .filter(square => land.is_inside(square))
     .flat_map(
-      square => middle(square, 0.0).tile()
+      square => middle(square, 0.0).tile(size: beach)
         + middle(square, F64(land.height(square)) + headroom).tile()
     )
     .map(spot => unscaled.project(spot))

@@ -1,6 +1,7 @@
 // The game that's being played, and what the player can do to it.
 import ./craters { craters }
 import ./grid { Square }
+import ./playback { Playback }
 import ./session { Session }
 
 pub var session = Session(craters[0])
@@ -9,6 +10,23 @@ pub live game = @session.game
 // The square that the player is pointing at.
 pub var cursor: Square? = none
 
+// A move is made at once. This only shows it, and anything that the player does next cuts it short.
+pub var playback: Playback? = none
+
+task play_back {
+  run while @playback is not none
+
+  var last_frame = await Window.next_frame()
+  loop {
+    now = await Window.next_frame()
+    if edit @playback is some(playback) { playback.seconds += (now - last_frame) / 1000.0 }
+    if @playback is some(playback) and playback.is_over() { @playback = none }
+    last_frame = now
+  }
+}
+
+pub fn prefers_stillness() -> Bool { Window.matches_media("(prefers-reduced-motion: reduce)") }
+
 pub fn point_at(square: Square?) {
   @cursor = square
   @session.aim(square)
@@ -16,15 +34,27 @@ pub fn point_at(square: Square?) {
 
 pub fn lift() {
   if @cursor is some(square) { @session.lift(square) } else { put_back() }
+  @playback = none
 }
 
 pub fn put_back() { @session.put_back() }
 
-pub fn drop() { @session.drop() }
+pub fn drop() {
+  if @session.preview is none { return }
+  before = @session.game
+  @session.drop()
+  if not prefers_stillness() { @playback = Playback { before, after: @session.game } }
+}
 
-pub fn undo() { @session.undo() }
+pub fn undo() {
+  @session.undo()
+  @playback = none
+}
 
-pub fn redo() { @session.redo() }
+pub fn redo() {
+  @session.redo()
+  @playback = none
+}
 
 // Starting over undoes every move, so that Redo can still bring them back.
 pub fn start_over() {

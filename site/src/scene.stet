@@ -16,6 +16,9 @@ pub data Scene {
   boats: List<Spot>,
   // The underside of the block that's in the air.
   lifted: Spot? = none,
+  // How hard it's raining, from 0 to 1.
+  downpour: F64 = 0.0,
+  is_settled: Bool = true,
   drops: List<Square> = [],
   cursor: Square? = none,
   // The game that the previewed move leads to.

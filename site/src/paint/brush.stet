@@ -1,5 +1,6 @@
 // Draws shapes that are given in the world's coordinates.
 import browser
+import math { tau }
 import ../camera { Camera, Spot, mix }
 
 pub data Color { red: F64, green: F64, blue: F64, opacity: F64 = 1.0 }
@@ -76,12 +77,16 @@ pub fn Brush.outline(self, shape: [Spot], color: Color, width: F64) {
   @line(shape + [shape[0]], color, width)
 }
 
-// A circle that lies flat.
-pub fn Brush.dot(self, spot: Spot, radius: F64, color: Color) {
-  point = @camera.project(spot)
+// Circles that lie flat, and are filled as one shape.
+pub fn Brush.dots(self, spots: [Spot], radius: F64, color: Color) {
   across = radius * @camera.scale
   @pen.begin_path()
-  @pen.ellipse(point.x, point.y, across, across * mix(1.0, 0.7, @camera.tilt), 0, 0, 7)
+  for spot in spots {
+    point = @camera.project(spot)
+    @pen.move_to(point.x + across, point.y)
+    @pen.ellipse(point.x, point.y, across, across * mix(1.0, 0.78, @camera.tilt), 0, 0, tau)
+  }
+
   @pen.fill_style = color.css()
   @pen.fill()
 }

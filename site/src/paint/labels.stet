@@ -9,12 +9,19 @@ import ./brush { Brush, Color, night, rgb, white }
 import ./props { signpost_top }
 
 pub fn paint_labels(brush: Brush, scene: Scene) {
+  if scene.is_settled { paint_levels(brush, scene) }
+  paint_marks(brush, scene)
+}
+
+fn paint_levels(brush: Brush, scene: Scene) {
   for lake in (scene.coming else scene.game).water.lakes() {
     square = clearest(scene, lake)
     text = level_text(scene, square)
     paint_sign(brush, text, brush.camera.project(scene.top(square)), night.faded(0.7), white)
   }
+}
 
+fn paint_marks(brush: Brush, scene: Scene) {
   for boat, voyage in scene.game.crater.voyages {
     point = brush.camera.project(signpost_top(scene.top(voyage.jetty), in_blocks(voyage.mark)))
     paint_sign(brush, "mark {meters(voyage.mark)}", point, rgb(Boat.all[boat].color), night)

@@ -11,11 +11,13 @@ import ./labels { paint_labels }
 import ./lakes { paint_streams, paint_water }
 import ./props { paint_boat, paint_houses, paint_jetty }
 import ./terraces { paint_column, paint_height, paint_lifted_block }
+import ./weather { paint_rain, paint_sea }
 
 pub fn paint(brush: Brush, scene: Scene) {
   brush.pen.line_join = :round
   brush.pen.line_cap = :round
   brush.set_font(max(brush.camera.scale * 0.18, 9.0))
+  paint_sea(brush, scene.land)
   for square in brush.camera.back_to_front() {
     if scene.land.is_inside(square) { paint_ground(brush, scene, square) }
     paint_streams(brush, scene, square)
@@ -30,6 +32,7 @@ pub fn paint(brush: Brush, scene: Scene) {
   }
 
   if scene.lifted is some(block) { paint_lifted_block(brush, block, scene.top(block.square())) }
+  paint_rain(brush, scene)
   paint_labels(brush, scene)
 }
 

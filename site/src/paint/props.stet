@@ -70,7 +70,7 @@ pub fn signpost_top(surface: Spot, mark: F64) -> Spot {
 pub fn paint_boat(brush: Brush, spot: Spot, is_afloat: Bool, color: Color) {
   keel = spot.plus(-0.12, -0.1, 0.0)
   point = brush.camera.project(keel)
-  brush.dot(keel, 0.27, if is_afloat { white.faded(0.22) } else { night.faded(0.22) })
+  brush.dots([keel], 0.27, if is_afloat { white.faded(0.22) } else { night.faded(0.22) })
   pen = brush.pen
   pen.save()
   pen.translate(point.x, point.y)

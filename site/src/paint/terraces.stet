@@ -91,7 +91,7 @@ fn paint_grit(brush: Brush, top: Spot, size: F64) {
   for grain in 0..12 {
     spot =
       top.plus((scatter(grain, 1) - 0.5) * 0.8 * size, (scatter(grain, 2) - 0.5) * 0.8 * size, 0.0)
-    brush.dot(spot, 0.012 + 0.022 * scatter(grain, 3), basalt.faded(0.35))
+    brush.dots([spot], 0.012 + 0.022 * scatter(grain, 3), basalt.faded(0.35))
   }
 }
 
