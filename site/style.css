@@ -16,6 +16,8 @@
 }
 
 body { margin: 0; background: var(--night) }
+dialog { background: var(--night) }
+dialog h2 { font-size: 1.6rem; font-weight: 500 }
 h1, h2, h3, p { margin: 0 }
 h1, h2 { font-family: var(--font-heading) }
 
@@ -49,6 +51,7 @@ main {
 
   h2 { font-size: 1.9rem; font-weight: 500; line-height: 1.15 }
   p { color: var(--quiet) }
+  small { color: var(--gold); font-size: 0.72rem; letter-spacing: 0.08em; text-transform: uppercase }
 }
 
 .stage {

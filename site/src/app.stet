@@ -1,18 +1,38 @@
+// Lakes in the Crater: move a block of ash before each rainfall, and float every boat to its jetty.
+import icons { Icon }
+import ./atlas { Atlas }
 import ./board { Board }
 import ./controls { Controls }
+import ./craters { craters }
+import ./ending { Ending }
 import ./panel { Panel }
 import ./play
 
+var shows_atlas = false
+
 view Page() {
   <div class="app dark">
-    <header class="top"><h1>"Lakes in the Crater"</h1></header>
+    <header class="top">
+      <h1>"Lakes in the Crater"</h1>
+      <button class="ghost" aria-label="Craters" on.click={@shows_atlas = true}>
+        <Icon name={icons.mountain}/><span class="wide-only">"Craters"</span>
+      </button>
+    </header>
     <main>
       <section class="intro">
+        <small>"Crater {play.number + 1} of {craters.size} · Par {play.game.crater.par()}"</small>
         <h2>{play.game.crater.name}</h2>
         <p>{play.game.crater.story}</p>
       </section>
-      <section class="stage"><Board/><Controls/></section>
+      <section class="stage">
+        <Board/>
+        <Controls/>
+        if play.game.outcome() != :playing and play.playback is none {
+          <Ending on.choose_crater={@shows_atlas = true}/>
+        }
+      </section>
       <Panel/>
     </main>
+    if @shows_atlas { <Atlas on.close={@shows_atlas = false}/> }
   </div>
 }

@@ -1,8 +1,58 @@
-import test_tabs { css, open_tab }
+import test_tabs { css }
+import ./player { make_moves, open_game, status, visit }
 
 with test_tabs
 
-test "the page opens on the first crater" {
-  tab = open_tab("/")
-  expect tab.texts(css("h2")) == ["The First Notch"] and tab.is_visible(css("canvas"))
+test "a win leads on to the next crater, and both are remembered" {
+  tab = open_game()
+  expect tab.texts(css("h2")) == ["The First Notch"]
+  make_moves(tab, 0, "C4-D4")
+  expect tab.is_visible("★ Solved in 1 move, which makes par.")
+  tab.click("Next crater")
+  expect tab.texts(css(".forecast li")) == ["10", "20", "20", "10"] and tab.is_disabled("Undo")
+
+  tab.reload()
+  expect tab.texts(css("h2")) == ["The Leak"]
+  tab.click("Craters")
+  expect tab.is_visible("1 of 10 solved")
+  expect tab.texts(css(".islands small"))[..2] == ["★ 1 move, par 1", "Par 2"]
+}
+
+test "a slower win doesn't replace a quicker one" {
+  tab = open_game()
+  visit(tab, 4)
+  make_moves(tab, 4, "D4-D3 E4-E3 H7-H6")
+  tab.click("Start over")
+  make_moves(tab, 4, "D4-D3 E4-E3 D3-D2 H7-H6")
+  expect tab.is_visible("Solved in 4 moves. It can be done in 3.")
+  tab.click("Craters")
+  expect tab.texts(css(".islands small"))[4] == "★ 3 moves, par 3"
+}
+
+test "a flooded village ends the game, and isn't counted as a win" {
+  tab = open_game()
+  visit(tab, 3)
+  make_moves(tab, 3, "D4-E4 E4-D4 D4-C4")
+  expect status(tab) == "The village is flooded." and tab.is_visible("Flooded")
+  tab.click("Try again")
+  expect tab.texts(css(".reading")) == ["3.79 m", "2.51 m"] and not tab.is_visible("Try again")
+  tab.click("Craters")
+  expect tab.is_visible("0 of 10 solved")
+}
+
+test "the game ends with the forecast" {
+  tab = open_game()
+  visit(tab, 1)
+  make_moves(tab, 1, "E6-F6 F6-G6 G6-G5 G5-G4")
+  expect tab.is_visible("The rain ran out before every boat was home.")
+  tab.click("Undo")
+  expect tab.texts(css(".forecast .past")) == ["10", "20", "20"]
+  expect tab.texts(css(".forecast [aria-current=step]")) == ["10"]
+}
+
+test "progress that can't be read leaves a fresh game" {
+  tab = open_game()
+  tab.store(:local, "progress", "[not json")
+  tab.reload()
+  expect tab.texts(css("h2")) == ["The First Notch"]
 }

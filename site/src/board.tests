@@ -1,6 +1,6 @@
 import test_tabs { wait }
 import ./helpers { played }
-import ./player { blue_among, click, color_of, open_game }
+import ./player { blue_among, click, color_of, hover, make_moves, open_game, visit }
 
 with test_tabs
 
@@ -25,4 +25,20 @@ test "an undo in the middle of the rain shows the game as it was" {
   tab.click("Undo")
   wait(300ms)
   expect color_of(tab, played(0), "C4").b > 180 and color_of(tab, played(0), "B4").b < 120
+}
+
+test "the preview marks just the terraces that the move then floods" {
+  tab = open_game()
+  visit(tab, 1)
+  make_moves(tab, 1, "E6-E7")
+  before = played(1, moves: "E6-E7")
+  after = played(1, moves: "E6-E7 E7-D7")
+  samples = "B3 D3 E3 B4 C4 E4 G4"
+  expect blue_among(tab, before, samples) == "C4"
+  click(tab, before, "E7")
+  hover(tab, before, "D7")
+  expect blue_among(tab, after, samples) == "D3 B4 C4 E4"
+  click(tab, before, "D7")
+  wait(4s)
+  expect blue_among(tab, after, samples) == "D3 B4 C4 E4"
 }

@@ -2,9 +2,11 @@
 import ./craters { craters }
 import ./grid { Square }
 import ./playback { Playback }
+import ./progress
 import ./session { Session }
 
-pub var session = Session(craters[0])
+pub var number = progress.last_visited()
+pub var session = Session(craters[@number])
 pub live game = @session.game
 
 // The square that the player is pointing at.
@@ -27,6 +29,14 @@ task play_back {
 
 pub fn prefers_stillness() -> Bool { Window.matches_media("(prefers-reduced-motion: reduce)") }
 
+pub fn visit(crater: Int) {
+  @number = crater
+  @session = Session(craters[crater])
+  @cursor = none
+  @playback = none
+  progress.record_visit(craters[crater])
+}
+
 pub fn point_at(square: Square?) {
   @cursor = square
   @session.aim(square)
@@ -43,6 +53,7 @@ pub fn drop() {
   if @session.preview is none { return }
   before = @session.game
   @session.drop()
+  if @game.outcome() == :won { progress.record_win(@game.crater.name, @game.moves.size) }
   if not prefers_stillness() { @playback = Playback { before, after: @session.game } }
 }
 

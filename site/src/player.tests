@@ -1,10 +1,12 @@
 // What a person does with the page, for the page tests.
 import test_tabs { BrowserTab, TestColor, css, open_blank_tab, role, wait }
 import ./camera { Angle, Camera, Point, in_blocks, middle }
+import ./craters { craters }
+import ./helpers { played }
 import ./game { Game }
 import ./grid { named }
 
-pub const map = css("canvas")
+pub const map = css(".stage canvas")
 
 pub fn open_game() -> BrowserTab {
   tab = open_blank_tab()
@@ -55,3 +57,19 @@ pub fn blue_among(tab: BrowserTab, game: Game, names: Str) -> Text {
 }
 
 pub fn status(tab: BrowserTab) -> Text { tab.texts(css(".controls p")).join("") }
+
+pub fn visit(tab: BrowserTab, crater: Int) {
+  tab.click("Craters")
+  tab.click(css(".islands strong", text: craters[crater].name))
+}
+
+// Clicks through some moves, such as "C4-D4 D4-D3", from the start of a crater.
+pub fn make_moves(tab: BrowserTab, crater: Int, moves: Str) {
+  var made = ""
+  for move in moves.words() {
+    for name in move.split('-') { click(tab, played(crater, moves: made), name) }
+    made.add(" {move}")
+  }
+
+  wait(4s)
+}

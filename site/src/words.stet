@@ -60,3 +60,15 @@ fn fixture(game: Game, square: Square) -> Text {
 
   if game.boats.find(square) is some(boat) { Boat.all[boat].label } else { "solid rock" }
 }
+
+// How a game that's over went.
+pub fn epilogue(game: Game) -> Text {
+  moves = game.moves.size.with_noun("move", "moves")
+  par = game.crater.par()
+  match game.outcome() {
+    :won if game.moves.size <= par => "★ Solved in {moves}, which makes par."
+    :won => "Solved in {moves}. It can be done in {par}."
+    :flooded => "The water reached the village."
+    :out_of_rain | :playing => "The rain ran out before every boat was home."
+  }
+}

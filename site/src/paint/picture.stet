@@ -14,6 +14,12 @@ import ./terraces { paint_column, paint_height, paint_lifted_block }
 import ./weather { paint_rain, paint_sea }
 
 pub fn paint(brush: Brush, scene: Scene) {
+  paint_island(brush, scene)
+  paint_rain(brush, scene)
+  paint_labels(brush, scene)
+}
+
+pub fn paint_island(brush: Brush, scene: Scene) {
   brush.pen.line_join = :round
   brush.pen.line_cap = :round
   brush.set_font(max(brush.camera.scale * 0.18, 9.0))
@@ -32,8 +38,6 @@ pub fn paint(brush: Brush, scene: Scene) {
   }
 
   if scene.lifted is some(block) { paint_lifted_block(brush, block, scene.top(block.square())) }
-  paint_rain(brush, scene)
-  paint_labels(brush, scene)
 }
 
 fn paint_ground(brush: Brush, scene: Scene, square: Square) {

@@ -1,0 +1,27 @@
+.ending {
+  position: absolute;
+  inset: 0 0 auto;
+  display: flex;
+  align-items: center;
+  gap: 1.25rem;
+  width: fit-content;
+  margin-inline: auto;
+  padding: 0.8rem 1.1rem;
+  border: 1px solid var(--bad);
+  border-radius: 14px;
+  background: rgb(20 27 43 / 0.93);
+  box-shadow: 0 0.75rem 2rem rgb(0 0 0 / 0.35);
+}
+
+.won { border-color: var(--gold) }
+h2 { font-size: 1.45rem; font-weight: 500 }
+p { color: var(--quiet) }
+button { flex: none }
+
+@media (prefers-reduced-motion: no-preference) {
+  .ending { animation: arrive 0.35s ease-out }
+}
+
+@keyframes arrive {
+  from { opacity: 0; translate: 0 -1rem }
+}
