@@ -65,6 +65,8 @@ main {
   .grabbing { cursor: grabbing }
 }
 
+.view-buttons { position: absolute; top: 0; left: 0; display: grid; border-radius: 10px; background: var(--panel) }
+
 .good { color: var(--good) }
 .bad { color: var(--bad) }
 

@@ -2,16 +2,17 @@
 import icons { Icon }
 import ./atlas { Atlas }
 import ./board { Board }
-import ./controls { Controls }
+import ./controls { Controls, ViewButtons }
 import ./craters { craters }
 import ./ending { Ending }
+import ./keys
 import ./panel { Panel }
 import ./play
 
 var shows_atlas = false
 
 view Page() {
-  <div class="app dark">
+  <div class="app dark" on.keydown={keys.press(event)}>
     <header class="top">
       <h1>"Lakes in the Crater"</h1>
       <button class="ghost" aria-label="Craters" on.click={@shows_atlas = true}>
@@ -26,6 +27,7 @@ view Page() {
       </section>
       <section class="stage">
         <Board/>
+        <ViewButtons/>
         <Controls/>
         if play.game.outcome() != :playing and play.playback is none {
           <Ending on.choose_crater={@shows_atlas = true}/>

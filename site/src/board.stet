@@ -1,11 +1,13 @@
 // The canvas that shows the crater.
 import browser
-import ./camera { Angle, Camera, Point }
+import ./camera { Camera, Point }
 import ./paint/brush { Brush }
 import ./paint/picture { paint }
 import ./play
 import ./grid { Square }
+import ./keys
 import ./pointer
+import ./viewpoint
 import ./scene { choosing }
 
 live shown = if play.playback is some(playback) {
@@ -16,8 +18,12 @@ live shown = if play.playback is some(playback) {
 
 pub view Board() {
   <canvas
-    role="img"
-    aria-label="The crater"
+    id="map"
+    role="application"
+    tabindex="0"
+    aria-label="The crater. The arrow keys choose a square, and Enter lifts or drops a block."
+    on.keydown.enter.prevent={if not event.repeat { keys.confirm() }}
+    on.keydown.space.prevent={if not event.repeat { keys.confirm() }}
     on.mount={await keep_painting(element)}
     on.pointerdown={if event.button == 0 { pointer.down(event.id, square_under(event)) }}
     on.pointermove={pointer.move(event.id, square_under(event))}
@@ -35,7 +41,7 @@ fn square_under(event: PointerEvent) -> Square? {
 
 // The camera frames the crater as it began, so that a move doesn't shift the picture.
 fn camera_for(width: F64, height: F64) -> Camera {
-  Camera(play.game.crater.land, Angle {}, width, height)
+  Camera(play.game.crater.land, viewpoint.angle, width, height)
 }
 
 fn keep_painting(canvas: HTMLCanvasElement) {

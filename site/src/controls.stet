@@ -1,6 +1,7 @@
 // The strip under the map, which says what's happening and has the buttons for a move.
 import icons { Icon }
 import ./play
+import ./viewpoint
 import ./words { advice }
 
 pub view Controls() {
@@ -17,24 +18,35 @@ pub view Controls() {
       <button class="ghost" disabled={not play.session.can_undo()} on.click={play.undo()}>
         <Icon name={icons.undo_2}/>"Undo"
       </button>
-      <button
-        class="ghost icon"
-        aria-label="Redo"
-        title="Redo"
-        disabled={not play.session.can_redo()}
-        on.click={play.redo()}
-      >
+      <IconButton label="Redo" disabled={not play.session.can_redo()} on.click={play.redo()}>
         <Icon name={icons.redo_2}/>
-      </button>
-      <button
-        class="ghost icon"
-        aria-label="Start over"
-        title="Start over"
+      </IconButton>
+      <IconButton
+        label="Start over"
         disabled={not play.session.can_undo()}
         on.click={play.start_over()}
       >
         <Icon name={icons.skip_back}/>
-      </button>
+      </IconButton>
     </div>
   </div>
+}
+
+pub view ViewButtons() {
+  <div class="view-buttons">
+    <IconButton label="Turn the map" on.click={viewpoint.turn()}>
+      <Icon name={icons.rotate_cw}/>
+    </IconButton>
+    <IconButton
+      label="Look from above"
+      aria-pressed={viewpoint.is_flat}
+      on.click={viewpoint.toggle_flat()}
+    >
+      <Icon name={icons.map}/>
+    </IconButton>
+  </div>
+}
+
+pub view IconButton(label: Str, children: view(), ...button) {
+  <button class="ghost icon" aria-label={label} title={label} ...>children()</button>
 }

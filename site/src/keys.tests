@@ -1,0 +1,42 @@
+import test_tabs { BrowserTab, css, wait }
+import ./camera { Angle }
+import ./helpers { played }
+import ./player { map, open_game, place, status, visit }
+
+with test_tabs
+
+fn press_all(tab: BrowserTab, keys: Str) {
+  for key in keys.words() { tab.press(key) }
+}
+
+test "a crater can be won by keyboard, without waiting for the rain to stop" {
+  tab = open_game()
+  visit(tab, 2)
+  press_all(tab, "a enter down enter down space up")
+  expect tab.texts(css(".reading")) == ["2.37 m", "2.00 m"]
+  expect tab.texts(css(".wanted")) == ["mark 2.40", "mark 2.00"]
+  tab.press("space")
+  expect status(tab) == "Every boat is home."
+}
+
+test "Escape and Undo each take away the preview" {
+  tab = open_game()
+  visit(tab, 1)
+  press_all(tab, "a enter down enter enter left")
+  expect tab.texts(css(".reading")) == ["2.32 m"]
+  tab.press(each("escape", "z"))
+  tab.press("enter")
+  expect tab.texts(css(".reading")) == ["dry"]
+}
+
+test "the arrows and the pointer follow the map when it's turned and flattened" {
+  tab = open_game()
+  tab.click("Turn the map")
+  tab.click("Look from above")
+  wait(2s)
+  press_all(tab, "a up")
+  expect status(tab) == "B4: solid rock, 4 m up."
+  point = place(tab, played(0), "E6", angle: Angle { turns: 1.0, tilt: 0.0 })
+  tab.point_at(map, point.x, point.y)
+  expect status(tab) == "E6: Poppy’s jetty, 1 m up, under 3 cm of water."
+}

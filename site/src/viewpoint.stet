@@ -1,0 +1,41 @@
+// Which way the player is looking at the crater.
+import ./camera { Angle, mix }
+import ./grid { Direction }
+import ./play
+
+var turns = 0
+pub var is_flat = false
+
+// This follows the two above, and takes a moment to get there.
+pub var angle = Angle {}
+
+pub fn turn() {
+  @turns += 1
+  glide()
+}
+
+pub fn toggle_flat() {
+  @is_flat = not @is_flat
+  glide()
+}
+
+// The direction on the map for one on the screen, where north is up.
+pub fn on_map(on_screen: Direction) -> Direction {
+  Direction.all[(Int(on_screen) - @turns).floor_mod(4)]
+}
+
+action glide() {
+  restart if running
+
+  from = @angle
+  to = Angle { turns: F64(@turns), tilt: if @is_flat { 0.0 } else { 1.0 } }
+  start = await Window.next_frame()
+  while not play.prefers_stillness() {
+    part = (await Window.next_frame() - start) / 500.0
+    if part >= 1.0 { break }
+    eased = part * (2.0 - part)
+    @angle = Angle { turns: mix(from.turns, to.turns, eased), tilt: mix(from.tilt, to.tilt, eased) }
+  }
+
+  @angle = to
+}
