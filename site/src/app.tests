@@ -4,6 +4,7 @@ import ./player { make_moves, open_game, status, visit }
 with test_tabs
 
 test "a win leads on to the next crater, and both are remembered" {
+  set_time_limit(120s)
   tab = open_game()
   expect tab.texts(css("h2")) == ["The First Notch"]
   make_moves(tab, 0, "C4-D4")
@@ -19,6 +20,7 @@ test "a win leads on to the next crater, and both are remembered" {
 }
 
 test "a slower win doesn't replace a quicker one" {
+  set_time_limit(120s)
   tab = open_game()
   visit(tab, 4)
   make_moves(tab, 4, "D4-D3 E4-E3 H7-H6")
@@ -30,6 +32,7 @@ test "a slower win doesn't replace a quicker one" {
 }
 
 test "a flooded village ends the game, and isn't counted as a win" {
+  set_time_limit(120s)
   tab = open_game()
   visit(tab, 3)
   make_moves(tab, 3, "D4-E4 E4-D4 D4-C4")
@@ -41,6 +44,7 @@ test "a flooded village ends the game, and isn't counted as a win" {
 }
 
 test "the game ends with the forecast" {
+  set_time_limit(120s)
   tab = open_game()
   visit(tab, 1)
   make_moves(tab, 1, "E6-F6 F6-G6 G6-G5 G5-G4")

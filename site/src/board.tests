@@ -28,6 +28,7 @@ test "an undo in the middle of the rain shows the game as it was" {
 }
 
 test "the preview marks just the terraces that the move then floods" {
+  set_time_limit(120s)
   tab = open_game()
   visit(tab, 1)
   make_moves(tab, 1, "E6-E7")

@@ -9,11 +9,18 @@ pub view Controls() {
 
   <div class="controls">
     <p role="status" class.good={@coming == :won} class.bad={@coming == :flooded}>
-      {advice(play.session, play.cursor)}
+      if play.moves_astray is some(moves) {
+        "The hints follow another way. Undo {moves.with_noun("move", "moves")} to pick it up."
+      } else {
+        {advice(play.session, play.cursor)}
+      }
     </p>
     <div class="row">
       <button class="primary" disabled={@coming is none} on.click={play.drop()}>
         "Let it rain"
+      </button>
+      <button class="ghost" disabled={play.game.outcome() != :playing} on.click={play.show_hint()}>
+        <Icon name={icons.lightbulb}/>"Hint"
       </button>
       <button class="ghost" disabled={not play.session.can_undo()} on.click={play.undo()}>
         <Icon name={icons.undo_2}/>"Undo"

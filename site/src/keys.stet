@@ -4,11 +4,21 @@ import ./grid { Direction, Square, step }
 import ./play
 import ./viewpoint
 
-pub type Key = arrow(Direction) | next_ash | put_back | undo | redo | start_over | turn | flatten
+pub type Key =
+  | arrow(Direction)
+  | next_ash
+  | put_back
+  | hint
+  | undo
+  | redo
+  | start_over
+  | turn
+  | flatten
 
 pub const commands: List<Command<Key>> = [
   Command { id: Key.next_ash, label: "Go to the next ash", keys: "a" },
   Command { id: Key.put_back, label: "Put the block back", keys: "escape" },
+  Command { id: Key.hint, label: "Hint", keys: "h" },
   Command { id: Key.undo, label: "Undo", keys: "z" },
   Command { id: Key.redo, label: "Redo", keys: "y" },
   Command { id: Key.start_over, label: "Start over", keys: "r" },
@@ -31,6 +41,7 @@ pub fn press(event: KeyEvent) {
     :arrow(direction) => go(viewpoint.on_map(direction))
     :next_ash => play.point_at(next_ash())
     :put_back => play.put_back()
+    :hint => play.show_hint()
     :undo => play.undo()
     :redo => play.redo()
     :start_over => play.start_over()
@@ -39,7 +50,7 @@ pub fn press(event: KeyEvent) {
   }
 
   // Enter should now act on the map, and not on the last button that was clicked.
-  if key is :arrow(_) | :next_ash { Window.focus("map") }
+  if key is :arrow(_) | :next_ash | :hint { Window.focus("map") }
 }
 
 // Enter and Space lift a block, drop it, or put it back if it isn't aimed anywhere.

@@ -1,6 +1,7 @@
 // The game that's being played, and what the player can do to it.
 import ./craters { craters }
 import ./grid { Square }
+import ./hints { hint }
 import ./playback { Playback }
 import ./progress
 import ./session { Session }
@@ -11,6 +12,9 @@ pub live game = @session.game
 
 // The square that the player is pointing at.
 pub var cursor: Square? = none
+
+// How many moves a hint has asked the player to undo. It shows until they do anything else.
+pub var moves_astray: Int? = none
 
 // A move is made at once. This only shows it, and anything that the player does next cuts it short.
 pub var playback: Playback? = none
@@ -33,18 +37,19 @@ pub fn visit(crater: Int) {
   @number = crater
   @session = Session(craters[crater])
   @cursor = none
-  @playback = none
+  move_on()
   progress.record_visit(craters[crater])
 }
 
 pub fn point_at(square: Square?) {
+  if square != @cursor { @moves_astray = none }
   @cursor = square
   @session.aim(square)
 }
 
 pub fn lift() {
   if @cursor is some(square) { @session.lift(square) } else { put_back() }
-  @playback = none
+  move_on()
 }
 
 pub fn put_back() { @session.put_back() }
@@ -57,14 +62,34 @@ pub fn drop() {
   if not prefers_stillness() { @playback = Playback { before, after: @session.game } }
 }
 
+pub fn show_hint() {
+  if @game.outcome() != :playing { return }
+  move_on()
+  match hint(@game) {
+    :make(move) => {
+      @session.lift(move.from)
+      point_at(move.to)
+    }
+    :undo(moves) => {
+      put_back()
+      @moves_astray = moves
+    }
+  }
+}
+
+fn move_on() {
+  @playback = none
+  @moves_astray = none
+}
+
 pub fn undo() {
   @session.undo()
-  @playback = none
+  move_on()
 }
 
 pub fn redo() {
   @session.redo()
-  @playback = none
+  move_on()
 }
 
 // Starting over undoes every move, so that Redo can still bring them back.

@@ -1,0 +1,36 @@
+import test_tabs { css, wait }
+import ./crater { written_move }
+import ./craters { craters }
+import ./helpers { played }
+import ./player { make_moves, open_game, status, visit }
+
+expect hint(played(1, moves: "E6-E7")) == :make(written_move("E7-D7"))
+expect hint(played(1, moves: "E6-D6")) == :make(written_move("D6-D7"))
+expect hint(played(9, moves: "G8-G9 G3-G2 G2-G1")) == :undo(2)
+
+test "the hints lead through every crater" with test_tabs {
+  set_time_limit(120s)
+  tab = open_game()
+  tab.set_reduced_motion(true)
+  for number, crater in craters {
+    if number > 0 { tab.click("Next crater") }
+    for _ in 0..crater.par() {
+      tab.click("Hint")
+      tab.click("Let it rain")
+    }
+
+    expect tab.texts(css(".report")).all(report => report == "Home")
+  }
+
+  expect tab.is_visible("Every crater is solved")
+}
+
+test "a hint that's off the known way says how far to go back, until that's done" with test_tabs {
+  tab = open_game()
+  visit(tab, 1)
+  make_moves(tab, 1, "E6-F6")
+  tab.click("Hint")
+  expect status(tab) == "The hints follow another way. Undo 1 move to pick it up."
+  tab.click("Undo")
+  expect status(tab) == "Lift one of the pale blocks of ash."
+}
