@@ -1,15 +1,18 @@
 // Lakes in the Crater: move a block of ash before each rainfall, and float every boat to its jetty.
 import icons { Icon }
+import widgets/tooltips
 import ./atlas { Atlas }
 import ./board { Board }
-import ./controls { Controls, ViewButtons }
+import ./controls { Controls, IconButton, ViewButtons }
 import ./craters { craters }
 import ./ending { Ending }
+import ./help { Help }
 import ./keys
 import ./panel { Panel }
 import ./play
 
 var shows_atlas = false
+var shows_help = false
 
 view Page() {
   <div class="app dark" on.keydown={keys.press(event)}>
@@ -18,6 +21,9 @@ view Page() {
       <button class="ghost" aria-label="Craters" on.click={@shows_atlas = true}>
         <Icon name={icons.mountain}/><span class="wide-only">"Craters"</span>
       </button>
+      <IconButton label="How to play" on.click={@shows_help = true}>
+        <Icon name={icons.circle_question_mark}/>
+      </IconButton>
     </header>
     <main>
       <section class="intro">
@@ -36,5 +42,7 @@ view Page() {
       <Panel/>
     </main>
     if @shows_atlas { <Atlas on.close={@shows_atlas = false}/> }
+    if @shows_help { <Help on.close={@shows_help = false}/> }
+    <tooltips.Tooltips/>
   </div>
 }

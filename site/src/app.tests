@@ -60,3 +60,20 @@ test "progress that can't be read leaves a fresh game" {
   tab.reload()
   expect tab.texts(css("h2")) == ["The First Notch"]
 }
+
+test "keys don't reach the game while the help is open" {
+  tab = open_game()
+  tab.click("How to play")
+  expect tab.is_visible("The aim")
+  tab.press("h")
+  tab.press("escape")
+  expect not tab.is_visible("The aim") and status(tab) == "Lift one of the pale blocks of ash."
+}
+
+test "the page fits a phone" {
+  tab = open_game()
+  tab.resize(360, 700)
+  visit(tab, 9)
+  tab.click("Hint")
+  expect not tab.overflows_horizontally(css("html"))
+}

@@ -55,5 +55,5 @@ pub view ViewButtons() {
 }
 
 pub view IconButton(label: Str, children: view(), ...button) {
-  <button class="ghost icon" aria-label={label} title={label} ...>children()</button>
+  <button class="ghost icon" aria-label={label} data-tip={label} ...>children()</button>
 }

@@ -1,0 +1,47 @@
+// The dialog that explains the rules.
+import widgets/dialog
+import widgets/shortcuts
+import ./boats { draft, leeway }
+import ./keys
+import ./land { max_height }
+
+pub view Help(on.close) {
+  <dialog.Dialog class="help" aria-label="How to play" on.close={on.close()}>
+    <header class="row">
+      <h2>"How to play"</h2>
+      <button class="end" on.click={on.close()}>"Close"</button>
+    </header>
+    <div class="columns">
+      <div>
+        <h3>"The aim"</h3>
+        <p>
+          "Have every boat afloat at its jetty, with each of their lakes within {leeway} cm of its "
+          "mark, before the rains run out. No lake may cover the village."
+        </p>
+        <h3>"A turn"</h3>
+        <p>
+          "Lift a pale block of ash, even from under water, and drop it on the next square. Then it "
+          "rains. Ash can’t go on a house, a boat or a jetty, or higher than {max_height} m. The "
+          "number on a square is its height."
+        </p>
+        <h3>"The water"</h3>
+        <p>
+          "Rain runs down the steepest way. A lake fills to its lowest outlet, and the rest spills "
+          "over. Nothing passes between corners. A barrel is one centimeter on one square."
+        </p>
+        <h3>"The boats"</h3>
+        <p>"After a rain, a boat sails to its jetty if it has {draft} cm of water all the way."</p>
+      </div>
+      <div>
+        <h3>"The preview"</h3>
+        <p>
+          "Hold a block over a square, or tap the square once, to see exactly what will happen. "
+          "White stripes will flood, and gold stripes will dry out."
+        </p>
+        <h3>"Keys"</h3>
+        <p>"The arrows choose a square, and Enter lifts or drops."</p>
+        <shortcuts.Sheet commands={keys.commands}/>
+      </div>
+    </div>
+  </dialog.Dialog>
+}
