@@ -15,7 +15,7 @@
   --bad: #ff9585;
 }
 
-body { margin: 0; background: var(--night) }
+html, body { margin: 0; background: var(--night) }
 dialog { background: var(--night) }
 dialog h2 { font-size: 1.6rem; font-weight: 500 }
 h1, h2, h3, p { margin: 0 }
@@ -56,16 +56,18 @@ main {
 
 .stage {
   grid-area: stage;
+  gap: 0.3rem;
   position: relative;
   display: grid;
   grid-template: minmax(0, 1fr) auto / minmax(0, 1fr);
 
   canvas { width: 100%; height: 100%; touch-action: none; user-select: none }
+  canvas:focus-visible { outline: 1px solid var(--quiet); outline-offset: -1px; border-radius: 14px }
   .grab { cursor: grab }
   .grabbing { cursor: grabbing }
 }
 
-.view-buttons { position: absolute; top: 0; left: 0; display: grid; border-radius: 10px; background: var(--panel) }
+.view-buttons { position: absolute; top: 0.4rem; left: 0.4rem; display: grid; border-radius: 10px; background: var(--panel) }
 
 .good { color: var(--good) }
 .bad { color: var(--bad) }
@@ -95,7 +97,7 @@ main {
   .top h1 { font-size: 1.1rem }
   main { grid-template: "intro" auto "stage" auto "panel" 1fr / minmax(0, 1fr); padding-inline: 0.75rem }
   .intro h2 { font-size: 1.5rem }
-  .stage canvas { height: min(100vw, 75dvh) }
+  .stage canvas { width: calc(100% + 1.5rem); max-width: none; height: min(100vw, 75dvh); margin-inline: -0.75rem }
   .controls { flex-direction: column; height: 6.5rem; padding-inline: 0.5rem; text-align: center }
   .controls p { align-content: center }
 }

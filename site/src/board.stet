@@ -30,7 +30,7 @@ pub view Board() {
     on.pointerup={pointer.up(event.id, square_under(event))}
     on.pointercancel={pointer.cancel(event.id)}
     on.pointerleave={if not event.touch and not event.pen { pointer.move(event.id, none) }}
-    class.grab={play.cursor is some(square) and not play.game.drops_from(square).is_empty()}
+    class.grab={play.cursor is some(square) and play.game.can_lift(square)}
     class.grabbing={play.session.held is not none}
   ></canvas>
 }

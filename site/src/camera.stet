@@ -62,7 +62,10 @@ const skew = 0.36
 const margin = 4.0
 
 // At sea level, each square has this many squares of beach and surf around it, from side to side.
-const beach = 2.6
+// On a phone, that may run off the edges.
+fn beach(width: F64) -> F64 {
+  if width < 500.0 { 1.3 } else { 2.6 }
+}
 
 // A flag or a lifted block needs this many blocks of room above the ground.
 const headroom = 1.5
@@ -83,7 +86,7 @@ pub fn Camera.new(land: Land, angle: Angle, width: F64, height: F64) -> Camera {
   points = squares
     .filter(square => land.is_inside(square))
     .flat_map(
-      square => middle(square, 0.0).tile(size: beach)
+      square => middle(square, 0.0).tile(size: beach(width))
         + middle(square, F64(land.height(square)) + headroom).tile()
     )
     .map(spot => unscaled.project(spot))

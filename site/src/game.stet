@@ -88,6 +88,10 @@ pub fn Game.drops_from(self, from: Square) -> List<Square> {
   neighbors(from).filter(to => @allows(Move { from, to }))
 }
 
+pub fn Game.can_lift(self, square: Square) -> Bool {
+  @land.ash[square] > 0 and not @drops_from(square).is_empty()
+}
+
 pub fn Game.allowed_moves(self) -> List<Move> {
   squares.flat_map(from => @drops_from(from).map(to => Move { from, to }))
 }

@@ -50,17 +50,15 @@ view Forecast() {
 
 view Gauge(boat: Int) {
   voyage = @shown.crater.voyages.get(boat) else return
+  excess = (shore(@shown, boat) else 0) - voyage.mark
 
   <li class="boat-{Boat.all[boat].name}">
     <strong><Icon name={icons.sailboat}/>{Boat.all[boat].label}</strong>
     <span class="reading">{shore_reading(@shown, boat)}</span>
-    // The gauge is a meter long with the mark in its middle, so a centimeter is one percent.
+    // The gauge reaches a meter each way from the mark, so a centimeter is half a percent.
     <div class="gauge" aria-hidden="true">
-      <div
-        class="level"
-        style.width="{((shore(@shown, boat) else 0) - voyage.mark + 50).clamp(0, 100)}%"
-      ></div>
-      <div class="mark" style.width="{2 * leeway}%"></div>
+      <div class="level" style.width="{50.0 + F64(excess.clamp(-100, 100)) / 2.0}%"></div>
+      <div class="mark" style.width="{leeway}%"></div>
     </div>
     <small class="report" class.good={@shown.is_home(boat)}>{boat_report(@shown, boat)}</small>
     <small class="wanted">"mark {meters(voyage.mark)}"</small>

@@ -23,8 +23,10 @@ test "the panel previews the very figures that the move then leaves" {
   click(tab, played(0), "D4")
   expect figures(tab) == after and tab.is_visible("The shores now")
 
+  expect tab.attribute(css(".level"), "style") == "width: 50%;"
+
   tab.click("Undo")
-  expect figures(tab) == before
+  expect figures(tab) == before and tab.attribute(css(".level"), "style") == "width: 1.5%;"
   tab.click("Redo")
   expect figures(tab) == after
 }

@@ -26,9 +26,8 @@ pub fn Session.new(crater: Crater) -> Session {
 pub fn Session.lift(edit self, square: Square) {
   claim @game == old @game
 
-  can_move = not @game.drops_from(square).is_empty()
   @preview = none
-  @held = if can_move { square } else { none }
+  @held = if @game.can_lift(square) { square } else { none }
 }
 
 pub fn Session.put_back(edit self) {

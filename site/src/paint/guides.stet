@@ -18,6 +18,10 @@ pub fn paint_guides(brush: Brush, scene: Scene, square: Square) {
     brush.outline(top.tile(size: 0.82), gold, 0.035)
   }
 
+  if scene.is_settled and scene.lifted is none and scene.game.can_lift(square) {
+    brush.outline(top.tile(size: 0.93), gold.faded(0.7 + 0.3 * (brush.time * 2.5).sin()), 0.05)
+  }
+
   if scene.cursor == square { brush.outline(top.tile(size: 0.95), white.faded(0.85), 0.03) }
 }
 

@@ -2,6 +2,7 @@
 import browser
 import ../camera { Spot }
 import ../grid { Direction }
+import ../signs { signpost_top }
 import ./brush { Brush, Color, night, rgb, white }
 
 const plaster = rgb(0xfff3d6)
@@ -60,10 +61,6 @@ pub fn paint_jetty(brush: Brush, surface: Spot, mark: F64, color: Color) {
 
   top = signpost_top(surface, mark)
   brush.line([top.at_height(max(deck.z, surface.z)), top], color, 0.035)
-}
-
-pub fn signpost_top(surface: Spot, mark: F64) -> Spot {
-  surface.plus(0.33, -0.4, 0.0).at_height(max(mark, surface.z) + 1.0)
 }
 
 // A boat always shows its side. It bobs if it's afloat, and lies over if it's aground.

@@ -1,0 +1,73 @@
+// The signs on the map, which give each jetty's mark and each lake's level, and where they go.
+import ./camera { Camera, Point, Spot, in_blocks }
+import ./fleet { Boat }
+import ./grid { Square, column, neighbors, row, squares }
+import ./scene { Scene }
+import ./words { meters }
+
+// `boat` is the one whose mark this is. Sizes are in pixels.
+pub data Sign { text: Text, center: Point, font_size: F64, boat: Boat? = none }
+
+pub fn Sign.width(self) -> F64 { @font_size * (0.62 * F64(@text.char_count()) + 0.8) }
+
+pub fn Sign.height(self) -> F64 { @font_size * 1.5 }
+
+fn Sign.overlaps(self, other: Sign) -> Bool {
+  (@center.x - other.center.x).abs() < (@width() + other.width()) / 2.0
+    and (@center.y - other.center.y).abs() < @height()
+}
+
+pub fn signs(scene: Scene, camera: Camera) -> List<Sign> {
+  font_size = (camera.scale * 0.21).clamp(9.0, 14.0).round()
+  var placed = List<Sign>()
+  for boat, voyage in scene.game.crater.voyages {
+    center = camera.project(signpost_top(scene.top(voyage.jetty), in_blocks(voyage.mark)))
+    var flag = Sign { text: meters(voyage.mark), center, font_size, boat: Boat.all[boat] }
+    flag.center.x += flag.width() / 2.0 - 2.0
+    place(edit placed, flag)
+  }
+
+  if not scene.is_settled { return placed }
+  for lake in (scene.coming else scene.game).water.lakes() {
+    square = clearest(scene, lake)
+    text = level_text(scene, square, has_room: camera.scale > 45.0 and lake.size > 2)
+    place(edit placed, Sign { text, center: camera.project(scene.top(square)), font_size })
+  }
+
+  placed
+}
+
+pub fn signpost_top(surface: Spot, mark: F64) -> Spot {
+  surface.plus(0.33, -0.4, 0.0).at_height(max(mark, surface.z) + 1.3)
+}
+
+fn place(edit placed: List<Sign>, take sign: Sign) {
+  while placed.any(other => other.overlaps(sign)) { sign.center.y += 2.0 }
+  placed.push(sign)
+}
+
+// In a preview, a sign also gives the level that's there now.
+fn level_text(scene: Scene, square: Square, has_room: Bool = true) -> Text {
+  now = scene.game.water
+  level = (scene.coming else scene.game).water.surface[square]
+  is_changing = now.is_wet(square) and now.surface[square] != level
+  if has_room and is_changing {
+    "{meters(now.surface[square])} → {meters(level)}"
+  } else {
+    meters(level)
+  }
+}
+
+// A square of the lake that's clear of any boat, jetty or ash, and as near its middle as can be.
+fn clearest(scene: Scene, lake: [Square]) -> Square {
+  busy = squares.filter(square => scene.game.is_occupied(square) or scene.land.ash[square] > 0)
+    + scene.drops
+  best = lake.max_by(square => {
+    room = busy.map(other => distance(square, other)).min() else 2
+    (min(room, 2), neighbors(square).count(next => lake.has(next)))
+  })
+
+  best else panic("a lake has no squares")
+}
+
+fn distance(a: Square, b: Square) -> Int { (column(a) - column(b)).abs() + (row(a) - row(b)).abs() }
