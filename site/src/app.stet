@@ -10,6 +10,7 @@ import ./help { Help }
 import ./keys
 import ./panel { Panel }
 import ./play
+import ./sound
 
 var shows_atlas = false
 var shows_help = false
@@ -21,6 +22,12 @@ view Page() {
       <button class="ghost" aria-label="Craters" on.click={@shows_atlas = true}>
         <Icon name={icons.mountain}/><span class="wide-only">"Craters"</span>
       </button>
+      <IconButton
+        label={if sound.is_on { "Turn the sound off" } else { "Turn the sound on" }}
+        on.click={sound.toggle()}
+      >
+        <Icon name={if sound.is_on { icons.volume_2 } else { icons.volume_x }}/>
+      </IconButton>
       <IconButton label="How to play" on.click={@shows_help = true}>
         <Icon name={icons.circle_question_mark}/>
       </IconButton>

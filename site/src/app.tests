@@ -77,3 +77,15 @@ test "the page fits a phone" {
   tab.click("Hint")
   expect not tab.overflows_horizontally(css("html"))
 }
+
+test "the sound stays off once it's turned off" {
+  tab = open_game()
+  tab.click("Turn the sound off")
+  tab.reload()
+  expect tab.is_visible("Turn the sound on")
+}
+
+test "pressing things at random breaks nothing" {
+  set_time_limit(120s)
+  open_game().run_random_steps(80)
+}

@@ -5,6 +5,7 @@ import ./hints { hint }
 import ./playback { Playback }
 import ./progress
 import ./session { Session }
+import ./sound
 
 pub var number = progress.last_visited()
 pub var session = Session(craters[@number])
@@ -59,6 +60,7 @@ pub fn drop() {
   before = @session.game
   @session.drop()
   if @game.outcome() == :won { progress.record_win(@game.crater.name, @game.moves.size) }
+  sound.play_move(@game.outcome())
   if not prefers_stillness() { @playback = Playback { before, after: @session.game } }
 }
 
