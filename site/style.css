@@ -100,4 +100,6 @@ main {
   .stage canvas { width: calc(100% + 1.5rem); max-width: none; height: min(100vw, 75dvh); margin-inline: -0.75rem }
   .controls { flex-direction: column; height: 6.5rem; padding-inline: 0.5rem; text-align: center }
   .controls p { align-content: center }
+  .controls .row { --gap: 0 }
+  .controls button:not(.icon) { padding-inline: 0.55rem }
 }

@@ -29,8 +29,8 @@ pub view Atlas(on.close) {
           }
         >
           <canvas
-            width="320"
-            height="260"
+            width="520"
+            height="420"
             aria-hidden="true"
             on.mount={paint_miniature(element, crater)}
           ></canvas>

@@ -16,7 +16,7 @@ pub const craters: List<Crater> = [
 
 const first_notch = Crater(
   "The First Notch",
-  story: "One block of ash holds back the high tarn. Move it aside, and let the water down to the boat.",
+  story: "One block of ash holds back the high tarn. Move it aside to float the boat, and to fill the harbor to the level on the jetty’s flag.",
   chart: """
     .   5   5   5   5   .   .
     5   5   2   2   5   5   .

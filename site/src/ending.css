@@ -18,6 +18,11 @@ h2 { font-size: 1.45rem; font-weight: 500 }
 p { color: var(--quiet) }
 button { flex: none }
 
+/* On a phone, the card covers the crater's story in place of its lakes. */
+@media (width < 52rem) {
+  .ending { inset: auto 0 100%; width: auto; min-height: 7rem; justify-content: space-between; background: var(--night) }
+}
+
 @media (prefers-reduced-motion: no-preference) {
   .ending { animation: arrive 0.35s ease-out }
 }

@@ -16,7 +16,7 @@ pub view Help(on.close) {
         <h3>"The aim"</h3>
         <p>
           "Have every boat afloat at its jetty, with each of their lakes within {leeway} cm of its "
-          "mark, before the rains run out. No lake may cover the village."
+          "flag’s mark, before the rains run out. No lake may cover the village."
         </p>
         <h3>"A turn"</h3>
         <p>
@@ -27,7 +27,8 @@ pub view Help(on.close) {
         <h3>"The water"</h3>
         <p>
           "Rain runs down the steepest way. A lake fills to its lowest outlet, and the rest spills "
-          "over. Nothing passes between corners. A barrel is one centimeter on one square."
+          "over. If two are equally low, the preview shows which it takes. Nothing passes between "
+          "corners. A barrel is one centimeter on one square."
         </p>
         <h3>"The boats"</h3>
         <p>"After a rain, a boat sails to its jetty if it has {draft} cm of water all the way."</p>

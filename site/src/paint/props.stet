@@ -42,7 +42,7 @@ pub fn paint_jetty(brush: Brush, surface: Spot, mark: F64, color: Color) {
   corners =
     [(0.18, -0.46), (0.48, -0.46), (0.48, 0.3), (0.18, 0.3)].map(((x, y)) => deck.plus(x, y, 0.0))
   if deck.z < surface.z {
-    brush.fill(corners.map(corner => corner.at_height(surface.z)), tar.faded(0.3))
+    brush.fill(corners.map(corner => corner.at_height(surface.z)), timber.faded(0.5))
   } else {
     for corner in corners {
       brush.line([corner, corner.at_height(surface.z)], tar, 0.045)

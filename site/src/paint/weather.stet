@@ -15,7 +15,7 @@ pub fn paint_sea(brush: Brush, land: Land) {
       square => land.is_inside(square) and neighbors(square).any(next => not land.is_inside(next))
     )
     .map(square => middle(square, 0.0))
-  for ring, radius in [1.6, 1.32, 1.1] {
+  for ring, radius in [1.38, 1.22, 1.08] {
     brush.dots(
       coast,
       radius + 0.04 * (brush.time * 0.8 + F64(ring)).sin(),
