@@ -4,7 +4,7 @@ import ./crater { Crater, Rain }
 import ./flood { settle }
 import ./grid { Square, area, neighbors, squares }
 import ./land { Land, Move }
-import ./water { Flow, Level, Water, block, in_lakes, is_natural }
+import ./water { Flow, Level, Water, block, gain, in_lakes, is_natural }
 
 pub type Outcome = playing | won | flooded | out_of_rain
 
@@ -104,6 +104,19 @@ pub fn Game.after(self, move: Move) -> Game? {
       and next.moves == @moves + [move]
       and next.fallen
         == @fallen + @crater.forecast[@moves.size] * @land.rock.count(rock => rock > 0)
+  }
+
+  // Each square has what it had, and the rain, and whatever the flows brought or took.
+  claim if result is some(next) {
+    every square: Square {
+      if @land.is_inside(square) {
+        next.water.depth(square) + next.water.spare[square]
+          == @water.depth(square)
+            + @water.spare[square]
+            + @crater.forecast[@moves.size]
+            + next.flows.sum(flow => gain(flow, square))
+      }
+    }
   }
 
   // Water that has left never comes back, and nobody's house is buried.

@@ -62,7 +62,11 @@ pub fn Session.aim(edit self, target: Square?) {
 
 // Makes the move that's being previewed, if there is one.
 pub fn Session.drop(edit self) {
-  claim if old @preview is some(preview) { @game == preview.game } else { @game == old @game }
+  claim if old @preview is some(preview) {
+    @game == preview.game and (old @game).after(preview.move) == @game
+  } else {
+    @game == old @game
+  }
 
   preview = @preview.take() else return
   @held = none
