@@ -35,11 +35,7 @@ pub fn settle(ground: [Level; area], poured: [Size; area]) -> Settled {
     flows: [],
   }
 
-  while flood.highest_running() is some(square) {
-    invariant flood.ground == ground and flood.poured == poured
-
-    flood.run_from(square)
-  }
+  while flood.highest_running() is some(square) { flood.run_from(square) }
 
   Settled {
     water: Water(ground, flood.surface, flood.spare),
@@ -187,12 +183,6 @@ fn Flood.raise(edit self, hollow: [Bool; area], level: Level) {
 
   var surface = @surface, running = @running
   for square in 0..area {
-    invariant surface.sum() + running.sum() == @surface.sum() + @running.sum()
-    invariant every other: Square {
-      surface[other] == (if other < square and hollow[other] { level } else { @surface[other] })
-        and surface[other] + running[other] == @surface[other] + @running[other]
-    }
-
     if not hollow[square] { continue }
     running[square] -= level - surface[square]
     surface[square] = level

@@ -167,9 +167,6 @@ fn shower(land: Land, rain: Rain) -> [Size; area] {
   var poured: [Size; area] = [0; area]
   for square in 0..area {
     invariant poured.sum() == rain * land.rock[..square].count(rock => rock > 0)
-    invariant every other: Square {
-      poured[other] == if other < square and land.is_inside(other) { rain } else { 0 }
-    }
 
     if land.is_inside(square) { poured[square] = rain }
   }
@@ -186,15 +183,7 @@ fn with_lakes(rain: [Size; area], water: Water) -> [Size; area] {
   }
 
   var poured = rain
-  for square in 0..area {
-    invariant poured.sum()
-      == rain.sum()
-        + water.surface[..square].sum()
-        - water.ground[..square].sum()
-        + water.spare[..square].sum()
-
-    poured[square] += water.depth(square) + water.spare[square]
-  }
+  for square in 0..area { poured[square] += water.depth(square) + water.spare[square] }
 
   poured
 }

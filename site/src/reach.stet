@@ -14,26 +14,20 @@ pub fn spread(starts: [Square], is_open: [Bool; area]) -> Reach {
   claim every square in result.squares { is_explored(result.has, square, is_open) }
 
   var reach = Reach { has: [false; area], squares: [], steps: [] }
-  for index, start in starts {
-    invariant is_sound(reach, starts, is_open)
-    invariant every earlier in 0..index { reach.has[starts[earlier]] }
-
-    reach.add(start)
-  }
+  for start in starts { reach.add(start) }
 
   var explored: Size = 0
   while explored < reach.squares.size {
     invariant explored <= reach.squares.size and is_sound(reach, starts, is_open)
-    invariant every start in starts { reach.has[start] }
+
+    // The list is also the queue, and the squares that have left it have no open neighbor unseen.
     invariant every index in 0..explored { is_explored(reach.has, reach.squares[index], is_open) }
 
     square = reach.squares[explored]
     around = neighbors(square)
     for at, next in around {
-      invariant explored < reach.squares.size and reach.squares[explored] == square
       invariant is_sound(reach, starts, is_open)
       invariant every start in starts { reach.has[start] }
-      invariant every index in 0..explored { is_explored(reach.has, reach.squares[index], is_open) }
       invariant every earlier in 0..at {
         if is_open[around[earlier]] { reach.has[around[earlier]] }
       }
