@@ -1,6 +1,8 @@
 import test_tabs { wait }
+import ./grid { named }
+import ./camera { Angle, middle }
 import ./helpers { played }
-import ./player { blue_among, click, color_of, hover, make_moves, open_game, visit }
+import ./player { blue_among, click, color_of, hover, make_moves, map, open_game, visit }
 
 with test_tabs
 
@@ -42,4 +44,21 @@ test "the preview marks just the terraces that the move then floods" {
   click(tab, before, "D7")
   wait(4s)
   expect blue_among(tab, after, samples) == "D3 B4 C4 E4"
+}
+
+test "a preview that would flood the village paints its ground red" {
+  set_time_limit(120s)
+  tab = open_game()
+  visit(tab, 3)
+  make_moves(tab, 3, "D4-E4 E4-D4")
+  game = played(3, moves: "D4-E4 E4-D4")
+  box = tab.bounding_box(map)
+  camera = Camera(game.crater.land, Angle {}, box.width, box.height)
+  yard = camera.project(middle(named("F6"), 3.0).plus(0.25, 0.3, 0.0))
+  expect tab.color_at(map, yard.x, yard.y).r < 120
+  click(tab, game, "D4")
+  hover(tab, game, "C4")
+  wait(300ms)
+  color = tab.color_at(map, yard.x, yard.y)
+  expect color.r > color.g + 50
 }

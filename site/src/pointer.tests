@@ -64,3 +64,13 @@ test "a second finger doesn't drop the block that the first is holding" {
   tab.finger_up()
   expect status(tab) == "Choose a square next to it, and see what the rain will do."
 }
+
+test "a press that slides off its square doesn't drop the block on another" {
+  tab = open_game()
+  click(tab, played(0), "C4")
+  hover(tab, played(0), "D4")
+  tab.pointer_down()
+  hover(tab, played(0), "B4")
+  tab.pointer_up()
+  expect tab.is_disabled("Undo")
+}

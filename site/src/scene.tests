@@ -1,4 +1,5 @@
-import ./grid { name }
+import ./craters { craters }
+import ./grid { name, named }
 import ./helpers { played }
 
 test "the streams run through the notch, and out over the rim" {
@@ -8,3 +9,10 @@ test "the streams run through the notch, and out over the rim" {
 }
 
 test "nothing runs before the first rain" { expect Scene(played(0)).streams.is_empty() }
+
+test "a preview shows the streams that the move then makes" {
+  var session = Session(craters[0])
+  session.lift(named("C4"))
+  session.aim(named("D4"))
+  expect choosing(session, none).streams == Scene(played(0, moves: "C4-D4")).streams
+}
