@@ -2,7 +2,7 @@
 import ./boats { channel, is_afloat, is_on_mark }
 import ./crater { Crater, Rain }
 import ./flood { settle }
-import ./grid { Square, area, neighbors, squares }
+import ./grid { Square, are_adjacent, area, neighbors }
 import ./land { Land, Move }
 import ./water { Flow, Level, Water, block, gain, in_lakes, is_natural }
 
@@ -24,9 +24,22 @@ pub type Game {
   claim every square: Square { @water.ground[square] == @land.height(square) * block }
   claim @boats.size == @crater.voyages.size
   claim every flow in @flows { is_natural(flow, @water.ground, @water.surface) }
+  claim @moves.size <= @crater.forecast.size
+  // However long the game goes on, no rock moves, no ash is made or lost, and nothing is buried.
+  claim @land.rock == @crater.land.rock and @land.ash.sum() == @crater.land.ash.sum()
+  claim every house in @crater.village { @land.ash[house] <= @crater.land.ash[house] }
+  claim every boat, voyage in @crater.voyages {
+    (@boats[boat] == voyage.start or @boats[boat] == voyage.jetty)
+      and @land.ash[@boats[boat]] <= @crater.land.ash[@boats[boat]]
+      and @land.ash[voyage.jetty] <= @crater.land.ash[voyage.jetty]
+  }
 
 // A centimeter of drizzle has already fallen, which leaves a puddle to show each hollow.
 pub fn Game.new(crater: Crater) -> Game {
+  claim result.crater == Frozen.of(crater) and result.land == crater.land
+  claim result.moves.is_empty() and result.lost == 0
+  claim every boat, voyage in crater.voyages { result.boats[boat] == voyage.start }
+
   var poured = shower(crater.land, 1)
   for (square, barrels) in crater.lakes { poured[square] += barrels }
   water = settle(ground_of(crater.land), poured).water
@@ -50,6 +63,9 @@ pub fn Game.outcome(self) -> Outcome {
         and @water.depth(voyage.jetty) >= 20
         and -5 <= @water.surface[voyage.jetty] - voyage.mark <= 5
     })
+
+  claim (result == :playing)
+    == (result != :flooded and result != :won and @moves.size < @crater.forecast.size)
 
   if @crater.village.any(house => @water.is_wet(house)) { return :flooded }
   if @are_all_home() { return :won }
@@ -80,27 +96,57 @@ pub fn Game.is_occupied(self, square: Square) -> Bool {
 }
 
 pub fn Game.allows(self, move: Move) -> Bool {
+  claim result == is_legal(self, move)
+
   @outcome() == :playing and @land.allows(move) and not @is_occupied(move.to)
+}
+
+// The rule for a move. It's spelled out apart from the code, so that a slip there can't change it.
+pub spec fn is_legal(game: Game, move: Move) -> Bool {
+  game.outcome() == :playing
+    and game.land.ash[move.from] >= 1
+    and are_adjacent(move.from, move.to)
+    and game.land.rock[move.to] >= 1
+    and game.land.rock[move.to] + game.land.ash[move.to] + 1 <= 9
+    and (every house in game.crater.village { house != move.to })
+    and (every boat in game.boats { boat != move.to })
+    and every voyage in game.crater.voyages { voyage.jetty != move.to }
 }
 
 // The squares that a square's top block may be dropped on.
 pub fn Game.drops_from(self, from: Square) -> List<Square> {
+  claim every to: Square { result.has(to) == is_legal(self, Move { from, to }) }
+
   neighbors(from).filter(to => @allows(Move { from, to }))
 }
 
 pub fn Game.can_lift(self, square: Square) -> Bool {
+  claim result == any to: Square { is_legal(self, Move { from: square, to }) }
+
   @land.ash[square] > 0 and not @drops_from(square).is_empty()
 }
 
 pub fn Game.allowed_moves(self) -> List<Move> {
-  squares.flat_map(from => @drops_from(from).map(to => Move { from, to }))
+  claim every move: Move { result.has(move) == is_legal(self, move) }
+
+  var moves = List<Move>()
+  for from in 0..area {
+    invariant every move: Move {
+      moves.has(move) == (move.from < from and is_legal(self, move))
+    }
+
+    moves.append(@drops_from(from).map(to => Move { from, to }))
+  }
+
+  moves
 }
 
 // The game after a move and its rain, or none if the move isn't allowed.
 pub fn Game.after(self, move: Move) -> Game? {
-  claim (result is not none) == @allows(move)
+  claim (result is not none) == is_legal(self, move)
   claim if result is some(next) {
-    next.land == @land.after(move)
+    next.crater == @crater
+      and next.land == @land.after(move)
       and next.moves == @moves + [move]
       and next.fallen
         == @fallen + @crater.forecast[@moves.size] * @land.rock.count(rock => rock > 0)
@@ -119,10 +165,12 @@ pub fn Game.after(self, move: Move) -> Game? {
     }
   }
 
-  // Water that has left never comes back, and nobody's house is buried.
+  // Water that has left never comes back, and no house, boat or jetty is buried.
   claim if result is some(next) {
     next.lost >= @lost
-      and every house in @crater.village { next.land.ash[house] <= @land.ash[house] }
+      and (every house in @crater.village { next.land.ash[house] <= @land.ash[house] })
+      and (every boat in @boats { next.land.ash[boat] <= @land.ash[boat] })
+      and every voyage in @crater.voyages { next.land.ash[voyage.jetty] <= @land.ash[voyage.jetty] }
   }
 
   if not @allows(move) { return none }
