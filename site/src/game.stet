@@ -1,5 +1,5 @@
 // A turn of the game: one block moves, the rain falls, and the boats sail if they can.
-import ./boats { channel, is_afloat, is_on_mark }
+import ./boats { can_sail, channel, is_afloat, is_on_mark }
 import ./crater { Crater, Rain }
 import ./flood { settle }
 import ./grid { Square, are_adjacent, area, neighbors }
@@ -162,6 +162,18 @@ pub fn Game.after(self, move: Move) -> Game? {
             + @crater.forecast[@moves.size]
             + next.flows.sum(flow => gain(flow, square))
       }
+    }
+  }
+
+  // A boat sails to its jetty if the new water lets it, and otherwise stays where it was.
+  claim if result is some(next) {
+    every boat, voyage in @crater.voyages {
+      next.boats[boat]
+        == if can_sail(next.water, @boats[boat], voyage.jetty) {
+          voyage.jetty
+        } else {
+          @boats[boat]
+        }
     }
   }
 

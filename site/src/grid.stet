@@ -33,6 +33,11 @@ pub fn are_adjacent(a: Square, b: Square) -> Bool {
   (column(a) - column(b)).abs() + (row(a) - row(b)).abs() == 1
 }
 
+// Each square of a way is next to the one before it.
+pub spec fn is_way(way: [Square]) -> Bool {
+  way.size > 0 and every at in 1..way.size { are_adjacent(way[at - 1], way[at]) }
+}
+
 // The order is north, east, south, west, and it settles every tie in the water's course.
 pub fn neighbors(square: Square) -> List<Square> {
   claim every other in result { are_adjacent(square, other) }
@@ -57,6 +62,8 @@ pub fn named(wanted: Str) -> Square {
 }
 
 pub fn squares_where(is_wanted: pure fn(Square) -> Bool) -> [Bool; area] {
+  claim every square: Square { result[square] == is_wanted(square) }
+
   var chosen = [false; area]
   for square in 0..area { chosen[square] = is_wanted(square) }
   chosen

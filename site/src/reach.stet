@@ -1,5 +1,5 @@
 // A breadth-first search, which finds flats, lakes and the ways across them.
-import ./grid { Square, are_adjacent, area, neighbors }
+import ./grid { Square, are_adjacent, area, is_way, neighbors }
 
 pub data Step { from: Square, to: Square }
 
@@ -10,15 +10,20 @@ pub data Reach { has: [Bool; area], squares: List<Square>, steps: List<Step> }
 // Finds all that can be reached from the starts by walking over open squares.
 pub fn spread(starts: [Square], is_open: [Bool; area]) -> Reach {
   claim every start in starts { result.has[start] }
-  claim is_sound(result, starts, is_open)
+  claim is_sound(result, starts, is_open) and is_rooted(result, starts)
   claim every square in result.squares { is_explored(result.has, square, is_open) }
 
   var reach = Reach { has: [false; area], squares: [], steps: [] }
-  for start in starts { reach.add(start) }
+  for at, start in starts {
+    invariant reach.squares == starts[..at]
+
+    reach.add(start)
+  }
 
   var explored: Size = 0
   while explored < reach.squares.size {
     invariant explored <= reach.squares.size and is_sound(reach, starts, is_open)
+    invariant is_rooted(reach, starts)
 
     // The list is also the queue, and the squares that have left it have no open neighbor unseen.
     invariant every index in 0..explored { is_explored(reach.has, reach.squares[index], is_open) }
@@ -26,7 +31,7 @@ pub fn spread(starts: [Square], is_open: [Bool; area]) -> Reach {
     square = reach.squares[explored]
     around = neighbors(square)
     for at, next in around {
-      invariant is_sound(reach, starts, is_open)
+      invariant is_sound(reach, starts, is_open) and is_rooted(reach, starts)
       invariant every start in starts { reach.has[start] }
       invariant every earlier in 0..at {
         if is_open[around[earlier]] { reach.has[around[earlier]] }
@@ -49,15 +54,63 @@ fn Reach.add(edit self, square: Square) {
   @squares.push(square)
 }
 
-// The shortest way from a square back to a start, with both of its ends.
-pub fn Reach.way_back(self, from: Square) -> List<Square>? {
-  if not @has[from] { return none }
+// The shortest way over open squares from one square to another, with both of its ends.
+pub fn way_between(from: Square, to: Square, is_open: [Bool; area]) -> List<Square>? {
+  claim if result is some(way) {
+    is_open_way(way, from, to, is_open)
+  } else {
+    every way: List<Square> { not is_open_way(way, from, to, is_open) }
+  }
+
+  if not is_open[to] { return none }
+  reach = spread([to], is_open)
+  prove every way: List<Square> {
+    if is_open_way(way, from, to, is_open) { reach.has[from] }
+  } by {
+    an_open_way_is_reached(reach.has, way, is_open, 0)
+  }
+
+  if not reach.has[from] { return none }
   var way: List<Square> = [from]
-  for step in reverse @steps {
+  for at, step in reverse reach.steps {
+    invariant is_way(way) and way[0] == from and every square in way { is_open[square] }
+    invariant reach.squares[..at + 1].has(way[way.size - 1])
+
     if way.last() == step.from { way.push(step.to) }
   }
 
   way
+}
+
+pub spec fn is_open_way(way: [Square], from: Square, to: Square, is_open: [Bool; area]) -> Bool {
+  is_way(way)
+    and way[0] == from
+    and way[way.size - 1] == to
+    and every square in way { is_open[square] }
+}
+
+proof fn an_open_way_is_reached(has: [Bool; area], way: [Square], is_open: [Bool; area], at: Int) {
+  require is_way(way) and has[way[way.size - 1]] and every square in way { is_open[square] }
+  require every square: Square {
+    if has[square] { is_explored(has, square, is_open) }
+  }
+
+  require 0 <= at < way.size
+  claim has[way[at]]
+  decreases way.size - at
+
+  if at + 1 < way.size { an_open_way_is_reached(has, way, is_open, at + 1) }
+}
+
+// After the starts, each step brings in one new square, and leads to one that was found before it.
+pub spec fn is_rooted(reach: Reach, starts: [Square]) -> Bool {
+  reach.squares.size == starts.size + reach.steps.size
+    and reach.squares[..starts.size] == starts
+    and every at, step in reach.steps {
+      reach.squares[starts.size + at] == step.from
+        and reach.squares[..starts.size + at].has(step.to)
+        and not reach.squares[..starts.size + at].has(step.from)
+    }
 }
 
 // The search has taken in nothing but starts and open squares, and its steps stay among them.

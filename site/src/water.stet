@@ -2,7 +2,7 @@
 //
 // Levels are in centimeters, and water is counted in whole barrels. One barrel covers one square to
 // a depth of one centimeter, so nothing is ever rounded.
-import ./grid { Square, are_adjacent, area, squares_where }
+import ./grid { Square, are_adjacent, area, is_way, squares_where }
 import ./land { max_height }
 import ./reach { spread }
 
@@ -90,9 +90,7 @@ pub spec fn is_natural(flow: Flow, ground: [Level; area], surface: [Level; area]
 
 // The way is all under water, so both of its ends are in one lake.
 spec fn is_in_one_lake(water: Water, way: [Square]) -> Bool {
-  way.size > 0
-    and (every square in way { water.is_wet(square) })
-    and every at in 1..way.size { are_adjacent(way[at - 1], way[at]) }
+  is_way(way) and every square in way { water.is_wet(square) }
 }
 
 pub proof fn a_lake_is_level(water: Water, way: [Square]) {
