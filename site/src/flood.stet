@@ -5,8 +5,13 @@
 // until it meets its lowest shore. That shore is then part of the flat, and that's how lakes both
 // spill and merge.
 import ./grid { Square, are_adjacent, area, neighbors, squares_where }
-import ./reach { Reach, Step, spread }
-import ./water { Flow, Level, Water, gain, in_lakes, is_at_rest, is_natural, max_level }
+import ./reach { Reach, Step, is_rooted, spread }
+import ./water {
+  Flow, Level, Water, gain, held, in_lakes, is_at_rest, is_lower_way, is_natural, max_level,
+  take_lowest_ways, takes_lowest_way,
+}
+
+part proofs/flood
 
 // `lost` is the number of barrels that went over the outer rim.
 pub data Settled { water: Water, lost: Int, flows: List<Flow> }
@@ -17,6 +22,7 @@ pub fn settle(ground: [Level; area], poured: [Size; area]) -> Settled {
   claim result.water.ground == ground and result.lost >= 0
   claim in_lakes(result.water) + result.lost == poured.sum()
   claim every flow in result.flows { is_natural(flow, ground, result.water.surface) }
+  claim take_lowest_ways(result.flows, ground, poured)
 
   // The flows tell the whole story, since no square gains or loses water in any other way.
   claim every square: Square {
@@ -59,6 +65,7 @@ type Flood {
   }
   claim @surface.sum() - @ground.sum() + @spare.sum() + @running.sum() == @poured.sum()
   claim every flow in @flows { is_natural(flow, @ground, @surface) }
+  claim take_lowest_ways(@flows, @ground, @poured)
   claim every square: Square {
     @surface[square] - @ground[square] + @spare[square] + @running[square]
       == @poured[square] + @flows.sum(flow => gain(flow, square))
@@ -87,32 +94,43 @@ fn Flood.run_from(edit self, start: Square) {
   claim @ground == old @ground and @poured == old @poured
 
   level = @surface[start]
-  flat = flat_around(@surface, [start], level).squares
-  falls = flat.filter_map(square => steepest_fall(@surface, square))
+  flat = flat_around(@surface, start)
+  falls = flat.squares.filter_map(square => steepest_fall(@surface, square))
   if falls.is_empty() {
-    @fill(flat.min_by(square => @ground[square]) else start)
+    @fill(flat.has, flat.squares.min_by(square => @ground[square]) else start)
   } else {
-    @drain(falls, level)
+    @drain(flat.has, falls, level)
   }
 }
 
 // Each square's water leaves by the nearest fall.
-fn Flood.drain(edit self, falls: [Step], level: Level) {
-  proved require every fall in falls { @surface[fall.from] == level and is_open(@surface, fall) }
+fn Flood.drain(edit self, flat: [Bool; area], falls: [Step], level: Level) {
+  proved require is_flat(@surface, flat, level)
+  proved require every fall in falls { flat[fall.from] and is_steepest(@surface, fall) }
+  proved require every square: Square {
+    if flat[square] and has_fall(@surface, square) {
+      any fall in falls { fall.from == square }
+    }
+  }
+
   claim @ground == old @ground and @poured == old @poured
 
-  flat = flat_around(@surface, falls.map(fall => fall.from), level)
-  @run_along(flat.steps.reversed())
+  @run_along(spread(falls.map(fall => fall.from), flat).steps.reversed())
   @run_along(falls)
 }
 
 // Gathers a hollow's water at its deepest square, and raises the whole hollow with it.
-fn Flood.fill(edit self, deepest: Square) {
-  proved require @surface[deepest] > 0
+fn Flood.fill(edit self, flat: [Bool; area], deepest: Square) {
+  proved require flat[deepest] and @surface[deepest] > 0
+  proved require is_flat(@surface, flat, @surface[deepest])
+  proved require every square: Square {
+    if flat[square] { not has_fall(@surface, square) }
+  }
+
   claim @ground == old @ground and @poured == old @poured
 
   level = @surface[deepest]
-  hollow = flat_around(@surface, [deepest], level)
+  hollow = spread([deepest], flat)
   brim = lowest_shore(@surface, hollow.has)
   @stir(hollow.squares)
   @run_along(hollow.steps.reversed())
@@ -143,7 +161,7 @@ fn Flood.keep_spare(edit self, square: Square) {
 }
 
 fn Flood.run_along(edit self, steps: [Step]) {
-  proved require every step in steps { is_open(@surface, step) }
+  proved require every step in steps { is_steepest(@surface, step) }
   claim has_same_levels(self, old self)
 
   for step in steps { @pass(step, @running[step.from]) }
@@ -151,7 +169,10 @@ fn Flood.run_along(edit self, steps: [Step]) {
 
 // Sends water outward, against the steps, so that each square on them is left with one share.
 fn Flood.share_out(edit self, steps: [Step], share: Size) {
-  proved require every step in steps { is_level(@surface, step) }
+  proved require every step in steps {
+    is_steepest(@surface, Step { from: step.to, to: step.from })
+  }
+
   claim has_same_levels(self, old self)
 
   var needs = [share; area]
@@ -163,13 +184,15 @@ fn Flood.share_out(edit self, steps: [Step], share: Size) {
 
 // This is the only way that water gets from one square to another.
 fn Flood.pass(edit self, step: Step, barrels: Size) {
-  proved require is_open(@surface, step)
+  proved require is_steepest(@surface, step)
   claim has_same_levels(self, old self)
 
   if barrels == 0 { return }
+  flow = Flow { from: step.from, to: step.to, barrels }
   @running[step.from] -= barrels
   @running[step.to] += barrels
-  @flows.push(Flow { from: step.from, to: step.to, barrels })
+  @flows.push(flow)
+  proof the_steepest_way_is_lowest(flow, @ground, @surface, @poured, @flows)
 }
 
 // Each square of the hollow rises to the level on its own running water.
@@ -192,19 +215,16 @@ fn Flood.raise(edit self, hollow: [Bool; area], level: Level) {
   @running = running
 }
 
-fn flat_around(surface: [Level; area], starts: [Square], level: Level) -> Reach {
-  proved require every start in starts { surface[start] == level }
-  claim every square: Square {
-    if result.has[square] { surface[square] == level and result.squares.has(square) }
-  }
+fn flat_around(surface: [Level; area], start: Square) -> Reach {
+  claim result.has[start] and is_flat(surface, result.has, surface[start])
+  claim every square: Square { result.has[square] == result.squares.has(square) }
 
-  claim every step in result.steps { is_level(surface, step) }
-
-  spread(starts, squares_where(square => surface[square] == level))
+  spread([start], squares_where(square => surface[square] == surface[start]))
 }
 
 fn steepest_fall(surface: [Level; area], from: Square) -> Step? {
-  claim if result is some(fall) { fall.from == from and is_open(surface, fall) }
+  claim (result is not none) == has_fall(surface, from)
+  claim if result is some(fall) { fall.from == from and is_steepest(surface, fall) }
 
   to = try neighbors(from).min_by(next => surface[next])
   if surface[to] < surface[from] { Step { from, to } } else { none }
@@ -235,12 +255,31 @@ spec fn holds(surface: [Level; area], hollow: [Bool; area], level: Int) -> Bool 
   }
 }
 
-spec fn is_open(surface: [Level; area], step: Step) -> Bool {
-  are_adjacent(step.from, step.to) and surface[step.to] <= surface[step.from]
+// The patch is all at one level, and leaves out no neighbor that's at that level too.
+spec fn is_flat(surface: [Level; area], patch: [Bool; area], level: Int) -> Bool {
+  (every square: Square {
+    if patch[square] { surface[square] == level }
+  })
+    and every square: Square {
+      every next: Square {
+        if patch[square] and are_adjacent(square, next) and surface[next] == level { patch[next] }
+      }
+    }
 }
 
-spec fn is_level(surface: [Level; area], step: Step) -> Bool {
-  are_adjacent(step.from, step.to) and surface[step.to] == surface[step.from]
+spec fn has_fall(surface: [Level; area], square: Square) -> Bool {
+  any next: Square {
+    are_adjacent(square, next) and surface[next] < surface[square]
+  }
+}
+
+// The step doesn't go up, and no other from its square goes lower.
+spec fn is_steepest(surface: [Level; area], step: Step) -> Bool {
+  are_adjacent(step.from, step.to)
+    and surface[step.to] <= surface[step.from]
+    and every next: Square {
+      if are_adjacent(step.from, next) { surface[step.to] <= surface[next] }
+    }
 }
 
 spec fn has_same_levels(a: Flood, b: Flood) -> Bool {

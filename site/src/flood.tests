@@ -110,7 +110,7 @@ test "more rain never lowers a lake" (heights: [u8; 36], variety: u8, rain: u8) 
 test "spare barrels are too few to raise their lake" (heights: [u8; 36], variety: u8, rain: u8) {
   water = soak(rough_ground(heights, variety), Size(rain) + 1).water
   for lake in water.lakes() {
-    flat = flat_around(water.surface, lake, water.surface[lake[0]]).squares
+    flat = flat_around(water.surface, lake[0]).squares
     expect flat.sum(square => water.spare[square]) < flat.size
   }
 }

@@ -4,7 +4,7 @@ import ./crater { Crater, Rain }
 import ./flood { settle }
 import ./grid { Square, are_adjacent, area, neighbors }
 import ./land { Land, Move }
-import ./water { Flow, Level, Water, block, gain, in_lakes, is_natural }
+import ./water { Flow, Level, Water, block, gain, in_lakes, is_natural, take_lowest_ways }
 
 pub type Outcome = playing | won | flooded | out_of_rain
 
@@ -163,6 +163,15 @@ pub fn Game.after(self, move: Move) -> Game? {
             + next.flows.sum(flow => gain(flow, square))
       }
     }
+  }
+
+  // At no moment of the turn does water pass up a lower way, whatever becomes of its lake.
+  claim if result is some(next) {
+    take_lowest_ways(
+      next.flows,
+      next.water.ground,
+      with_lakes(shower(next.land, @crater.forecast[@moves.size]), @water),
+    )
   }
 
   // A boat sails to its jetty if the new water lets it, and otherwise stays where it was.

@@ -88,6 +88,40 @@ pub spec fn is_natural(flow: Flow, ground: [Level; area], surface: [Level; area]
   are_adjacent(flow.from, flow.to) and ground[flow.to] <= surface[flow.from]
 }
 
+// The barrels that a square has once some flows have run.
+pub spec fn held(square: Square, poured: [Size; area], flows: [Flow]) -> Int {
+  poured[square] + flows.sum(flow => gain(flow, square))
+}
+
+// The flows are in the order that they ran, and each is judged by the water that there was then. So
+// this also covers a lake that has since drained away, or merged with another.
+pub spec fn take_lowest_ways(flows: [Flow], ground: [Level; area], poured: [Size; area]) -> Bool {
+  every at, flow in flows { takes_lowest_way(flow, ground, poured, flows[..at + 1]) }
+}
+
+// Water runs onto some ground only when all that it could have reached over lower ground is inside
+// the crater, and already full to that height.
+pub spec fn takes_lowest_way(
+  flow: Flow,
+  ground: [Level; area],
+  poured: [Size; area],
+  so_far: [Flow],
+) -> Bool {
+  every way: List<Square> {
+    if is_lower_way(way, flow, ground) {
+      every square in way {
+        ground[square] > 0 and ground[square] + held(square, poured, so_far) >= ground[flow.to]
+      }
+    }
+  }
+}
+
+pub spec fn is_lower_way(way: [Square], flow: Flow, ground: [Level; area]) -> Bool {
+  is_way(way)
+    and (way[0] == flow.from or are_adjacent(flow.from, way[0]))
+    and every square in way { ground[square] < ground[flow.to] }
+}
+
 // The way is all under water, so both of its ends are in one lake.
 spec fn is_in_one_lake(water: Water, way: [Square]) -> Bool {
   is_way(way) and every square in way { water.is_wet(square) }
