@@ -5,10 +5,11 @@
 // until it meets its lowest shore. That shore is then part of the flat, and that's how lakes both
 // spill and merge.
 import ./grid { Square, are_adjacent, area, neighbors, squares_where }
-import ./reach { Reach, Step, is_rooted, spread }
+import ./reach { Reach, Step, is_rooted, is_sound, spread }
 import ./water {
-  Flow, Level, Water, gain, held, in_lakes, is_at_rest, is_lower_way, is_natural, max_level,
-  take_lowest_ways, takes_lowest_way,
+  Flow, Level, Water, gain, held, hoards_nothing, in_lakes, is_at_rest, is_hollow, is_in_hollow,
+  is_lower_way, is_natural, is_whole, max_level, size_of, take_lowest_ways, takes_lowest_way,
+  total_on,
 }
 
 part proofs/flood
@@ -63,6 +64,7 @@ type Flood {
   claim every square: Square {
     if @spare[square] > 0 { @surface[square] > @ground[square] }
   }
+  claim hoards_nothing(@surface, @spare)
   claim @surface.sum() - @ground.sum() + @spare.sum() + @running.sum() == @poured.sum()
   claim every flow in @flows { is_natural(flow, @ground, @surface) }
   claim take_lowest_ways(@flows, @ground, @poured)
@@ -115,8 +117,9 @@ fn Flood.drain(edit self, flat: [Bool; area], falls: [Step], level: Level) {
 
   claim @ground == old @ground and @poured == old @poured
 
-  @run_along(spread(falls.map(fall => fall.from), flat).steps.reversed())
-  @run_along(falls)
+  edges = falls.map(fall => fall.from)
+  @gather(spread(edges, flat), edges)
+  for fall in falls { @pass(fall, @running[fall.from]) }
 }
 
 // Gathers a hollow's water at its deepest square, and raises the whole hollow with it.
@@ -133,38 +136,65 @@ fn Flood.fill(edit self, flat: [Bool; area], deepest: Square) {
   hollow = spread([deepest], flat)
   brim = lowest_shore(@surface, hollow.has)
   @stir(hollow.squares)
-  @run_along(hollow.steps.reversed())
+  @gather(hollow, [deepest])
 
+  spec gathered = @running
   rise = Size(min(@running[deepest] / hollow.squares.size, brim - level))
   @share_out(hollow.steps, rise)
-  @raise(hollow.has, Level(level + rise))
-  if level + rise < brim { @keep_spare(deepest) }
+  spec shared = @running
+  proof changes_within(hollow.has, gathered, shared)
+  @raise(hollow.has, level, rise)
+  if level + rise < brim {
+    proof one_square_of(hollow.has, gathered, deepest)
+    proof one_square_of(hollow.has, @running, deepest)
+    proof a_flat_is_in_one_piece(@surface, hollow, deepest)
+    @keep_spare(hollow.has, deepest)
+  }
 }
 
 // A lake's spare barrels may now help to make up another centimeter.
 fn Flood.stir(edit self, hollow: [Square]) {
   claim has_same_levels(self, old self)
+  claim every square in hollow { @spare[square] == 0 }
 
   for square in hollow {
     @running[square] += @spare[square]
     @spare[square] = 0
   }
+
+  proof less_spare_hoards_nothing(@surface, old @spare, @spare)
 }
 
-fn Flood.keep_spare(edit self, square: Square) {
+fn Flood.keep_spare(edit self, hollow: [Bool; area], square: Square) {
   // A hollow always catches enough rain to cover its own floor.
   require @surface[square] > @ground[square]
+  proved require hollow[square] and is_hollow(@surface, hollow, @surface[square])
+  proved require is_in_one_piece(@surface, hollow)
+  proved require every part: Square {
+    if hollow[part] { @spare[part] == 0 }
+  }
+
+  proved require @running[square] < size_of(hollow)
   claim has_same_levels(self, old self)
 
   @spare[square] += @running[square]
   @running[square] = 0
+  proof a_remainder_hoards_nothing(@surface, hollow, square, old @spare, @spare)
 }
 
-fn Flood.run_along(edit self, steps: [Step]) {
-  proved require every step in steps { is_steepest(@surface, step) }
-  claim has_same_levels(self, old self)
+// Runs all the water that a search reached to the nearest of its starts.
+fn Flood.gather(edit self, reach: Reach, starts: [Square]) {
+  proved require is_rooted(reach, starts)
+  proved require every step in reach.steps { is_steepest(@surface, step) }
+  claim has_same_levels(self, old self) and @spare == old @spare
+  claim every step in reach.steps { @running[step.from] == 0 }
 
-  for step in steps { @pass(step, @running[step.from]) }
+  for at, step in reverse reach.steps {
+    invariant has_same_levels(self, old self) and @spare == old @spare
+    invariant every done in at..reach.steps.size { @running[reach.steps[done].from] == 0 }
+
+    @pass(step, @running[step.from])
+  }
 }
 
 // Sends water outward, against the steps, so that each square on them is left with one share.
@@ -173,7 +203,11 @@ fn Flood.share_out(edit self, steps: [Step], share: Size) {
     is_steepest(@surface, Step { from: step.to, to: step.from })
   }
 
-  claim has_same_levels(self, old self)
+  claim has_same_levels(self, old self) and @spare == old @spare
+  claim every square: Square {
+    @running[square] == (old @running)[square]
+      or any step in steps { step.from == square or step.to == square }
+  }
 
   var needs = [share; area]
   for step in reverse steps { needs[step.to] += needs[step.from] }
@@ -185,7 +219,7 @@ fn Flood.share_out(edit self, steps: [Step], share: Size) {
 // This is the only way that water gets from one square to another.
 fn Flood.pass(edit self, step: Step, barrels: Size) {
   proved require is_steepest(@surface, step)
-  claim has_same_levels(self, old self)
+  claim has_same_levels(self, old self) and @spare == old @spare
 
   if barrels == 0 { return }
   flow = Flow { from: step.from, to: step.to, barrels }
@@ -196,21 +230,33 @@ fn Flood.pass(edit self, step: Step, barrels: Size) {
 }
 
 // Each square of the hollow rises to the level on its own running water.
-fn Flood.raise(edit self, hollow: [Bool; area], level: Level) {
+fn Flood.raise(edit self, hollow: [Bool; area], level: Level, rise: Size) {
+  proved require level > 0 and is_flat(@surface, hollow, level)
+  proved require holds(@surface, hollow, level + rise)
   proved require every square: Square {
-    if hollow[square] { 0 < @surface[square] <= level }
+    if hollow[square] { @spare[square] == 0 }
   }
 
-  proved require holds(@surface, hollow, level)
-  claim @ground == old @ground and @poured == old @poured
+  claim @ground == old @ground and @poured == old @poured and @spare == old @spare
+  claim every square: Square {
+    @surface[square] == if hollow[square] { level + rise } else { (old @surface)[square] }
+  }
+
+  claim every square: Square {
+    @running[square] == (old @running)[square] - if hollow[square] { rise } else { 0 }
+  }
+
+  claim total_on(hollow, @running) == total_on(hollow, old @running) - rise * size_of(hollow)
 
   var surface = @surface, running = @running
   for square in 0..area {
     if not hollow[square] { continue }
-    running[square] -= level - surface[square]
-    surface[square] = level
+    running[square] -= rise
+    surface[square] = Level(level + rise)
   }
 
+  proof each_gives(hollow, @running, running, rise)
+  proof rising_hoards_nothing(@surface, surface, hollow, level, @spare)
   @surface = surface
   @running = running
 }
@@ -265,6 +311,19 @@ spec fn is_flat(surface: [Level; area], patch: [Bool; area], level: Int) -> Bool
         if patch[square] and are_adjacent(square, next) and surface[next] == level { patch[next] }
       }
     }
+}
+
+// No part of the patch is a flat by itself.
+spec fn is_in_one_piece(surface: [Level; area], patch: [Bool; area]) -> Bool {
+  every other: [Bool; area] {
+    every shared: Square {
+      if is_whole(surface, other) and patch[shared] and other[shared] {
+        every square: Square {
+          if patch[square] { other[square] }
+        }
+      }
+    }
+  }
 }
 
 spec fn has_fall(surface: [Level; area], square: Square) -> Bool {

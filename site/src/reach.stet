@@ -11,6 +11,7 @@ pub data Reach { has: [Bool; area], squares: List<Square>, steps: List<Step> }
 pub fn spread(starts: [Square], is_open: [Bool; area]) -> Reach {
   claim every start in starts { result.has[start] }
   claim is_sound(result, starts, is_open) and is_rooted(result, starts)
+  claim if starts.size == 1 { result.has.count(has => has) == result.squares.size }
   claim every square in result.squares { is_explored(result.has, square, is_open) }
 
   var reach = Reach { has: [false; area], squares: [], steps: [] }

@@ -22,9 +22,10 @@ pub type Water {
   claim every square: Square {
     if @spare[square] > 0 { @surface[square] > @ground[square] }
   }
+  claim hoards_nothing(@surface, @spare)
 
 pub fn Water.new(ground: [Level; area], surface: [Level; area], spare: [Size; area]) -> Water {
-  proved require is_at_rest(ground, surface)
+  proved require is_at_rest(ground, surface) and hoards_nothing(surface, spare)
   proved require every square: Square {
     if spare[square] > 0 { surface[square] > ground[square] }
   }
@@ -44,6 +45,53 @@ pub spec fn is_at_rest(ground: [Level; area], surface: [Level; area]) -> Bool {
         if surface[wet] > ground[wet] and are_adjacent(wet, next) { surface[next] >= surface[wet] }
       }
     }
+}
+
+// Spare barrels can neither spill nor raise their lake. They lie only in a hollow, and no flat has
+// as many of them as it has squares.
+pub spec fn hoards_nothing(surface: [Level; area], spare: [Size; area]) -> Bool {
+  (every square: Square {
+    if spare[square] > 0 { is_in_hollow(surface, square) }
+  })
+    and every patch: [Bool; area] {
+      if is_whole(surface, patch) and size_of(patch) > 0 { total_on(patch, spare) < size_of(patch) }
+    }
+}
+
+pub spec fn is_in_hollow(surface: [Level; area], square: Square) -> Bool {
+  any patch: [Bool; area] { patch[square] and is_hollow(surface, patch, surface[square]) }
+}
+
+// The patch is all at one level, and all of its shore is higher.
+pub spec fn is_hollow(surface: [Level; area], patch: [Bool; area], level: Int) -> Bool {
+  (every square: Square {
+    if patch[square] { surface[square] == level }
+  })
+    and every square: Square {
+      every next: Square {
+        if patch[square] and are_adjacent(square, next) and not patch[next] {
+          surface[next] > level
+        }
+      }
+    }
+}
+
+// The patch cuts no flat in two. The smallest one that has a lake is that lake, and any dry ground
+// that's level with it.
+pub spec fn is_whole(surface: [Level; area], patch: [Bool; area]) -> Bool {
+  every square: Square {
+    every next: Square {
+      if patch[square] and are_adjacent(square, next) and surface[next] == surface[square] {
+        patch[next]
+      }
+    }
+  }
+}
+
+pub spec fn size_of(patch: [Bool; area]) -> Int { patch.count(has => has) }
+
+pub spec fn total_on(patch: [Bool; area], barrels: [Size; area]) -> Int {
+  range_list(0, area).sum(square => if patch[square] { barrels[square] } else { 0 })
 }
 
 pub fn Water.depth(self, square: Square) -> Int { @surface[square] - @ground[square] }

@@ -23,3 +23,207 @@ proof fn the_steepest_way_is_lowest(
     }
   }
 }
+
+// A search over one level links all that it reaches to its start.
+proof fn a_flat_is_in_one_piece(surface: [Level; area], flat: Reach, start: Square) {
+  require is_rooted(flat, [start])
+  require every square: Square {
+    if flat.has[square] { flat.squares.has(square) }
+  }
+
+  require every step in flat.steps {
+    are_adjacent(step.from, step.to) and surface[step.from] == surface[step.to]
+  }
+
+  claim is_in_one_piece(surface, flat.has)
+
+  prove every other: [Bool; area] {
+    if is_whole(surface, other) {
+      every at in 0..flat.squares.size { other[flat.squares[at]] == other[start] }
+    }
+  }
+}
+
+proof fn less_spare_hoards_nothing(
+  surface: [Level; area],
+  before: [Size; area],
+  after: [Size; area],
+) {
+  require hoards_nothing(surface, before)
+    and every square: Square { after[square] <= before[square] }
+  claim hoards_nothing(surface, after)
+
+  prove every patch: [Bool; area] { total_on(patch, after) <= total_on(patch, before) }
+}
+
+// The rest of a patch is as it was, and the hollow adds squares to it but no spare barrels.
+proof fn rising_hoards_nothing(
+  before: [Level; area],
+  after: [Level; area],
+  hollow: [Bool; area],
+  level: Level,
+  spare: [Size; area],
+) {
+  require hoards_nothing(before, spare) and is_flat(before, hollow, level)
+  require every square: Square {
+    if hollow[square] {
+      spare[square] == 0 and after[square] >= level
+    } else {
+      after[square] == before[square]
+    }
+  }
+
+  claim hoards_nothing(after, spare)
+
+  prove every square: Square {
+    every patch: [Bool; area] {
+      if spare[square] > 0 and patch[square] and is_hollow(before, patch, before[square]) {
+        is_in_hollow(after, square)
+      }
+    }
+  } by {
+    prove without(patch, hollow)[square] and is_hollow(after, without(patch, hollow), after[square])
+  }
+
+  prove every patch: [Bool; area] {
+    if is_whole(after, patch) and size_of(patch) > 0 { total_on(patch, spare) < size_of(patch) }
+  } by {
+    prove is_whole(before, without(patch, hollow))
+    leaving_out(patch, hollow, spare)
+    an_empty_patch_has_nothing(without(patch, hollow), spare)
+  }
+}
+
+// A patch has all of the hollow or none of it, and the rest of the patch is as it was.
+proof fn a_remainder_hoards_nothing(
+  surface: [Level; area],
+  hollow: [Bool; area],
+  keeper: Square,
+  before: [Size; area],
+  after: [Size; area],
+) {
+  require hoards_nothing(surface, before) and is_in_one_piece(surface, hollow)
+  require hollow[keeper] and is_hollow(surface, hollow, surface[keeper])
+  require every square: Square {
+    if hollow[square] { before[square] == 0 }
+  }
+
+  require every square: Square { square == keeper or after[square] == before[square] }
+  require after[keeper] < size_of(hollow)
+  claim hoards_nothing(surface, after)
+
+  prove every patch: [Bool; area] {
+    if is_whole(surface, patch) and size_of(patch) > 0 { total_on(patch, after) < size_of(patch) }
+  } by {
+    prove is_whole(surface, without(patch, hollow))
+    leaving_out(patch, hollow, before)
+    an_empty_patch_has_nothing(without(patch, hollow), before)
+    one_square_changes(patch, before, after, keeper)
+  }
+}
+
+fn without(patch: [Bool; area], other: [Bool; area]) -> [Bool; area] {
+  claim every square: Square { result[square] == (patch[square] and not other[square]) }
+
+  var rest = patch
+  for square in 0..area {
+    if other[square] { rest[square] = false }
+  }
+
+  rest
+}
+
+spec fn total_before(end: Int, patch: [Bool; area], barrels: [Size; area]) -> Int {
+  require 0 <= end <= area
+
+  range_list(0, end).sum(square => if patch[square] { barrels[square] } else { 0 })
+}
+
+proof fn leaving_out(patch: [Bool; area], hollow: [Bool; area], spare: [Size; area]) {
+  require every square: Square {
+    if hollow[square] { spare[square] == 0 }
+  }
+
+  claim total_on(without(patch, hollow), spare) == total_on(patch, spare)
+  claim size_of(without(patch, hollow)) <= size_of(patch)
+  claim if every square: Square {
+    if hollow[square] { patch[square] }
+  } {
+    size_of(without(patch, hollow)) + size_of(hollow) == size_of(patch)
+  }
+
+  spec rest = without(patch, hollow)
+  prove every end in 0..=area {
+    rest[..end].count(has => has) <= patch[..end].count(has => has)
+  }
+
+  if every square: Square {
+    if hollow[square] { patch[square] }
+  } {
+    prove every end in 0..=area {
+      rest[..end].count(has => has) + hollow[..end].count(has => has)
+        == patch[..end].count(has => has)
+    }
+  }
+}
+
+proof fn an_empty_patch_has_nothing(patch: [Bool; area], barrels: [Size; area]) {
+  claim if size_of(patch) == 0 { total_on(patch, barrels) == 0 }
+}
+
+proof fn one_square_changes(
+  patch: [Bool; area],
+  before: [Size; area],
+  after: [Size; area],
+  changed: Square,
+) {
+  require every square: Square { square == changed or after[square] == before[square] }
+  claim total_on(patch, after) - total_on(patch, before)
+    == if patch[changed] { after[changed] - before[changed] } else { 0 }
+
+  prove every end in 0..=area {
+    total_before(end, patch, after) - total_before(end, patch, before)
+      == if changed < end and patch[changed] { after[changed] - before[changed] } else { 0 }
+  }
+}
+
+proof fn one_square_of(patch: [Bool; area], barrels: [Size; area], one: Square) {
+  require patch[one]
+  claim barrels[one] <= total_on(patch, barrels)
+  claim if every square: Square { square == one or not patch[square] or barrels[square] == 0 } {
+    barrels[one] == total_on(patch, barrels)
+  }
+
+  prove every end in 0..=area {
+    total_before(end, patch, barrels) >= if one < end { barrels[one] } else { 0 }
+  }
+
+  if every square: Square { square == one or not patch[square] or barrels[square] == 0 } {
+    prove every end in 0..=area {
+      total_before(end, patch, barrels) == if one < end { barrels[one] } else { 0 }
+    }
+  }
+}
+
+proof fn changes_within(patch: [Bool; area], before: [Size; area], after: [Size; area]) {
+  require every square: Square { patch[square] or after[square] == before[square] }
+  claim total_on(patch, after) - total_on(patch, before) == after.sum() - before.sum()
+
+  prove every end in 0..=area {
+    total_before(end, patch, after) - total_before(end, patch, before)
+      == after[..end].sum() - before[..end].sum()
+  }
+}
+
+proof fn each_gives(patch: [Bool; area], before: [Size; area], after: [Size; area], share: Size) {
+  require every square: Square {
+    if patch[square] { after[square] == before[square] - share }
+  }
+
+  claim total_on(patch, after) == total_on(patch, before) - share * size_of(patch)
+
+  prove every end in 0..=area {
+    total_before(end, patch, after)
+      == total_before(end, patch, before) - share * patch[..end].count(has => has)
+  }
+}
