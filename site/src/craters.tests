@@ -1,5 +1,6 @@
 import ./game { Game }
 import ./grid { squares }
+import ./model { slowly_settled }
 
 test "every crater is won by its solution, and no sooner" {
   crater = craters[each(0..craters.size)]
@@ -27,4 +28,26 @@ test "there's always a move to make, until the game is over" (pick: u8, choices:
   }
 
   expect game.outcome() != :playing
+}
+
+test "each turn of a game leaves the water that the model says" (pick: u8, choices: [u8; 7]) {
+  var game = Game(craters[Int(pick) % craters.size])
+  for turn, choice in choices {
+    if game.outcome() != :playing { break }
+    moves = game.allowed_moves()
+    move = moves[Int(choice) % moves.size]
+    var ground = game.water.ground.map(level => Int(level))
+    ground[move.from] -= 100
+    ground[move.to] += 100
+    poured = squares.map(square => {
+      rain = if ground[square] > 0 { Int(game.crater.forecast[turn]) } else { 0 }
+      game.water.depth(square) + game.water.spare[square] + rain
+    })
+
+    model = slowly_settled(ground, poured)
+    next = game.after(move) else panic("not allowed")
+    expect next.water.surface.map(level => Int(level)) == model.surface
+    expect next.lost == game.lost + model.lost
+    game = next
+  }
 }

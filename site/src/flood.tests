@@ -1,5 +1,7 @@
+import random
 import ./chart { Chart }
 import ./grid { name, named, side, squares }
+import ./model { slowly_settled }
 import ./water { block }
 
 // Rains on a chart, and pours some more on each square that's marked with a "~".
@@ -60,6 +62,50 @@ test "water doesn't leak between corners" {
   expect levels(rain_on("5 5 5 5\n5 2~ 5 5\n5 5 1 5\n5 5 5 5", 1, extra: 99), "B2 C3") == [300, 103]
 }
 
+// Which of these squares get any of the 50 barrels that are poured on the "~".
+fn fed_among(drawing: Str, names: Str) -> Text {
+  before = rain_on(drawing, 1).water
+  after = rain_on(drawing, 1, extra: 50).water
+  fed = names.words().list().filter(word => after.depth(named(word)) > before.depth(named(word)))
+  fed.join(" ")
+}
+
+fn crossroads(north: Int, east: Int, south: Int, west: Int) -> Text {
+  fed_among(
+    "5 5 5 5 5\n5 5 {north} 5 5\n5 {west} 3~ {east} 5\n5 5 {south} 5 5\n5 5 5 5 5",
+    "C2 D3 C4 B3",
+  )
+}
+
+test "of equally steep sides, water takes the first of north, east, south and west" {
+  expect crossroads(1, 1, 1, 1) == "C2"
+  expect crossroads(2, 1, 1, 1) == "D3"
+  expect crossroads(2, 2, 1, 1) == "C4"
+  expect crossroads(2, 2, 2, 1) == "B3"
+}
+
+test "a flat's water takes the nearer drop, and not the deeper one" {
+  expect fed_among("5 5 5 5 5 5 5 5\n5 2 3 3~ 3 3 1 5\n5 5 5 5 5 5 5 5", "B2 G2") == "B2"
+}
+
+test "of equally near drops, rain takes the one nearer the flat's first square" {
+  expect fed_among("5 5 5 5 5 5 5\n5 2 3 3~ 3 1 5\n5 5 5 5 5 5 5", "B2 F2") == "B2"
+}
+
+test "a lake with two equal outlets spills at the one that's nearer its deepest square" {
+  wall = "7 7 7 7 7 7 7 7 7"
+  west = rain_on("{wall}\n7 1 5 3 4~ 4 5 1 7\n{wall}", 1, extra: 447)
+  east = rain_on("{wall}\n7 1 5 4 4~ 3 5 1 7\n{wall}", 1, extra: 447)
+  expect levels(west, "B2 E2 H2") == [152, 500, 102]
+  expect levels(east, "B2 E2 H2") == [102, 500, 152]
+}
+
+test "a lake halfway between two equal outlets spills east before west, until that side is full" {
+  drawing = "7 7 7 7 7 7 7\n7 1 5 4~ 5 1 7\n7 7 7 7 7 7 7"
+  expect levels(rain_on(drawing, 1, extra: 149), "B2 D2 F2") == [102, 500, 152]
+  expect levels(rain_on(drawing, 1, extra: 549), "B2 D2 F2") == [154, 500, 500]
+}
+
 // A crater of any shape, with holes in it if a height is 0. Few heights make for many ties.
 fn rough_ground(heights: [u8; 36], variety: u8) -> [Level; area] {
   var ground: [Level; area] = [0; area]
@@ -113,4 +159,37 @@ test "spare barrels are too few to raise their lake" (heights: [u8; 36], variety
     flat = flat_around(water.surface, lake[0]).squares
     expect flat.sum(square => water.spare[square]) < flat.size
   }
+}
+
+fn expect_the_model(ground: [Level; area], poured: [Size; area]) {
+  settled = settle(ground, poured)
+  model = slowly_settled(ground.map(level => Int(level)), poured.map(barrels => Int(barrels)))
+  expect settled.water.surface.map(level => Int(level)) == model.surface
+  expect settled.water.spare.map(barrels => Int(barrels)) == model.spare
+  expect settled.lost == model.lost
+}
+
+test "an ordinary rain ends as the model says" (heights: [u8; 36], variety: u8, rain: u8) {
+  ground = rough_ground(heights, variety)
+  var poured: [Size; area] = [0; area]
+  for square in squares.filter(square => ground[square] > 0) { poured[square] = Size(rain) + 1 }
+  expect_the_model(ground, poured)
+}
+
+// A seed gives more uneven ground than generated heights do, which are mostly alike. The rim keeps
+// the water in, and the springs fill some hollows and not others.
+test "springs in a full-sized crater end as the model says" (seed: u64) {
+  var rng = random.new(seed)
+  var ground: [Level; area] = [0; area], poured: [Size; area] = [0; area]
+  (terraces, rain) = (2 + rng.below(5), 1 + rng.below(30))
+  for y in 1..side - 1 {
+    for x in 1..side - 1 {
+      is_rim = min(x, y) == 1 or max(x, y) == side - 2
+      blocks = if is_rim { terraces + rng.below(3) } else { 1 + rng.below(terraces) }
+      ground[y * side + x] = Level(blocks * block)
+      poured[y * side + x] = Size(rain + if rng.below(12) == 0 { rng.below(900) } else { 0 })
+    }
+  }
+
+  expect_the_model(ground, poured)
 }
