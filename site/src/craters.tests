@@ -1,6 +1,8 @@
 import ./game { Game }
-import ./grid { squares }
+import ./grid { Square, squares }
+import ./land { Land }
 import ./model { slowly_settled }
+import ./water { Water }
 
 test "every crater is won by its solution, and no sooner" {
   crater = craters[each(0..craters.size)]
@@ -51,3 +53,39 @@ test "each turn of a game leaves the water that the model says" (pick: u8, choic
     game = next
   }
 }
+
+// Tries every run of allowed moves, a turn at a time. Games that differ only in how they got there
+// have the same future, so just one of them goes on.
+fn fewest_moves_to_win(crater: Crater, limit: Int) -> Int? {
+  var games: List<Game> = [Game(crater)]
+  if games[0].outcome() == :won { return 0 }
+  for turn in 1..=limit {
+    var seen = Set<(Land, Water, List<Square>)>(), coming = List<Game>()
+    for game in games {
+      for move in game.allowed_moves() {
+        next = game.after(move) else panic("not allowed")
+        if next.outcome() == :won { return turn }
+        if turn < limit and seen.add((next.land, next.water, next.boats)) { coming.push(next) }
+      }
+    }
+
+    games = coming
+  }
+
+  none
+}
+
+// The page says "It can be done in" par, and gives a star for it.
+test "no crater can be won in fewer moves than its par" {
+  set_time_limit(120s)
+  crater = craters[each(0..craters.size)]
+  expect fewest_moves_to_win(crater, crater.par() - 1) is none
+}
+
+test "the search would notice a par that's too generous" {
+  crater = craters[each(0..7)]
+  expect fewest_moves_to_win(crater, crater.par() + 1) == crater.par()
+}
+
+// Scores are saved by name, so two craters with one name would share a star.
+expect Set.of(craters.map(crater => crater.name)).size == craters.size
