@@ -13,7 +13,8 @@ pub fn slowly_settled(ground: [Int], poured: [Int]) -> Model {
   loop {
     waiting = List.filled_by(ground.size, at => at).filter(at => ground[at] > 0 and running[at] > 0)
     source = waiting.min_by(at => (-model.surface[at], at)) else break
-    flat = model.routes_from(source).map((at, route) => (route.size, route, at)).sorted().map(it => it.2)
+    flat =
+      model.routes_from(source).map((at, route) => (route.size, route, at)).sorted().map(it => it.2)
     drops = flat.filter(at => model.surface[model.lowest_beside(at)] < model.surface[at])
     if drops.is_empty() {
       model.fill(flat, edit running)
@@ -44,7 +45,10 @@ fn Model.routes_from(self, source: Int) -> Map<Int, Text> {
       for direction, next in beside(at) {
         if @surface[next] != @surface[source] { continue }
         longer = "{route}{direction}"
-        if routes.get(next) is some(best) and (best.size, best) <= (longer.size, longer) { continue }
+        if routes.get(next) is some(best) and (best.size, best) <= (longer.size, longer) {
+          continue
+        }
+
         routes[next] = longer
       }
     }
@@ -64,7 +68,10 @@ fn Model.drain(self, flat: [Int], drops: [Int], edit running: List<Int>) {
 
 fn Model.fill(edit self, flat: [Int], edit running: List<Int>) {
   var pool = 0
-  for at in flat { pool += replace(edit running[at], 0) + replace(edit @spare[at], 0) }
+  for at in flat {
+    pool += replace(edit running[at], 0) + replace(edit @spare[at], 0)
+  }
+
   deepest = flat.min_by(at => @ground[at]) else panic("a flat has a square")
   shore = flat.flat_map(beside).filter(at => not flat.has(at))
   while pool >= flat.size {
