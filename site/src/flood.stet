@@ -4,7 +4,7 @@
 // or dry. If it has a way down, its water leaves by that. Otherwise it's a hollow, which fills
 // until it meets its lowest shore. That shore is then part of the flat, and that's how lakes both
 // spill and merge.
-import ./grid { Square, are_adjacent, area, neighbors, squares_where }
+import ./grid { Square, are_adjacent, area, neighbors, side, squares_where }
 import ./reach { Reach, Step, is_rooted, is_sound, spread }
 import ./water {
   Flow, Level, Water, gain, held, hoards_nothing, in_lakes, is_at_rest, is_hollow, is_in_hollow,
@@ -20,6 +20,9 @@ pub data Settled { water: Water, lost: Int, flows: List<Flow> }
 // `poured` has the barrels that start on each square. There's at least one on every square of the
 // crater, as after any rain.
 pub fn settle(ground: [Level; area], poured: [Size; area]) -> Settled {
+  // Water needs somewhere to go once the crater is full, and the margin gives it that.
+  require ground[0] == 0
+  claim terminates
   claim result.water.ground == ground and result.lost >= 0
   claim in_lakes(result.water) + result.lost == poured.sum()
   claim every flow in result.flows { is_natural(flow, ground, result.water.surface) }
@@ -42,7 +45,14 @@ pub fn settle(ground: [Level; area], poured: [Size; area]) -> Settled {
     flows: [],
   }
 
-  while flood.highest_running() is some(square) { flood.run_from(square) }
+  while flood.highest_running() is some(square) {
+    invariant flood.ground == ground and flood.poured == poured
+
+    // Each pass raises a lake, or else clears the highest running water and leaves only lower.
+    decreases (area * max_level - flood.surface.sum(), top_rank(flood))
+
+    flood.run_from(square)
+  }
 
   Settled {
     water: Water(ground, flood.surface, flood.spare),
@@ -76,13 +86,22 @@ type Flood {
 // Working from the top down lets a hollow hear from all its streams before it fills.
 fn Flood.highest_running(self) -> Square? {
   claim if result is some(found) {
-    @ground[found] > 0
+    is_running(self, found) and every square: Square {
+      if is_running(self, square) { rank(self, square) <= rank(self, found) }
+    }
   } else {
-    every square: Square { @ground[square] == 0 or @running[square] == 0 }
+    every square: Square { not is_running(self, square) }
   }
 
   var highest: Square? = none
   for square in 0..area {
+    invariant if highest is some(best) { best < square and is_running(self, best) }
+    invariant every seen in 0..square {
+      if is_running(self, seen) {
+        highest is some(best) and rank(self, seen) <= rank(self, best)
+      }
+    }
+
     if @ground[square] == 0 or @running[square] == 0 { continue }
     if highest is some(best) and @surface[best] >= @surface[square] { continue }
     highest = square
@@ -92,8 +111,9 @@ fn Flood.highest_running(self) -> Square? {
 }
 
 fn Flood.run_from(edit self, start: Square) {
-  proved require @ground[start] > 0
+  proved require @ground[start] > 0 and @ground[0] == 0
   claim @ground == old @ground and @poured == old @poured
+  claim has_progressed(old self, self, start)
 
   level = @surface[start]
   flat = flat_around(@surface, start)
@@ -107,34 +127,56 @@ fn Flood.run_from(edit self, start: Square) {
 
 // Each square's water leaves by the nearest fall.
 fn Flood.drain(edit self, flat: [Bool; area], falls: [Step], level: Level) {
-  proved require is_flat(@surface, flat, level)
-  proved require every fall in falls { flat[fall.from] and is_steepest(@surface, fall) }
+  proved require is_flat(@surface, flat, level) and is_in_one_piece(@surface, flat)
+  proved require not falls.is_empty()
+  proved require every fall in falls {
+    flat[fall.from] and is_steepest(@surface, fall) and @surface[fall.to] < level
+  }
+
   proved require every square: Square {
     if flat[square] and has_fall(@surface, square) {
       any fall in falls { fall.from == square }
     }
   }
 
-  claim @ground == old @ground and @poured == old @poured
+  claim has_same_levels(self, old self)
+  claim has_cleared(old self, self, flat, level)
 
   edges = falls.map(fall => fall.from)
-  @gather(spread(edges, flat), edges)
-  for fall in falls { @pass(fall, @running[fall.from]) }
+  reach = spread(edges, flat)
+  prove is_whole(@surface, reach.has) and reach.has[edges[0]]
+  prove every square: Square { reach.has[square] == flat[square] }
+  @gather(reach, edges)
+  spec gathered = @running
+  for at, fall in falls {
+    invariant has_same_levels(self, old self)
+    invariant every done in 0..at { @running[falls[done].from] == 0 }
+    invariant every square: Square {
+      if @surface[square] >= level { @running[square] <= gathered[square] }
+    }
+
+    @pass(fall, @running[fall.from])
+  }
 }
 
 // Gathers a hollow's water at its deepest square, and raises the whole hollow with it.
 fn Flood.fill(edit self, flat: [Bool; area], deepest: Square) {
-  proved require flat[deepest] and @surface[deepest] > 0
-  proved require is_flat(@surface, flat, @surface[deepest])
+  proved require flat[deepest] and @surface[deepest] > 0 and @ground[0] == 0
+  proved require is_flat(@surface, flat, @surface[deepest]) and is_in_one_piece(@surface, flat)
   proved require every square: Square {
     if flat[square] { not has_fall(@surface, square) }
   }
 
   claim @ground == old @ground and @poured == old @poured
+  claim @surface.sum() > (old @surface).sum()
+    or (@surface == old @surface and has_cleared(old self, self, flat, @surface[deepest]))
 
   level = @surface[deepest]
   hollow = spread([deepest], flat)
+  prove is_whole(@surface, hollow.has) and hollow.has == flat
   brim = lowest_shore(@surface, hollow.has)
+  proof a_hollow_is_below_the_top(@surface, flat, deepest)
+  prove brim > level
   @stir(hollow.squares)
   @gather(hollow, [deepest])
 
@@ -156,6 +198,9 @@ fn Flood.fill(edit self, flat: [Bool; area], deepest: Square) {
 fn Flood.stir(edit self, hollow: [Square]) {
   claim has_same_levels(self, old self)
   claim every square in hollow { @spare[square] == 0 }
+  claim every square: Square {
+    hollow.has(square) or @running[square] == (old @running)[square]
+  }
 
   for square in hollow {
     @running[square] += @spare[square]
@@ -188,6 +233,9 @@ fn Flood.gather(edit self, reach: Reach, starts: [Square]) {
   proved require every step in reach.steps { is_steepest(@surface, step) }
   claim has_same_levels(self, old self) and @spare == old @spare
   claim every step in reach.steps { @running[step.from] == 0 }
+  claim every square: Square {
+    reach.squares.has(square) or @running[square] == (old @running)[square]
+  }
 
   for at, step in reverse reach.steps {
     invariant has_same_levels(self, old self) and @spare == old @spare
@@ -209,6 +257,9 @@ fn Flood.share_out(edit self, steps: [Step], share: Size) {
       or any step in steps { step.from == square or step.to == square }
   }
 
+  claim if share == 0 { @running == old @running }
+
+  if share == 0 { return }
   var needs = [share; area]
   for step in reverse steps { needs[step.to] += needs[step.from] }
   for step in steps {
@@ -220,6 +271,10 @@ fn Flood.share_out(edit self, steps: [Step], share: Size) {
 fn Flood.pass(edit self, step: Step, barrels: Size) {
   proved require is_steepest(@surface, step)
   claim has_same_levels(self, old self) and @spare == old @spare
+  claim every square: Square {
+    @running[square]
+      == (old @running)[square] + gain(Flow { from: step.from, to: step.to, barrels }, square)
+  }
 
   if barrels == 0 { return }
   flow = Flow { from: step.from, to: step.to, barrels }
@@ -246,10 +301,13 @@ fn Flood.raise(edit self, hollow: [Bool; area], level: Level, rise: Size) {
     @running[square] == (old @running)[square] - if hollow[square] { rise } else { 0 }
   }
 
+  claim @surface.sum() == (old @surface).sum() + rise * size_of(hollow)
   claim total_on(hollow, @running) == total_on(hollow, old @running) - rise * size_of(hollow)
 
   var surface = @surface, running = @running
   for square in 0..area {
+    invariant surface.sum() == @surface.sum() + rise * hollow[..square].count(has => has)
+
     if not hollow[square] { continue }
     running[square] -= rise
     surface[square] = Level(level + rise)
@@ -264,13 +322,18 @@ fn Flood.raise(edit self, hollow: [Bool; area], level: Level, rise: Size) {
 fn flat_around(surface: [Level; area], start: Square) -> Reach {
   claim result.has[start] and is_flat(surface, result.has, surface[start])
   claim every square: Square { result.has[square] == result.squares.has(square) }
+  claim is_in_one_piece(surface, result.has)
 
-  spread([start], squares_where(square => surface[square] == surface[start]))
+  flat = spread([start], squares_where(square => surface[square] == surface[start]))
+  proof a_flat_is_in_one_piece(surface, flat, start)
+  flat
 }
 
 fn steepest_fall(surface: [Level; area], from: Square) -> Step? {
   claim (result is not none) == has_fall(surface, from)
-  claim if result is some(fall) { fall.from == from and is_steepest(surface, fall) }
+  claim if result is some(fall) {
+    fall.from == from and is_steepest(surface, fall) and surface[fall.to] < surface[from]
+  }
 
   to = try neighbors(from).min_by(next => surface[next])
   if surface[to] < surface[from] { Step { from, to } } else { none }
@@ -278,6 +341,7 @@ fn steepest_fall(surface: [Level; area], from: Square) -> Step? {
 
 fn lowest_shore(surface: [Level; area], hollow: [Bool; area]) -> Level {
   claim holds(surface, hollow, result)
+  claim result == max_level or not holds(surface, hollow, result + 1)
 
   var lowest: Level = max_level
   for square in 0..area {

@@ -1,6 +1,6 @@
 import random
 import ./chart { Chart }
-import ./grid { name, named, side, squares }
+import ./grid { name, named, squares }
 import ./model { slowly_settled }
 import ./water { block }
 

@@ -9,6 +9,7 @@ pub data Reach { has: [Bool; area], squares: List<Square>, steps: List<Step> }
 
 // Finds all that can be reached from the starts by walking over open squares.
 pub fn spread(starts: [Square], is_open: [Bool; area]) -> Reach {
+  claim terminates
   claim every start in starts { result.has[start] }
   claim is_sound(result, starts, is_open) and is_rooted(result, starts)
   claim if starts.size == 1 { result.has.count(has => has) == result.squares.size }
@@ -28,10 +29,13 @@ pub fn spread(starts: [Square], is_open: [Bool; area]) -> Reach {
 
     // The list is also the queue, and the squares that have left it have no open neighbor unseen.
     invariant every index in 0..explored { is_explored(reach.has, reach.squares[index], is_open) }
+    decreases reach.squares.size - explored + area - reach.has.count(has => has)
 
     square = reach.squares[explored]
     around = neighbors(square)
+    spec unlisted = reach.squares.size - reach.has.count(has => has)
     for at, next in around {
+      invariant reach.squares.size - reach.has.count(has => has) == unlisted
       invariant is_sound(reach, starts, is_open) and is_rooted(reach, starts)
       invariant every start in starts { reach.has[start] }
       invariant every earlier in 0..at {

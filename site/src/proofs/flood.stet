@@ -227,3 +227,45 @@ proof fn each_gives(patch: [Bool; area], before: [Size; area], after: [Size; are
       == total_before(end, patch, before) - share * patch[..end].count(has => has)
   }
 }
+
+spec fn is_running(flood: Flood, square: Square) -> Bool {
+  flood.ground[square] > 0 and flood.running[square] > 0
+}
+
+// Higher water moves first, and then the first in reading order.
+spec fn rank(flood: Flood, square: Square) -> Int { flood.surface[square] * area + area - square }
+
+spec fn top_rank(flood: Flood) -> Int {
+  if flood.highest_running() is some(square) { rank(flood, square) } else { 0 }
+}
+
+// The flat has no running water left, and none has come to any other square that's as high.
+spec fn has_cleared(before: Flood, after: Flood, flat: [Bool; area], level: Int) -> Bool {
+  every square: Square {
+    if after.surface[square] >= level {
+      after.running[square] <= if flat[square] { 0 } else { before.running[square] }
+    }
+  }
+}
+
+spec fn has_progressed(before: Flood, after: Flood, start: Square) -> Bool {
+  after.surface.sum() > before.surface.sum()
+    or (after.surface == before.surface and after.running[start] == 0 and every square: Square {
+      if after.surface[square] >= after.surface[start] {
+        after.running[square] <= before.running[square]
+      }
+    })
+}
+
+// A hollow at the greatest height could have no shore, so it would reach the corner of the map.
+proof fn a_hollow_is_below_the_top(surface: [Level; area], hollow: [Bool; area], square: Square) {
+  require surface[0] == 0 and hollow[square] and is_hollow(surface, hollow, surface[square])
+  claim surface[square] < max_level
+  decreases square
+
+  if square > 0 {
+    spec nearer = Square(if square % side > 0 { square - 1 } else { square - side })
+    prove are_adjacent(square, nearer)
+    if hollow[nearer] { a_hollow_is_below_the_top(surface, hollow, nearer) }
+  }
+}
