@@ -5,7 +5,7 @@
 // until it meets its lowest shore. That shore is then part of the flat, and that's how lakes both
 // spill and merge.
 import ./grid { Square, are_adjacent, area, neighbors, side, squares_where }
-import ./reach { Reach, Step, is_rooted, is_sound, spread }
+import ./reach { Reach, Step, is_rooted, spread }
 import ./water {
   Flow, Level, Water, gain, held, hoards_nothing, in_lakes, is_at_rest, is_hollow, is_in_hollow,
   is_lower_way, is_natural, is_whole, max_level, size_of, take_lowest_ways, takes_lowest_way,
@@ -14,15 +14,21 @@ import ./water {
 
 part proofs/flood
 
+// The most that can be counted, which is far more than any crater gets.
+pub const max_barrels = 1 << 56
+
 // `lost` is the number of barrels that went over the outer rim.
 pub data Settled { water: Water, lost: Int, flows: List<Flow> }
 
-// `poured` has the barrels that start on each square. There's at least one on every square of the
-// crater, as after any rain.
+// `poured` has the barrels that start on each square. There has to be at least one on every square
+// of the crater, as after any rain, so that a hollow can cover its own floor.
 pub fn settle(ground: [Level; area], poured: [Size; area]) -> Settled {
   // Water needs somewhere to go once the crater is full, and the margin gives it that.
   require ground[0] == 0
+  require poured.sum() <= max_barrels
+  require every square in 0..area { ground[square] == 0 or poured[square] > 0 }
   claim terminates
+  claim never panics
   claim result.water.ground == ground and result.lost >= 0
   claim in_lakes(result.water) + result.lost == poured.sum()
   claim every flow in result.flows { is_natural(flow, ground, result.water.surface) }
@@ -46,7 +52,7 @@ pub fn settle(ground: [Level; area], poured: [Size; area]) -> Settled {
   }
 
   while flood.highest_running() is some(square) {
-    invariant flood.ground == ground and flood.poured == poured
+    invariant flood.ground == ground and flood.poured == poured and keeps_its_rain(flood)
 
     // Each pass raises a lake, or else clears the highest running water and leaves only lower.
     decreases (area * max_level - flood.surface.sum(), top_rank(flood))
@@ -54,6 +60,7 @@ pub fn settle(ground: [Level; area], poured: [Size; area]) -> Settled {
     flood.run_from(square)
   }
 
+  prove flood.surface.sum() >= ground.sum()
   Settled {
     water: Water(ground, flood.surface, flood.spare),
     lost: flood.running.sum(),
@@ -76,6 +83,7 @@ type Flood {
   }
   claim hoards_nothing(@surface, @spare)
   claim @surface.sum() - @ground.sum() + @spare.sum() + @running.sum() == @poured.sum()
+  claim @poured.sum() <= max_barrels
   claim every flow in @flows { is_natural(flow, @ground, @surface) }
   claim take_lowest_ways(@flows, @ground, @poured)
   claim every square: Square {
@@ -111,7 +119,9 @@ fn Flood.highest_running(self) -> Square? {
 }
 
 fn Flood.run_from(edit self, start: Square) {
-  proved require @ground[start] > 0 and @ground[0] == 0
+  proved require @ground[start] > 0 and @ground[0] == 0 and keeps_its_rain(self)
+  claim never panics
+  claim keeps_its_rain(self)
   claim @ground == old @ground and @poured == old @poured
   claim has_progressed(old self, self, start)
 
@@ -128,7 +138,7 @@ fn Flood.run_from(edit self, start: Square) {
 // Each square's water leaves by the nearest fall.
 fn Flood.drain(edit self, flat: [Bool; area], falls: [Step], level: Level) {
   proved require is_flat(@surface, flat, level) and is_in_one_piece(@surface, flat)
-  proved require not falls.is_empty()
+  proved require not falls.is_empty() and keeps_its_rain(self)
   proved require every fall in falls {
     flat[fall.from] and is_steepest(@surface, fall) and @surface[fall.to] < level
   }
@@ -140,7 +150,8 @@ fn Flood.drain(edit self, flat: [Bool; area], falls: [Step], level: Level) {
   }
 
   claim has_same_levels(self, old self)
-  claim has_cleared(old self, self, flat, level)
+  claim never panics
+  claim has_cleared(old self, self, flat, level) and keeps_its_rain(self)
 
   edges = falls.map(fall => fall.from)
   reach = spread(edges, flat)
@@ -151,23 +162,33 @@ fn Flood.drain(edit self, flat: [Bool; area], falls: [Step], level: Level) {
   for at, fall in falls {
     invariant has_same_levels(self, old self)
     invariant every done in 0..at { @running[falls[done].from] == 0 }
+    invariant every square: Square { flat[square] or @running[square] >= gathered[square] }
     invariant every square: Square {
       if @surface[square] >= level { @running[square] <= gathered[square] }
     }
 
     @pass(fall, @running[fall.from])
   }
+
+  proof draining_keeps_rain(old self, self, flat, falls[0])
 }
 
 // Gathers a hollow's water at its deepest square, and raises the whole hollow with it.
 fn Flood.fill(edit self, flat: [Bool; area], deepest: Square) {
   proved require flat[deepest] and @surface[deepest] > 0 and @ground[0] == 0
   proved require is_flat(@surface, flat, @surface[deepest]) and is_in_one_piece(@surface, flat)
+  proved require keeps_its_rain(self)
+  proved require every square: Square {
+    if flat[square] { @ground[deepest] <= @ground[square] }
+  }
+
   proved require every square: Square {
     if flat[square] { not has_fall(@surface, square) }
   }
 
   claim @ground == old @ground and @poured == old @poured
+  claim never panics
+  claim keeps_its_rain(self)
   claim @surface.sum() > (old @surface).sum()
     or (@surface == old @surface and has_cleared(old self, self, flat, @surface[deepest]))
 
@@ -177,32 +198,61 @@ fn Flood.fill(edit self, flat: [Bool; area], deepest: Square) {
   brim = lowest_shore(@surface, hollow.has)
   proof a_hollow_is_below_the_top(@surface, flat, deepest)
   prove brim > level
-  @stir(hollow.squares)
-  @gather(hollow, [deepest])
+  prove if @ground[deepest] == level { is_dry_hollow(self, flat, level) }
+  @pool(hollow, deepest)
 
-  spec gathered = @running
   rise = Size(min(@running[deepest] / hollow.squares.size, brim - level))
-  @share_out(hollow.steps, rise)
-  spec shared = @running
-  proof changes_within(hollow.has, gathered, shared)
+  @share_out(hollow, deepest, rise)
   @raise(hollow.has, level, rise)
   if level + rise < brim {
-    proof one_square_of(hollow.has, gathered, deepest)
     proof one_square_of(hollow.has, @running, deepest)
     proof a_flat_is_in_one_piece(@surface, hollow, deepest)
     @keep_spare(hollow.has, deepest)
   }
+
+  proof filling_keeps_rain(old self, self, flat, deepest, rise)
+}
+
+// Brings all of a hollow's loose barrels to one square.
+fn Flood.pool(edit self, hollow: Reach, deepest: Square) {
+  proved require is_rooted(hollow, [deepest]) and is_listed(hollow)
+  proved require every step in hollow.steps { is_steepest(@surface, step) }
+  claim never panics
+  claim has_same_levels(self, old self) and total_on(hollow.has, @running) == @running[deepest]
+  claim every square: Square {
+    if hollow.has[square] {
+      @spare[square] == 0 and (square == deepest or @running[square] == 0)
+    } else {
+      @running[square] == (old @running)[square]
+    }
+  }
+
+  claim if every square in hollow.squares { (old @running)[square] > 0 } {
+    @running[deepest] >= size_of(hollow.has)
+  }
+
+  @stir(hollow.squares)
+  spec stirred = @running
+  @gather(hollow, [deepest])
+  proof one_square_of(hollow.has, @running, deepest)
+  proof changes_within(hollow.has, stirred, @running)
+  proof each_has_one(hollow.has, stirred)
 }
 
 // A lake's spare barrels may now help to make up another centimeter.
 fn Flood.stir(edit self, hollow: [Square]) {
   claim has_same_levels(self, old self)
+  claim never panics
   claim every square in hollow { @spare[square] == 0 }
+  claim every square: Square { @running[square] >= (old @running)[square] }
   claim every square: Square {
     hollow.has(square) or @running[square] == (old @running)[square]
   }
 
+  prove @surface.sum() >= @ground.sum()
   for square in hollow {
+    invariant @spare.sum() + @running.sum() == (old @spare).sum() + (old @running).sum()
+
     @running[square] += @spare[square]
     @spare[square] = 0
   }
@@ -211,8 +261,7 @@ fn Flood.stir(edit self, hollow: [Square]) {
 }
 
 fn Flood.keep_spare(edit self, hollow: [Bool; area], square: Square) {
-  // A hollow always catches enough rain to cover its own floor.
-  require @surface[square] > @ground[square]
+  proved require @surface[square] > @ground[square]
   proved require hollow[square] and is_hollow(@surface, hollow, @surface[square])
   proved require is_in_one_piece(@surface, hollow)
   proved require every part: Square {
@@ -232,6 +281,7 @@ fn Flood.gather(edit self, reach: Reach, starts: [Square]) {
   proved require is_rooted(reach, starts)
   proved require every step in reach.steps { is_steepest(@surface, step) }
   claim has_same_levels(self, old self) and @spare == old @spare
+  claim never panics
   claim every step in reach.steps { @running[step.from] == 0 }
   claim every square: Square {
     reach.squares.has(square) or @running[square] == (old @running)[square]
@@ -246,30 +296,79 @@ fn Flood.gather(edit self, reach: Reach, starts: [Square]) {
 }
 
 // Sends water outward, against the steps, so that each square on them is left with one share.
-fn Flood.share_out(edit self, steps: [Step], share: Size) {
-  proved require every step in steps {
+fn Flood.share_out(edit self, hollow: Reach, start: Square, share: Size) {
+  proved require is_rooted(hollow, [start]) and is_listed(hollow)
+  proved require @running[start] >= share * hollow.squares.size
+  proved require every step in hollow.steps {
     is_steepest(@surface, Step { from: step.to, to: step.from })
   }
 
+  claim never panics
   claim has_same_levels(self, old self) and @spare == old @spare
+  claim every square in hollow.squares { @running[square] >= share }
+  claim total_on(hollow.has, @running) == total_on(hollow.has, old @running)
   claim every square: Square {
-    @running[square] == (old @running)[square]
-      or any step in steps { step.from == square or step.to == square }
+    @running[square] == (old @running)[square] or (share > 0 and hollow.squares.has(square))
   }
-
-  claim if share == 0 { @running == old @running }
 
   if share == 0 { return }
-  var needs = [share; area]
-  for step in reverse steps { needs[step.to] += needs[step.from] }
-  for step in steps {
+  needs = needs_along(hollow, start, share)
+  for at, step in hollow.steps {
+    invariant has_same_levels(self, old self) and @spare == old @spare
+    invariant every square: Square {
+      needs[square] >= share + asked_of(square, hollow.steps[at..], needs)
+    }
+
+    invariant every found in 0..=at {
+      @running[hollow.squares[found]]
+        >= share + asked_of(hollow.squares[found], hollow.steps[at..], needs)
+    }
+
+    invariant every square: Square {
+      hollow.squares.has(square) or @running[square] == (old @running)[square]
+    }
+
+    prove every square: Square {
+      asked_of(square, hollow.steps[at..], needs)
+        == asked_of(square, hollow.steps[at + 1..], needs)
+          + if step.to == square { needs[step.from] } else { 0 }
+    }
+
     @pass(Step { from: step.to, to: step.from }, needs[step.from])
   }
+
+  proof changes_within(hollow.has, old @running, @running)
+}
+
+// The barrels that each square has to be sent, for itself and for all the squares beyond it.
+fn needs_along(hollow: Reach, start: Square, share: Size) -> [Size; area] {
+  proved require is_rooted(hollow, [start]) and share * hollow.squares.size <= max_barrels
+  claim never panics
+  claim result[start] == share * hollow.squares.size
+  claim every square: Square {
+    result[square] == share + asked_of(square, hollow.steps, result)
+  }
+
+  var needs = [share; area]
+  for at, step in reverse hollow.steps {
+    invariant hollow.squares[..at + 1].sum(square => needs[square]) == share * hollow.squares.size
+    invariant every square: Square {
+      needs[square] == share + asked_of(square, hollow.steps[at..], needs)
+    }
+
+    spec before = needs
+    proof a_step_back(hollow, start, at, before)
+    needs[step.to] += needs[step.from]
+    proof passing_a_need_back(hollow, start, at, before, needs)
+  }
+
+  needs
 }
 
 // This is the only way that water gets from one square to another.
 fn Flood.pass(edit self, step: Step, barrels: Size) {
-  proved require is_steepest(@surface, step)
+  proved require is_steepest(@surface, step) and barrels <= @running[step.from]
+  claim never panics
   claim has_same_levels(self, old self) and @spare == old @spare
   claim every square: Square {
     @running[square]
@@ -287,7 +386,12 @@ fn Flood.pass(edit self, step: Step, barrels: Size) {
 // Each square of the hollow rises to the level on its own running water.
 fn Flood.raise(edit self, hollow: [Bool; area], level: Level, rise: Size) {
   proved require level > 0 and is_flat(@surface, hollow, level)
-  proved require holds(@surface, hollow, level + rise)
+  proved require level + rise <= max_level and holds(@surface, hollow, level + rise)
+  proved require every square: Square {
+    if hollow[square] { @running[square] >= rise }
+  }
+
+  claim never panics
   proved require every square: Square {
     if hollow[square] { @spare[square] == 0 }
   }
@@ -321,8 +425,7 @@ fn Flood.raise(edit self, hollow: [Bool; area], level: Level, rise: Size) {
 
 fn flat_around(surface: [Level; area], start: Square) -> Reach {
   claim result.has[start] and is_flat(surface, result.has, surface[start])
-  claim every square: Square { result.has[square] == result.squares.has(square) }
-  claim is_in_one_piece(surface, result.has)
+  claim is_listed(result) and is_in_one_piece(surface, result.has)
 
   flat = spread([start], squares_where(square => surface[square] == surface[start]))
   proof a_flat_is_in_one_piece(surface, flat, start)
@@ -403,6 +506,10 @@ spec fn is_steepest(surface: [Level; area], step: Step) -> Bool {
     and every next: Square {
       if are_adjacent(step.from, next) { surface[step.to] <= surface[next] }
     }
+}
+
+spec fn is_listed(reach: Reach) -> Bool {
+  every square: Square { reach.has[square] == reach.squares.has(square) }
 }
 
 spec fn has_same_levels(a: Flood, b: Flood) -> Bool {

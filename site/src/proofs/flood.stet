@@ -269,3 +269,156 @@ proof fn a_hollow_is_below_the_top(surface: [Level; area], hollow: [Bool; area],
     if hollow[nearer] { a_hollow_is_below_the_top(surface, hollow, nearer) }
   }
 }
+
+// A dry hollow has never had a way down, so its rain is still there, and is enough to cover it.
+spec fn keeps_its_rain(flood: Flood) -> Bool {
+  every patch: [Bool; area] {
+    every square: Square {
+      if patch[square]
+          and flood.ground[square] > 0
+          and is_dry_hollow(flood, patch, flood.surface[square]) {
+        flood.running[square] > 0
+      }
+    }
+  }
+}
+
+spec fn is_dry_hollow(flood: Flood, patch: [Bool; area], level: Int) -> Bool {
+  is_hollow(flood.surface, patch, level) and every square: Square {
+    if patch[square] { flood.ground[square] == level }
+  }
+}
+
+// A flat that has a fall is no part of a hollow.
+proof fn draining_keeps_rain(before: Flood, after: Flood, flat: [Bool; area], fall: Step) {
+  require keeps_its_rain(before)
+    and has_same_levels(before, after)
+    and is_in_one_piece(before.surface, flat)
+  require flat[fall.from]
+    and are_adjacent(fall.from, fall.to)
+    and before.surface[fall.to] < before.surface[fall.from]
+  require every square: Square {
+    flat[square] or after.running[square] >= before.running[square]
+  }
+
+  claim keeps_its_rain(after)
+
+  prove every patch: [Bool; area] {
+    every square: Square {
+      if patch[square]
+          and after.ground[square] > 0
+          and is_dry_hollow(after, patch, after.surface[square]) {
+        after.running[square] > 0
+      }
+    }
+  } by {
+    prove is_whole(before.surface, patch) and not patch[fall.from]
+    prove not flat[square] and is_dry_hollow(before, patch, before.surface[square])
+  }
+}
+
+// The hollow that was filled is wet now, and isn't on the shore of any that's still dry.
+proof fn filling_keeps_rain(
+  before: Flood,
+  after: Flood,
+  flat: [Bool; area],
+  deepest: Square,
+  rise: Size,
+) {
+  require keeps_its_rain(before) and before.ground == after.ground
+  require flat[deepest]
+    and is_in_one_piece(before.surface, flat)
+    and after.surface[deepest] > after.ground[deepest]
+  require is_hollow(before.surface, flat, before.surface[deepest])
+    and holds(before.surface, flat, after.surface[deepest])
+  require every square: Square {
+    after.surface[square] == before.surface[square] + if flat[square] { rise } else { 0 }
+  }
+
+  require every square: Square {
+    flat[square] or after.running[square] == before.running[square]
+  }
+
+  claim keeps_its_rain(after)
+
+  prove every patch: [Bool; area] {
+    every square: Square {
+      if patch[square]
+          and after.ground[square] > 0
+          and is_dry_hollow(after, patch, after.surface[square]) {
+        after.running[square] > 0
+      }
+    }
+  } by {
+    prove if rise == 0 { is_whole(before.surface, patch) and not patch[deepest] }
+    prove every part: Square { not (flat[part] and patch[part]) }
+    prove is_dry_hollow(before, patch, before.surface[square])
+  }
+}
+
+proof fn each_has_one(patch: [Bool; area], barrels: [Size; area]) {
+  claim if every square: Square {
+    if patch[square] { barrels[square] > 0 }
+  } {
+    total_on(patch, barrels) >= size_of(patch)
+  }
+
+  if every square: Square {
+    if patch[square] { barrels[square] > 0 }
+  } {
+    prove every end in 0..=area {
+      total_before(end, patch, barrels) >= patch[..end].count(has => has)
+    }
+  }
+}
+
+// The barrels that a square has to pass on along these steps.
+spec fn asked_of(square: Square, steps: [Step], needs: [Size; area]) -> Int {
+  claim result >= 0
+
+  steps.sum(step => if step.to == square { needs[step.from] } else { 0 })
+}
+
+proof fn a_step_back(hollow: Reach, start: Square, at: Int, needs: [Size; area]) {
+  require is_rooted(hollow, [start]) and 0 <= at < hollow.steps.size
+
+  spec step = hollow.steps[at]
+  claim needs[step.to] + needs[step.from] <= hollow.squares[..at + 2].sum(square => needs[square])
+
+  prove needs[step.to] <= hollow.squares[..at + 1].sum(square => needs[square])
+}
+
+// No later step comes from the square that this one leads to, so none of their needs has changed.
+proof fn passing_a_need_back(
+  hollow: Reach,
+  start: Square,
+  at: Int,
+  before: [Size; area],
+  after: [Size; area],
+) {
+  require is_rooted(hollow, [start]) and 0 <= at < hollow.steps.size
+
+  spec step = hollow.steps[at]
+
+  require every square: Square {
+    after[square] == before[square] + if square == step.to { before[step.from] } else { 0 }
+  }
+
+  claim hollow.squares[..at + 1].sum(square => after[square])
+    == hollow.squares[..at + 2].sum(square => before[square])
+  claim every square: Square {
+    asked_of(square, hollow.steps[at..], after)
+      == asked_of(square, hollow.steps[at + 1..], before) + after[square] - before[square]
+  }
+
+  prove every end in 0..=at + 1 {
+    hollow.squares[..end].sum(square => after[square])
+      == hollow.squares[..end].sum(square => before[square])
+        + if hollow.squares[..end].has(step.to) { before[step.from] } else { 0 }
+  }
+
+  prove every later in at..hollow.steps.size { hollow.steps[later].from != step.to }
+  prove every square: Square {
+    asked_of(square, hollow.steps[at..], after) == asked_of(square, hollow.steps[at..], before)
+  }
+}
