@@ -4,8 +4,10 @@ import ./grid { Square, named }
 import ./land { Land, Move }
 import ./water { Level }
 
+pub const max_rain = 100
+
 // Centimeters of rain, which is also the barrels that fall on each square.
-pub type Rain = Int where 1 <= it <= 100
+pub type Rain = Int where 1 <= it <= max_rain
 
 // A boat, the jetty that it has to reach, and the level that's marked there.
 pub data Voyage { start: Square, jetty: Square, mark: Level }

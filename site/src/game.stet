@@ -1,7 +1,7 @@
 // A turn of the game: one block moves, the rain falls, and the boats sail if they can.
 import ./boats { can_sail, channel, is_afloat, is_on_mark }
-import ./crater { Crater, Rain }
-import ./flood { settle }
+import ./crater { Crater, Rain, max_rain }
+import ./flood { max_barrels, settle }
 import ./grid { Square, are_adjacent, area, neighbors }
 import ./land { Land, Move }
 import ./water { Flow, Level, Water, block, gain, in_lakes, is_natural, take_lowest_ways }
@@ -24,7 +24,10 @@ pub type Game {
   claim every square: Square { @water.ground[square] == @land.height(square) * block }
   claim @boats.size == @crater.voyages.size
   claim every flow in @flows { is_natural(flow, @water.ground, @water.surface) }
-  claim @moves.size <= @crater.forecast.size
+  claim @moves.size <= @crater.forecast.size and @land.is_sound()
+  // All the rain that's still to come can be counted too.
+  claim @lost >= 0
+    and @fallen + (@crater.forecast.size - @moves.size) * max_rain * area <= max_barrels
   // However long the game goes on, no rock moves, no ash is made or lost, and nothing is buried.
   claim @land.rock == @crater.land.rock and @land.ash.sum() == @crater.land.ash.sum()
   claim every house in @crater.village { @land.ash[house] <= @crater.land.ash[house] }
@@ -36,6 +39,7 @@ pub type Game {
 
 // A centimeter of drizzle has already fallen, which leaves a puddle to show each hollow.
 pub fn Game.new(crater: Crater) -> Game {
+  require crater.land.is_sound()
   claim result.crater == Frozen.of(crater) and result.land == crater.land
   claim result.moves.is_empty() and result.lost == 0
   claim every boat, voyage in crater.voyages { result.boats[boat] == voyage.start }
@@ -43,6 +47,10 @@ pub fn Game.new(crater: Crater) -> Game {
   var poured = shower(crater.land, 1)
   for (square, barrels) in crater.lakes { poured[square] += barrels }
   water = settle(ground_of(crater.land), poured).water
+  if water.barrels() + crater.forecast.size * max_rain * area > max_barrels {
+    panic("the crater has more water than can be counted")
+  }
+
   Game {
     crater: Frozen.of(crater),
     land: crater.land,
@@ -143,6 +151,8 @@ pub fn Game.allowed_moves(self) -> List<Move> {
 
 // The game after a move and its rain, or none if the move isn't allowed.
 pub fn Game.after(self, move: Move) -> Game? {
+  claim terminates
+  claim never panics
   claim (result is not none) == is_legal(self, move)
   claim if result is some(next) {
     next.crater == @crater
@@ -197,7 +207,12 @@ pub fn Game.after(self, move: Move) -> Game? {
   if not @allows(move) { return none }
   land = @land.after(move)
   rain = shower(land, @crater.forecast[@moves.size])
+  prove in_lakes(@water) >= 0
+  prove @fallen + max_rain * area <= max_barrels
+  prove 0 <= rain.sum() <= max_rain * area
+  prove rain.sum() + in_lakes(@water) <= max_barrels
   settled = settle(ground_of(land), with_lakes(rain, @water))
+  prove in_lakes(settled.water) >= 0
   Game {
     crater: @crater,
     land,
@@ -232,6 +247,8 @@ fn shower(land: Land, rain: Rain) -> [Size; area] {
   }
 
   claim result.sum() == rain * land.rock.count(rock => rock > 0)
+  claim result.sum() <= max_rain * area
+  claim never panics
 
   var poured: [Size; area] = [0; area]
   for square in 0..area {
@@ -246,6 +263,8 @@ fn shower(land: Land, rain: Rain) -> [Size; area] {
 // A move can split a lake or breach it, so each square's water is poured afresh along with its
 // rain.
 fn with_lakes(rain: [Size; area], water: Water) -> [Size; area] {
+  proved require rain.sum() + in_lakes(water) <= max_barrels
+  claim never panics
   claim result.sum() == rain.sum() + in_lakes(water)
   claim every square: Square {
     result[square] == rain[square] + water.depth(square) + water.spare[square]

@@ -15,6 +15,22 @@ pub fn Land.height(self, square: Square) -> Int { @rock[square] + @ash[square] }
 
 pub fn Land.is_inside(self, square: Square) -> Bool { @rock[square] > 0 }
 
+// Ash lies only on rock, nothing tops the highest terrace, and the map's corner is open air.
+pub fn Land.is_sound(self) -> Bool {
+  claim result
+    == (@rock[0] == 0 and every square: Square {
+      @rock[square] + @ash[square] <= 9 and (@rock[square] > 0 or @ash[square] == 0)
+    })
+
+  for square in 0..area {
+    if @height(square) > max_height or (@ash[square] > 0 and not @is_inside(square)) {
+      return false
+    }
+  }
+
+  not @is_inside(0)
+}
+
 pub fn Land.allows(self, move: Move) -> Bool {
   @ash[move.from] > 0
     and are_adjacent(move.from, move.to)
