@@ -30,6 +30,9 @@ pub fn step(square: Square, direction: Direction) -> Square? {
 
 // Squares that meet only at a corner aren't adjacent, for ash, water or boats.
 pub fn are_adjacent(a: Square, b: Square) -> Bool {
+  // Nearly every other claim rests on this, so it's said again by the squares' numbers.
+  claim result == ((a - b).abs() == side or ((a - b).abs() == 1 and max(a, b) % side != 0))
+
   (column(a) - column(b)).abs() + (row(a) - row(b)).abs() == 1
 }
 
