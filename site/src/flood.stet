@@ -57,7 +57,9 @@ pub fn settle(ground: [Level; area], poured: [Size; area]) -> Settled {
     // Each pass raises a lake, or else clears the highest running water and leaves only lower.
     decreases (area * max_level - flood.surface.sum(), top_rank(flood))
 
+    spec before = flood
     flood.run_from(square)
+    proof progress_runs_out(before, flood, square)
   }
 
   prove flood.surface.sum() >= ground.sum()
@@ -160,9 +162,7 @@ fn Flood.drain(edit self, flat: [Bool; area], falls: [Step], level: Level) {
   @gather(reach, edges)
   spec gathered = @running
   for at, fall in falls {
-    invariant has_same_levels(self, old self)
     invariant every done in 0..at { @running[falls[done].from] == 0 }
-    invariant every square: Square { flat[square] or @running[square] >= gathered[square] }
     invariant every square: Square {
       if @surface[square] >= level { @running[square] <= gathered[square] }
     }
@@ -197,6 +197,8 @@ fn Flood.fill(edit self, flat: [Bool; area], deepest: Square) {
   prove is_whole(@surface, hollow.has) and hollow.has == flat
   brim = lowest_shore(@surface, hollow.has)
   proof a_hollow_is_below_the_top(@surface, flat, deepest)
+
+  // There's room to rise, and a floor that's still dry has the rain to cover itself.
   prove brim > level
   prove if @ground[deepest] == level { is_dry_hollow(self, flat, level) }
   @pool(hollow, deepest)
@@ -205,9 +207,15 @@ fn Flood.fill(edit self, flat: [Bool; area], deepest: Square) {
   @share_out(hollow, deepest, rise)
   @raise(hollow.has, level, rise)
   if level + rise < brim {
+    // All that's left in the hollow is the remainder of that division.
     proof one_square_of(hollow.has, @running, deepest)
     proof a_flat_is_in_one_piece(@surface, hollow, deepest)
     @keep_spare(hollow.has, deepest)
+  }
+
+  // Nothing has changed outside the hollow.
+  prove every square: Square {
+    hollow.has[square] or @running[square] == (old @running)[square]
   }
 
   proof filling_keeps_rain(old self, self, flat, deepest, rise)
@@ -270,6 +278,9 @@ fn Flood.keep_spare(edit self, hollow: [Bool; area], square: Square) {
 
   proved require @running[square] < size_of(hollow)
   claim has_same_levels(self, old self)
+  claim every other: Square {
+    @running[other] == if other == square { 0 } else { (old @running)[other] }
+  }
 
   @spare[square] += @running[square]
   @running[square] = 0
@@ -287,12 +298,7 @@ fn Flood.gather(edit self, reach: Reach, starts: [Square]) {
     reach.squares.has(square) or @running[square] == (old @running)[square]
   }
 
-  for at, step in reverse reach.steps {
-    invariant has_same_levels(self, old self) and @spare == old @spare
-    invariant every done in at..reach.steps.size { @running[reach.steps[done].from] == 0 }
-
-    @pass(step, @running[step.from])
-  }
+  for step in reverse reach.steps { @pass(step, @running[step.from]) }
 }
 
 // Sends water outward, against the steps, so that each square on them is left with one share.
@@ -308,13 +314,12 @@ fn Flood.share_out(edit self, hollow: Reach, start: Square, share: Size) {
   claim every square in hollow.squares { @running[square] >= share }
   claim total_on(hollow.has, @running) == total_on(hollow.has, old @running)
   claim every square: Square {
-    @running[square] == (old @running)[square] or (share > 0 and hollow.squares.has(square))
+    @running[square] == (old @running)[square] or (share > 0 and hollow.has[square])
   }
 
   if share == 0 { return }
   needs = needs_along(hollow, start, share)
   for at, step in hollow.steps {
-    invariant has_same_levels(self, old self) and @spare == old @spare
     invariant every square: Square {
       needs[square] >= share + asked_of(square, hollow.steps[at..], needs)
     }
@@ -325,7 +330,7 @@ fn Flood.share_out(edit self, hollow: Reach, start: Square, share: Size) {
     }
 
     invariant every square: Square {
-      hollow.squares.has(square) or @running[square] == (old @running)[square]
+      hollow.has[square] or @running[square] == (old @running)[square]
     }
 
     prove every square: Square {
@@ -352,12 +357,8 @@ fn needs_along(hollow: Reach, start: Square, share: Size) -> [Size; area] {
   var needs = [share; area]
   for at, step in reverse hollow.steps {
     invariant hollow.squares[..at + 1].sum(square => needs[square]) == share * hollow.squares.size
-    invariant every square: Square {
-      needs[square] == share + asked_of(square, hollow.steps[at..], needs)
-    }
 
     spec before = needs
-    proof a_step_back(hollow, start, at, before)
     needs[step.to] += needs[step.from]
     proof passing_a_need_back(hollow, start, at, before, needs)
   }
@@ -388,14 +389,10 @@ fn Flood.raise(edit self, hollow: [Bool; area], level: Level, rise: Size) {
   proved require level > 0 and is_flat(@surface, hollow, level)
   proved require level + rise <= max_level and holds(@surface, hollow, level + rise)
   proved require every square: Square {
-    if hollow[square] { @running[square] >= rise }
+    if hollow[square] { @running[square] >= rise and @spare[square] == 0 }
   }
 
   claim never panics
-  proved require every square: Square {
-    if hollow[square] { @spare[square] == 0 }
-  }
-
   claim @ground == old @ground and @poured == old @poured and @spare == old @spare
   claim every square: Square {
     @surface[square] == if hollow[square] { level + rise } else { (old @surface)[square] }

@@ -25,7 +25,6 @@ pub fn spread(starts: [Square], is_open: [Bool; area]) -> Reach {
   var explored: Size = 0
   while explored < reach.squares.size {
     invariant explored <= reach.squares.size and is_sound(reach, starts, is_open)
-    invariant is_rooted(reach, starts)
 
     // The list is also the queue, and the squares that have left it have no open neighbor unseen.
     invariant every index in 0..explored { is_explored(reach.has, reach.squares[index], is_open) }
@@ -37,7 +36,6 @@ pub fn spread(starts: [Square], is_open: [Bool; area]) -> Reach {
     for at, next in around {
       invariant reach.squares.size - reach.has.count(has => has) == unlisted
       invariant is_sound(reach, starts, is_open) and is_rooted(reach, starts)
-      invariant every start in starts { reach.has[start] }
       invariant every earlier in 0..at {
         if is_open[around[earlier]] { reach.has[around[earlier]] }
       }
@@ -69,16 +67,10 @@ pub fn way_between(from: Square, to: Square, is_open: [Bool; area]) -> List<Squa
 
   if not is_open[to] { return none }
   reach = spread([to], is_open)
-  prove every way: List<Square> {
-    if is_open_way(way, from, to, is_open) { reach.has[from] }
-  } by {
-    an_open_way_is_reached(reach.has, way, is_open, 0)
-  }
-
   if not reach.has[from] { return none }
   var way: List<Square> = [from]
   for at, step in reverse reach.steps {
-    invariant is_way(way) and way[0] == from and every square in way { is_open[square] }
+    // The way has got to the start, or to a square whose own step is still to come.
     invariant reach.squares[..at + 1].has(way[way.size - 1])
 
     if way.last() == step.from { way.push(step.to) }
@@ -92,19 +84,6 @@ pub spec fn is_open_way(way: [Square], from: Square, to: Square, is_open: [Bool;
     and way[0] == from
     and way[way.size - 1] == to
     and every square in way { is_open[square] }
-}
-
-proof fn an_open_way_is_reached(has: [Bool; area], way: [Square], is_open: [Bool; area], at: Int) {
-  require is_way(way) and has[way[way.size - 1]] and every square in way { is_open[square] }
-  require every square: Square {
-    if has[square] { is_explored(has, square, is_open) }
-  }
-
-  require 0 <= at < way.size
-  claim has[way[at]]
-  decreases way.size - at
-
-  if at + 1 < way.size { an_open_way_is_reached(has, way, is_open, at + 1) }
 }
 
 // After the starts, each step brings in one new square, and leads to one that was found before it.

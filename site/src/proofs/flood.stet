@@ -1,4 +1,5 @@
-// The lemmas behind flood.stet's claims.
+// The lemmas behind flood.stet's claims. In order, they show that water takes the lowest way, that
+// no lake hoards its rain, that the water comes to rest, and that no square gives more than it has.
 part of flood
 
 // Ground that's lower than where the water went can only be under a lake that's at least that high.
@@ -52,8 +53,6 @@ proof fn less_spare_hoards_nothing(
   require hoards_nothing(surface, before)
     and every square: Square { after[square] <= before[square] }
   claim hoards_nothing(surface, after)
-
-  prove every patch: [Bool; area] { total_on(patch, after) <= total_on(patch, before) }
 }
 
 // The rest of a patch is as it was, and the hollow adds squares to it but no spare barrels.
@@ -88,7 +87,6 @@ proof fn rising_hoards_nothing(
   prove every patch: [Bool; area] {
     if is_whole(after, patch) and size_of(patch) > 0 { total_on(patch, spare) < size_of(patch) }
   } by {
-    prove is_whole(before, without(patch, hollow))
     leaving_out(patch, hollow, spare)
     an_empty_patch_has_nothing(without(patch, hollow), spare)
   }
@@ -115,13 +113,13 @@ proof fn a_remainder_hoards_nothing(
   prove every patch: [Bool; area] {
     if is_whole(surface, patch) and size_of(patch) > 0 { total_on(patch, after) < size_of(patch) }
   } by {
-    prove is_whole(surface, without(patch, hollow))
     leaving_out(patch, hollow, before)
     an_empty_patch_has_nothing(without(patch, hollow), before)
     one_square_changes(patch, before, after, keeper)
   }
 }
 
+// From here to `each_gives` is just arithmetic on patches.
 fn without(patch: [Bool; area], other: [Bool; area]) -> [Bool; area] {
   claim every square: Square { result[square] == (patch[square] and not other[square]) }
 
@@ -150,20 +148,6 @@ proof fn leaving_out(patch: [Bool; area], hollow: [Bool; area], spare: [Size; ar
     if hollow[square] { patch[square] }
   } {
     size_of(without(patch, hollow)) + size_of(hollow) == size_of(patch)
-  }
-
-  spec rest = without(patch, hollow)
-  prove every end in 0..=area {
-    rest[..end].count(has => has) <= patch[..end].count(has => has)
-  }
-
-  if every square: Square {
-    if hollow[square] { patch[square] }
-  } {
-    prove every end in 0..=area {
-      rest[..end].count(has => has) + hollow[..end].count(has => has)
-        == patch[..end].count(has => has)
-    }
   }
 }
 
@@ -197,22 +181,11 @@ proof fn one_square_of(patch: [Bool; area], barrels: [Size; area], one: Square) 
   prove every end in 0..=area {
     total_before(end, patch, barrels) >= if one < end { barrels[one] } else { 0 }
   }
-
-  if every square: Square { square == one or not patch[square] or barrels[square] == 0 } {
-    prove every end in 0..=area {
-      total_before(end, patch, barrels) == if one < end { barrels[one] } else { 0 }
-    }
-  }
 }
 
 proof fn changes_within(patch: [Bool; area], before: [Size; area], after: [Size; area]) {
   require every square: Square { patch[square] or after[square] == before[square] }
   claim total_on(patch, after) - total_on(patch, before) == after.sum() - before.sum()
-
-  prove every end in 0..=area {
-    total_before(end, patch, after) - total_before(end, patch, before)
-      == after[..end].sum() - before[..end].sum()
-  }
 }
 
 proof fn each_gives(patch: [Bool; area], before: [Size; area], after: [Size; area], share: Size) {
@@ -257,6 +230,14 @@ spec fn has_progressed(before: Flood, after: Flood, start: Square) -> Bool {
     })
 }
 
+proof fn progress_runs_out(before: Flood, after: Flood, start: Square) {
+  require before.highest_running() == start and before.ground == after.ground
+  require has_progressed(before, after, start)
+  claim after.surface.sum() <= area * max_level and top_rank(after) >= 0
+  claim after.surface.sum() > before.surface.sum()
+    or (after.surface.sum() == before.surface.sum() and top_rank(after) < top_rank(before))
+}
+
 // A hollow at the greatest height could have no shore, so it would reach the corner of the map.
 proof fn a_hollow_is_below_the_top(surface: [Level; area], hollow: [Bool; area], square: Square) {
   require surface[0] == 0 and hollow[square] and is_hollow(surface, hollow, surface[square])
@@ -265,7 +246,6 @@ proof fn a_hollow_is_below_the_top(surface: [Level; area], hollow: [Bool; area],
 
   if square > 0 {
     spec nearer = Square(if square % side > 0 { square - 1 } else { square - side })
-    prove are_adjacent(square, nearer)
     if hollow[nearer] { a_hollow_is_below_the_top(surface, hollow, nearer) }
   }
 }
@@ -302,19 +282,6 @@ proof fn draining_keeps_rain(before: Flood, after: Flood, flat: [Bool; area], fa
   }
 
   claim keeps_its_rain(after)
-
-  prove every patch: [Bool; area] {
-    every square: Square {
-      if patch[square]
-          and after.ground[square] > 0
-          and is_dry_hollow(after, patch, after.surface[square]) {
-        after.running[square] > 0
-      }
-    }
-  } by {
-    prove is_whole(before.surface, patch) and not patch[fall.from]
-    prove not flat[square] and is_dry_hollow(before, patch, before.surface[square])
-  }
 }
 
 // The hollow that was filled is wet now, and isn't on the shore of any that's still dry.
@@ -351,7 +318,6 @@ proof fn filling_keeps_rain(
     }
   } by {
     prove if rise == 0 { is_whole(before.surface, patch) and not patch[deepest] }
-    prove every part: Square { not (flat[part] and patch[part]) }
     prove is_dry_hollow(before, patch, before.surface[square])
   }
 }
@@ -362,14 +328,6 @@ proof fn each_has_one(patch: [Bool; area], barrels: [Size; area]) {
   } {
     total_on(patch, barrels) >= size_of(patch)
   }
-
-  if every square: Square {
-    if patch[square] { barrels[square] > 0 }
-  } {
-    prove every end in 0..=area {
-      total_before(end, patch, barrels) >= patch[..end].count(has => has)
-    }
-  }
 }
 
 // The barrels that a square has to pass on along these steps.
@@ -377,15 +335,6 @@ spec fn asked_of(square: Square, steps: [Step], needs: [Size; area]) -> Int {
   claim result >= 0
 
   steps.sum(step => if step.to == square { needs[step.from] } else { 0 })
-}
-
-proof fn a_step_back(hollow: Reach, start: Square, at: Int, needs: [Size; area]) {
-  require is_rooted(hollow, [start]) and 0 <= at < hollow.steps.size
-
-  spec step = hollow.steps[at]
-  claim needs[step.to] + needs[step.from] <= hollow.squares[..at + 2].sum(square => needs[square])
-
-  prove needs[step.to] <= hollow.squares[..at + 1].sum(square => needs[square])
 }
 
 // No later step comes from the square that this one leads to, so none of their needs has changed.
@@ -411,13 +360,6 @@ proof fn passing_a_need_back(
       == asked_of(square, hollow.steps[at + 1..], before) + after[square] - before[square]
   }
 
-  prove every end in 0..=at + 1 {
-    hollow.squares[..end].sum(square => after[square])
-      == hollow.squares[..end].sum(square => before[square])
-        + if hollow.squares[..end].has(step.to) { before[step.from] } else { 0 }
-  }
-
-  prove every later in at..hollow.steps.size { hollow.steps[later].from != step.to }
   prove every square: Square {
     asked_of(square, hollow.steps[at..], after) == asked_of(square, hollow.steps[at..], before)
   }
