@@ -31,6 +31,20 @@ test "a slower win doesn't replace a quicker one" {
   expect tab.texts(css(".islands small"))[4] == "★ 3 moves, par 3"
 }
 
+test "a win over par gets no star, until a quicker one replaces it" {
+  set_time_limit(120s)
+  tab = open_game()
+  visit(tab, 4)
+  make_moves(tab, 4, "D4-D3 E4-E3 D3-D2 H7-H6")
+  tab.click("Craters")
+  expect tab.texts(css(".islands small"))[4] == "✓ 4 moves, par 3"
+  tab.click("Close")
+  tab.click("Start over")
+  make_moves(tab, 4, "D4-D3 E4-E3 H7-H6")
+  tab.click("Craters")
+  expect tab.texts(css(".islands small"))[4] == "★ 3 moves, par 3"
+}
+
 test "a flooded village ends the game, and isn't counted as a win" {
   set_time_limit(120s)
   tab = open_game()
@@ -43,7 +57,7 @@ test "a flooded village ends the game, and isn't counted as a win" {
   expect tab.is_visible("0 of 10 solved")
 }
 
-test "the game ends with the forecast" {
+test "the game ends with the forecast, and isn't counted as a win" {
   set_time_limit(120s)
   tab = open_game()
   visit(tab, 1)
@@ -52,6 +66,8 @@ test "the game ends with the forecast" {
   tab.click("Undo")
   expect tab.texts(css(".forecast .past")) == ["10", "20", "20"]
   expect tab.texts(css(".forecast [aria-current=step]")) == ["10"]
+  tab.click("Craters")
+  expect tab.is_visible("0 of 10 solved")
 }
 
 test "progress that can't be read leaves a fresh game" {
@@ -65,6 +81,9 @@ test "keys don't reach the game while the help is open" {
   tab = open_game()
   tab.click("How to play")
   expect tab.is_visible("The aim")
+  expect tab.is_visible(
+    "After a rain, a boat sails to its jetty if it has 20 cm of water all the way."
+  )
   tab.press("h")
   tab.press("escape")
   expect not tab.is_visible("The aim") and status(tab) == "Lift one of the pale blocks of ash."

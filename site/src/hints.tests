@@ -8,6 +8,35 @@ expect hint(played(1, moves: "E6-E7")) == :make(written_move("E7-D7"))
 expect hint(played(1, moves: "E6-D6")) == :make(written_move("D6-D7"))
 expect hint(played(9, moves: "G8-G9 G3-G2 G2-G1")) == :undo(2)
 
+test "the hints lead to a win from wherever the player has got to" (
+  pick: u8,
+  choices: [u8; 6],
+  count: u8,
+) {
+  var games: List<Game> = [Game(craters[Int(pick) % craters.size])]
+  for choice in choices[..Int(count) % 7] {
+    game = games[games.size - 1]
+    moves = game.allowed_moves()
+    next = game.after(moves[Int(choice) % moves.size]) else panic("not allowed")
+    if next.outcome() != :playing { break }
+    games.push(next)
+  }
+
+  // One hint to go back has to be enough.
+  if hint(games[games.size - 1]) is :undo(moves) {
+    expect 1 <= moves < games.size
+    games.truncate(games.size - moves)
+  }
+
+  var game = games[games.size - 1]
+  while game.outcome() == :playing {
+    :make(move) = hint(game) else panic("a hint led astray")
+    game = game.after(move) else panic("a hint's move isn't allowed")
+  }
+
+  expect game.outcome() == :won
+}
+
 test "the hints lead through every crater" with test_tabs {
   set_time_limit(120s)
   tab = open_game()

@@ -1,7 +1,7 @@
 import test_tabs { BrowserTab, css, wait }
 import ./camera { Angle }
 import ./helpers { played }
-import ./player { map, open_game, place, status, visit }
+import ./player { make_moves, map, open_game, place, status, visit }
 
 with test_tabs
 
@@ -39,4 +39,16 @@ test "the arrows and the pointer follow the map when it's turned and flattened" 
   point = place(tab, played(0), "E6", angle: Angle { turns: 1.0, tilt: 0.0 })
   tab.point_at(map, point.x, point.y)
   expect status(tab) == "E6: Poppy’s jetty, 1 m up, under 3 cm of water."
+}
+
+test "starting over takes back every move, and Redo brings them all back" {
+  set_time_limit(120s)
+  tab = open_game()
+  visit(tab, 1)
+  make_moves(tab, 1, "E6-F6 F6-G6 G6-G5 G5-G4")
+  ledger = tab.texts(css(".ledger dd"))
+  tab.press("r")
+  expect tab.count(css(".forecast .past")) == 0 and tab.is_disabled("Undo")
+  press_all(tab, "y y y y")
+  expect tab.texts(css(".ledger dd")) == ledger and status(tab) == "The rains are over."
 }

@@ -1,6 +1,6 @@
 import test_tabs { BrowserTab, css }
 import ./helpers { played }
-import ./player { click, hover, open_game }
+import ./player { click, hover, make_moves, open_game, visit }
 
 with test_tabs
 
@@ -29,4 +29,16 @@ test "the panel previews the very figures that the move then leaves" {
   expect figures(tab) == before and tab.attribute(css(".level"), "style") == "width: 1.5%;"
   tab.click("Redo")
   expect figures(tab) == after
+}
+
+test "the panel warns of a flooded village before the block is dropped" {
+  set_time_limit(120s)
+  tab = open_game()
+  visit(tab, 3)
+  make_moves(tab, 3, "D4-E4 E4-D4")
+  game = played(3, moves: "D4-E4 E4-D4")
+  expect tab.texts(css(".village span")) == ["Dry, 14 cm above the lake"]
+  click(tab, game, "D4")
+  hover(tab, game, "C4")
+  expect tab.texts(css(".village.bad span")) == ["Flooded"]
 }
