@@ -14,31 +14,51 @@ It's written in Stet. Stet's pages are experimental, and this one has been tried
 ## The rules
 
 - A block is a meter high. Only ash moves, even from under water. It can't go diagonally, out of the crater, above 9 m, or onto a house, a boat or a jetty. There's no passing a turn.
-- Water is counted in whole barrels. A barrel is one centimeter on one square. A lake rises by whole centimeters, and keeps the barrels that are left over until they make up another. The water that a crater starts with counts as fallen.
-- Rain takes the steepest way down, and crosses a flat to its nearest drop. If two ways or two outlets are equally good, a fixed order decides, and the preview shows which.
+- Water is counted in whole barrels. A barrel is one centimeter on one square. A lake rises by whole centimeters, and keeps the barrels that are left over until they make up another. That centimeter has to cover any dry ground that's level with the lake too. The water that a crater starts with counts as fallen.
+- Rain takes the steepest way down, and crosses a flat to its nearest drop. If two ways or two outlets are equally good, the fixed order below decides, and the preview shows which.
 - After a rain, a boat sails to its jetty if it has 20 cm of water all the way, and then it stays there.
 - You win when every boat is afloat at its jetty and each of those lakes is within 5 cm of its mark, all at once. You lose if a lake covers a house, or the forecast runs out. A stream that passes through the village does no harm.
 
+### The order that water moves in
+
+A flat is a patch of squares whose tops are equally high, wet or dry. A drop is a square of it that has a lower neighbor.
+
+1. After a move, each square's water is poured afresh on the bare ground, along with its rain. So between two lakes, rain goes toward the lower bed, whichever lake was higher.
+2. The highest water moves first, and of equally high water, the first in reading order. All the water on its flat moves with it.
+3. That flat's squares are ranked by their distance from that first water. Equally near ones go by their routes from it, a step at a time: north, then east, south and west.
+4. If the flat has drops, each square's water goes to the nearest, or the first in rank of those that are equally near. From there it falls to the lowest neighbor, or the first of north, east, south and west.
+5. If it has none, its water gathers at its deepest square, or the first in rank of those. The flat rises until it's level with its lowest shore, and what's left moves on from that square.
+
 ## What's proved
 
-These hold for any crater and any moves, whenever the calculation finishes.
+These hold for any crater that a game can start in, and any moves.
 
+- **Every turn ends,** and working it out never panics.
 - **Water is counted exactly.** All that has fallen equals what's in the lakes plus what has gone over the rim. A turn adds just the forecast's rain for each square, and each square gains or loses other water only by recorded flows between neighbors.
 - **Every lake is level,** and nothing on its shore is lower than its surface.
-- **A lake spills only at its lowest outlet.** Take any lake as it stands after a turn. If water ran from it onto dry land in that turn, the lake is full to that spot, and no spot on its shore is lower.
+- **No lake hoards its rain.** Leftover barrels lie only in a lake that has no outlet at its level, and are always too few to raise it a centimeter.
+- **A lake spills only at its lowest outlet.** At the moment that water runs onto a square, every place that it could have reached over lower ground is inside the crater, and already full to that square's height. That covers a lake that drains dry, and one that spills and then merges. And if water ran from a lake onto land that's dry after the turn, the lake is still full to that spot.
+- **A boat sails to its jetty exactly when** the turn leaves it a way with 20 cm of water from end to end. Otherwise it stays where it was.
+- **A move is allowed exactly when** the game is still on and the first rule above allows it. It shifts one block of ash and no other ground, and never onto a house, a boat or a jetty. The marks, the jetties, the village and the forecast never change.
+- **The game is won exactly when** the rule above says so. It counts as flooded exactly when a house is under water, and otherwise goes on until the forecast runs out.
 - **The preview agrees with the move.** Aiming at an allowed square always gives a preview, a preview is never out of date, and dropping the block leaves exactly the game that was previewed.
-- A move shifts one block of ash and nothing else, and never buries a house.
-- The game is won exactly when the rule above says so, and counts as flooded exactly when a house is under water.
+- **Undo brings back the very game that a move left,** and a second Undo the one before that. Redo takes an Undo back exactly, as Undo does a Redo, and lifting or aiming a block affects neither.
 
-That the leftover barrels lie in a lake, and not on dry ground, is checked on every call.
+The proofs stop at the game and the session. They don't cover the handlers that call those, or what the page draws.
+
+## What's checked at run time
+
+As a game starts, its crater is checked: ash lies only on rock, nothing is above 9 m, the map's corner is open air, and all of its water can be counted. One that fails panics, and so does a chart that's badly written. The tests start all ten.
 
 ## What's only tested
 
-- That the water always comes to rest without a panic, and which way it runs where it has a choice. Besides examples, random craters are flooded and compared with a slow model.
-- Finding a boat's way to its jetty.
-- That each crater can be won in par, and that the hints lead there. Nothing here shows that par can't be beaten.
-- Undo, saved scores, the pointer and the keys.
-- What's shown, including the drawing of the preview. Tests read back the panel's figures and sample the canvas's pixels. Nothing tests how the sounds sound.
+- Which way water runs where the proofs leave it a choice: the nearest drop on a flat, and the order above. A slow model that shares no code with the game has to give the same levels, leftovers and losses in ordinary rains on random ground, and the same levels and losses in random games. Another model checks a deluge.
+- That each crater can be won in par and no sooner. A test tries every shorter run of moves, from a list of the allowed moves that's proved complete.
+- That the hints lead to a win, from the start and from random positions.
+- How much water a crater starts with, and that a boat's way is the shortest.
+- That a third Undo, and each one after it, brings back the right game. Random sessions are compared with a plain list of games.
+- Starting over, saved scores and stars, the pointer and the keys.
+- What's shown, including the drawing of the preview. Tests read back the panel's figures and warnings, and sample the canvas's pixels. Nothing tests how the sounds sound.
 
 ## The code
 
@@ -46,7 +66,7 @@ It's all in site/src/.
 
 | Part | Files |
 |-|-|
-| The water | `water` states its rules, and `flood` works it out, using `grid` and `reach` |
+| The water | `water` states its rules, and `flood` works it out, using `grid` and `reach`. Its lemmas are in `proofs/`, and the slow model is `model.tests` |
 | The game | `land`, `boats`, `game`, `session` and `hints` |
 | The puzzles | `craters`, which `crater` and `chart` read |
 | The picture | `scene`, `playback`, `streams`, `signs` and `camera` say what goes where, and `paint/` draws it |
