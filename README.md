@@ -37,7 +37,7 @@ These hold for any crater that a game can start in, and any moves.
 - **Water is counted exactly.** All that has fallen equals what's in the lakes plus what has gone over the rim. A turn adds just the forecast's rain for each square, and each square gains or loses other water only by recorded flows between neighbors.
 - **Every lake is level,** and nothing on its shore is lower than its surface.
 - **No lake hoards its rain.** Leftover barrels lie only in a lake that has no outlet at its level, and are always too few to raise it a centimeter.
-- **A lake spills only at its lowest outlet.** At the moment that water runs onto a square, every place that it could have reached over lower ground is inside the crater, and already full to that square's height. That covers a lake that drains dry, and one that spills and then merges. And if water ran from a lake onto land that's dry after the turn, the lake is still full to that spot.
+- **A lake spills only at its lowest outlet.** At the moment that water runs onto a square, every place that it could have reached over lower ground is inside the crater, and already full to that square's height. That covers a lake that drains dry, and one that spills and then merges. If the lake is still there after the turn, and the spot is still dry, the lake is full to that spot and none on its shore is lower.
 - **A boat sails to its jetty exactly when** the turn leaves it a way with 20 cm of water from end to end. Otherwise it stays where it was.
 - **A move is allowed exactly when** the game is still on and the first rule above allows it. It shifts one block of ash and no other ground, and never onto a house, a boat or a jetty. The marks, the jetties, the village and the forecast never change.
 - **The game is won exactly when** the rule above says so. It counts as flooded exactly when a house is under water, and otherwise goes on until the forecast runs out.

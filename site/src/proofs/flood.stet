@@ -317,6 +317,7 @@ proof fn filling_keeps_rain(
       }
     }
   } by {
+    // If it didn't rise, it's still one flat, and its deepest square was wet already.
     prove if rise == 0 { is_whole(before.surface, patch) and not patch[deepest] }
     prove is_dry_hollow(before, patch, before.surface[square])
   }
