@@ -4,7 +4,8 @@ import ./camera { Angle, Camera, Point, in_blocks, middle }
 import ./craters { craters }
 import ./helpers { played }
 import ./game { Game }
-import ./grid { named }
+import ./grid { Direction, named, step }
+import ./land { Move }
 
 pub const map = css(".stage canvas")
 
@@ -72,4 +73,14 @@ pub fn make_moves(tab: BrowserTab, crater: Int, moves: Str) {
   }
 
   wait(4s)
+}
+
+// Makes a move on a map that hasn't been turned.
+pub fn move_by_keys(tab: BrowserTab, move: Move) {
+  for _ in 0..10 {
+    if not status(tab).starts_with("{grid.name(move.from)}:") { tab.press("a") }
+  }
+
+  way = Direction.all.find_where(way => step(move.from, way) == move.to) else panic("too far")
+  for key in ["enter", ["up", "right", "down", "left"][way], "enter"] { tab.press(key) }
 }

@@ -1,5 +1,7 @@
+import random
 import test_tabs { BrowserTab, css }
-import ./player { make_moves, open_game, visit }
+import ./game { Game }
+import ./player { make_moves, move_by_keys, open_game, visit }
 
 with test_tabs
 
@@ -18,4 +20,56 @@ test "a game outlasts a look at its crater, a visit to another, and a reload" {
   }
 
   expect rains_past(tab) == 2 and tab.texts(css(".ledger dd")) == ledger
+}
+
+// The games that a crater has been through, and the one that Undo and Redo have got to.
+data Line { games: List<Game>, at: Int = 0 }
+
+type Deed = move | undo | redo | start_over | visit | reload
+const deeds: List<Deed> = [:move, :move, :move, :undo, :redo, :start_over, :visit, :reload]
+
+test "nothing but a move in its place takes a move out of the player's reach" {
+  set_time_limit(120s)
+  var rng = random.new(u64(each(0..4)))
+  tab = open_game()
+  tab.set_reduced_motion(true)
+  var lines = craters[..3].map(crater => Line { games: [Game(crater)] }), number = 0
+  for _ in 0..30 {
+    deed = deeds[rng.below(deeds.size)]
+    if deed == :visit { number = rng.below(lines.size) }
+    edit line = lines[number]
+    game = copy line.games[line.at]
+    match deed {
+      :move => if game.outcome() == :playing {
+        moves = game.allowed_moves()
+        move = moves[rng.below(moves.size)]
+        move_by_keys(tab, move)
+        line.at += 1
+        line.games.truncate(line.at)
+        line.games.push(game.after(move) else panic("not allowed"))
+      }
+      :undo => {
+        tab.press("z")
+        line.at = max(line.at - 1, 0)
+      }
+      :redo => {
+        tab.press("y")
+        line.at = min(line.at + 1, line.games.size - 1)
+      }
+      :start_over => {
+        tab.press("r")
+        line.at = 0
+      }
+      :visit | :reload => {
+        if deed == :visit { visit(tab, number) } else { tab.reload() }
+        if game.outcome() != :playing { line.at = 0 }
+      }
+    }
+
+    now = line.games[line.at]
+    figures = [now.fallen, now.water.barrels(), now.lost].map(barrels => barrels.with_commas())
+    expect rains_past(tab) == line.at and tab.texts(css(".ledger dd")) == figures
+    expect tab.is_disabled("Undo") == (line.at == 0)
+    expect tab.is_disabled("Redo") == (line.at == line.games.size - 1)
+  }
 }
