@@ -2,7 +2,7 @@
 
 A puzzle in a web page. A collapsed volcano is filling with rain, and before each rainfall you move one block of ash to the next square. Join and split the lakes until every boat floats at its jetty, with each shore at its marked level, and keep the village dry. There are ten craters, each with a par.
 
-Click a pale block to lift it, point at a square beside it to preview the flood, and click to drop it. You can also drag, tap, or use the arrow keys and Enter. There are hints and Undo, and the map can be turned or seen from above. The browser keeps your best scores and the crater that you're on, but not a game in progress.
+Click a pale block to lift it, point at a square beside it to preview the flood, and click to drop it. You can also drag, tap, or use the arrow keys and Enter. There are hints and Undo, and the map can be turned or seen from above. The browser keeps your best scores, the crater that you're on, and each crater's game, which its tabs share. A game that's over comes back at its start, with its moves under Redo.
 
     stet run --watch    # serves the page, and prints its address (needs Node 22.15 or later)
     stet prove          # proves the claims
@@ -57,6 +57,7 @@ As a game starts, its crater is checked: ash lies only on rock, nothing is above
 - That the hints lead to a win, from the start and from random positions.
 - How much water a crater starts with, and that a boat's way is the shortest.
 - That a third Undo, and each one after it, brings back the right game. Random sessions are compared with a plain list of games.
+- That no move is lost by a reload or a visit to another crater.
 - Starting over, saved scores and stars, the pointer and the keys.
 - What's shown, including the drawing of the preview. Tests read back the panel's figures and warnings, and sample the canvas's pixels. Nothing tests how the sounds sound.
 
@@ -67,7 +68,7 @@ It's all in site/src/.
 | Part | Files |
 |-|-|
 | The water | `water` states its rules, and `flood` works it out, using `grid` and `reach`. Its lemmas are in `proofs/`, and the slow model is `model.tests` |
-| The game | `land`, `boats`, `game`, `session` and `hints` |
+| The game | `land`, `boats`, `game`, `session`, `bookmark` and `hints` |
 | The puzzles | `craters`, which `crater` and `chart` read |
 | The picture | `scene`, `playback`, `streams`, `signs` and `camera` say what goes where, and `paint/` draws it |
 | The page | `play`, `pointer`, `keys`, `viewpoint`, `progress` and `sound` have the state, and the views start at `app` |

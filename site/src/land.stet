@@ -1,4 +1,5 @@
 // The terraces: columns of rock, some with loose blocks of ash on top.
+import json { Json }
 import ./grid { Square, are_adjacent, area }
 
 pub const max_height = 9
@@ -7,6 +8,7 @@ pub const max_height = 9
 pub type Height = Int where 0 <= it <= max_height
 
 pub data Move { from: Square, to: Square }
+Move is Json
 
 // A square with no rock is outside the crater.
 pub data Land { rock: [Height; area], ash: [Height; area] }

@@ -1,14 +1,15 @@
 // The game that's being played, and what the player can do to it.
+import ./bookmark { bookmark_of }
 import ./craters { craters }
 import ./grid { Square }
 import ./hints { hint }
 import ./playback { Playback }
 import ./progress
-import ./session { Session }
 import ./sound
 
 pub var number = progress.last_visited()
-pub var session = Session(craters[@number])
+live saved = progress.bookmark(craters[@number])
+pub var session = @saved.open(craters[@number])
 pub live game = @session.game
 
 // The square that the player is pointing at.
@@ -32,14 +33,29 @@ task play_back {
   }
 }
 
+// Tabs on one crater share its game, or a move in one would overwrite those made in another.
+task follow_other_tabs {
+  restart on @saved
+
+  if @saved != bookmark_of(@session) { reopen() }
+}
+
 pub fn prefers_stillness() -> Bool { Window.matches_media("(prefers-reduced-motion: reduce)") }
 
 pub fn visit(crater: Int) {
   @number = crater
-  @session = Session(craters[crater])
+  reopen()
+  progress.record_visit(craters[crater])
+}
+
+fn reopen() {
+  @session = @saved.open(craters[@number])
   @cursor = none
   move_on()
-  progress.record_visit(craters[crater])
+}
+
+fn save() {
+  progress.record_bookmark(@game.crater.name, bookmark_of(@session))
 }
 
 pub fn point_at(square: Square?) {
@@ -59,6 +75,7 @@ pub fn drop() {
   if @session.preview is none { return }
   before = @session.game
   @session.drop()
+  save()
   if @game.outcome() == :won { progress.record_win(@game.crater.name, @game.moves.size) }
   sound.play_move(@game.outcome())
   if not prefers_stillness() { @playback = Playback { before, after: @session.game } }
@@ -86,11 +103,13 @@ fn move_on() {
 
 pub fn undo() {
   @session.undo()
+  save()
   move_on()
 }
 
 pub fn redo() {
   @session.redo()
+  save()
   move_on()
 }
 

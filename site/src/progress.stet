@@ -1,6 +1,7 @@
 // What the browser remembers between visits. Craters go by name, so that they can be reordered.
 import json { Json }
 import storage
+import ./bookmark { Bookmark }
 import ./crater { Crater }
 import ./craters { craters }
 
@@ -8,6 +9,9 @@ data Progress { visiting: Text = "", fewest_moves: Map<Text, Int> = Map() }
 Progress is Json
 
 live saved = storage.slot("progress", Progress {})
+
+// These have a slot of their own, so that one that can't be read doesn't cost the scores too.
+live bookmarks = storage.slot("bookmarks", Map<Text, Bookmark>())
 
 pub fn last_visited() -> Int {
   craters.find_where(crater => crater.name == @saved.value.visiting) else 0
@@ -21,4 +25,10 @@ pub fn record_visit(crater: Crater) { @saved.change(it => it.visiting = copy cra
 
 pub fn record_win(name: Text, moves: Int) {
   @saved.change(it => it.fewest_moves[name] = min(moves, it.fewest_moves.get(name) else moves))
+}
+
+pub fn bookmark(crater: Crater) -> Bookmark { @bookmarks.value.get(crater.name) else Bookmark {} }
+
+pub fn record_bookmark(name: Text, latest: Bookmark) {
+  @bookmarks.change(it => it[name] = copy latest)
 }

@@ -1,5 +1,6 @@
 import random
-import test_tabs { BrowserTab, css }
+import test_tabs { BrowserTab, css, open_tab, wait }
+import ./crater { written_move }
 import ./game { Game }
 import ./player { make_moves, move_by_keys, open_game, visit }
 
@@ -20,6 +21,49 @@ test "a game outlasts a look at its crater, a visit to another, and a reload" {
   }
 
   expect rains_past(tab) == 2 and tab.texts(css(".ledger dd")) == ledger
+}
+
+test "two tabs share a crater's game, and leave each other's craters alone" {
+  set_time_limit(120s)
+  first = open_game()
+  visit(first, 9)
+  second = open_tab("/")
+  second.set_frame_rate(4)
+  move_by_keys(first, written_move("G8-G9"))
+  wait(1s)
+  move_by_keys(second, written_move("G9-G10"))
+  wait(1s)
+  expect rains_past(first) == 2 and rains_past(second) == 2
+
+  visit(second, 1)
+  first.press("h")
+  move_by_keys(second, written_move("E6-E7"))
+  wait(1s)
+  first.click("Let it rain")
+  wait(1s)
+  expect rains_past(first) == 3 and rains_past(second) == 1
+  visit(first, 1)
+  visit(second, 9)
+  expect rains_past(first) == 1 and rains_past(second) == 3
+}
+
+test "a game can be played and left for a while when nothing can be saved" {
+  tab = open_game()
+  tab.set_storage_full(true)
+  visit(tab, 1)
+  move_by_keys(tab, written_move("E6-E7"))
+  for crater in [0, 1] { visit(tab, crater) }
+  expect rains_past(tab) == 1
+}
+
+test "a saved game that can't be read doesn't cost the scores" {
+  tab = open_game()
+  move_by_keys(tab, written_move("C4-D4"))
+  tab.store(:local, "bookmarks", `{"The First Notch": {"moves": [{"from": 51, "to": 999}]}}`)
+  tab.reload()
+  expect tab.is_disabled("Redo")
+  tab.click("Craters")
+  expect tab.is_visible("1 of 10 solved")
 }
 
 // The games that a crater has been through, and the one that Undo and Redo have got to.
