@@ -18,10 +18,17 @@ pub fn open_game() -> BrowserTab {
 }
 
 // Where a square of this game is on the canvas. It's off center, to be clear of signs and streams.
-pub fn place(tab: BrowserTab, game: Game, name: Str, angle: Angle = Angle {}) -> Point {
+pub fn place(
+  tab: BrowserTab,
+  game: Game,
+  name: Str,
+  angle: Angle = Angle {},
+  east: F64 = 0.22,
+  south: F64 = -0.3,
+) -> Point {
   box = tab.bounding_box(map)
   square = named(name)
-  top = middle(square, in_blocks(game.water.surface[square])).plus(0.22, -0.3, 0.0)
+  top = middle(square, in_blocks(game.water.surface[square])).plus(east, south, 0.0)
   Camera(game.crater.land, angle, box.width, box.height).project(top)
 }
 

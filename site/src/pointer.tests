@@ -1,6 +1,8 @@
 import test_tabs { wait }
 import ./helpers { played }
-import ./player { blue_among, click, hover, map, open_game, status, touch }
+import ./player {
+  blue_among, click, hover, make_moves, map, open_game, place, status, touch, visit,
+}
 
 with test_tabs
 
@@ -73,4 +75,19 @@ test "a press that slides off its square doesn't drop the block on another" {
   hover(tab, played(0), "B4")
   tab.pointer_up()
   expect tab.is_disabled("Undo")
+}
+
+test "a block can be dropped on ground that lifting it brought into view" {
+  set_time_limit(120s)
+  tab = open_game()
+  visit(tab, 2)
+  make_moves(tab, 2, "E4-E5")
+  game = played(2, moves: "E4-E5")
+  click(tab, game, "E6")
+  uncovered = place(tab, game, "E5", east: 0.3, south: 0.1)
+  tab.point_at(map, uncovered.x, uncovered.y)
+  expect status(tab) == "This brings every boat home."
+  tab.pointer_down()
+  tab.pointer_up()
+  expect status(tab) == "Every boat is home."
 }
