@@ -8,7 +8,7 @@ import ./grid { Square }
 import ./keys
 import ./pointer
 import ./viewpoint
-import ./scene { choosing }
+import ./scene { choosing, square_seen }
 
 live shown = if play.playback is some(playback) {
   playback.scene()
@@ -36,7 +36,7 @@ pub view Board() {
 }
 
 fn square_under(event: PointerEvent) -> Square? {
-  camera_for(event.width, event.height).pick(play.game.water, Point { x: event.x, y: event.y })
+  square_seen(play.session, camera_for(event.width, event.height), Point { x: event.x, y: event.y })
 }
 
 // The camera frames the crater as it began, so that a move doesn't shift the picture.

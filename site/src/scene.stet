@@ -1,5 +1,5 @@
 // What there is to see at one instant, as plain values for the painter.
-import ./camera { Spot, in_blocks, middle }
+import ./camera { Camera, Point, Spot, in_blocks, middle }
 import ./game { Game }
 import ./grid { Square, squares }
 import ./land { Land }
@@ -49,6 +49,11 @@ pub fn choosing(session: Session, cursor: Square?) -> Scene {
   }
 
   scene
+}
+
+// The square that the player sees at a point of the canvas.
+pub fn square_seen(session: Session, camera: Camera, point: Point) -> Square? {
+  camera.pick(session.game.water, point)
 }
 
 // The water waits for the block to be dropped before it runs into the gap.

@@ -1,5 +1,7 @@
+import random
+import ./camera { Angle }
 import ./craters { craters }
-import ./grid { name, named }
+import ./grid { name, named, neighbors }
 import ./helpers { played }
 
 test "the streams run through the notch, and out over the rim" {
@@ -15,4 +17,46 @@ test "a preview shows the streams that the move then makes" {
   session.lift(named("C4"))
   session.aim(named("D4"))
   expect choosing(session, none).streams == Scene(played(0, moves: "C4-D4")).streams
+}
+
+// Walks up the line of sight, with a little room to spare, and looks for anything in the way.
+fn is_in_view(scene: Scene, camera: Camera, spot: Spot) -> Bool {
+  (east, south) = (camera.facing(:east), camera.facing(:south))
+  here = camera.project(spot).y
+  climb = (camera.project(spot.plus(east, south, 0.0)).y - here)
+    / (here - camera.project(spot.plus(0.0, 0.0, 1.0)).y)
+  for step in 0..100 {
+    far = 0.03 * F64(step)
+    for corner in spot.plus(far * east, far * south, far * climb).tile(size: 0.06) {
+      if scene.top(corner.square()).z > corner.z { return false }
+    }
+  }
+
+  true
+}
+
+test "the pointer finds whichever square is drawn under it, with or without a block in hand" (
+  seed: u64,
+) {
+  var rng = random.new(seed)
+  crater = craters[rng.below(craters.size)]
+  var session = Session(crater)
+  for move in crater.solution[..rng.below(crater.par())] {
+    session.lift(move.from)
+    session.aim(move.to)
+    session.drop()
+  }
+
+  moves = session.game.allowed_moves()
+  move = moves[rng.below(moves.size)]
+  if rng.below(4) > 0 { session.lift(move.from) }
+  if rng.below(2) > 0 { session.aim(move.to) }
+  scene = choosing(session, none)
+  camera = Camera(crater.land, Angle { turns: F64(rng.below(4)) }, 700.0, 600.0)
+  for square in neighbors(move.from) + [move.from] {
+    spot = scene.top(square).plus(0.9 * rng.float() - 0.45, 0.9 * rng.float() - 0.45, 0.0)
+    if crater.land.is_inside(square) and is_in_view(scene, camera, spot) {
+      expect square_seen(session, camera, camera.project(spot)) == square
+    }
+  }
 }
