@@ -4,11 +4,10 @@ import ./camera { Camera, Point }
 import ./paint/brush { Brush }
 import ./paint/picture { paint }
 import ./play
-import ./grid { Square }
 import ./keys
-import ./pointer
+import ./pointer { Pointing }
 import ./viewpoint
-import ./scene { choosing, square_seen }
+import ./scene { choosing }
 
 live shown = if play.playback is some(playback) {
   playback.scene()
@@ -25,18 +24,21 @@ pub view Board() {
     on.keydown.enter.prevent={if not event.repeat { keys.confirm() }}
     on.keydown.space.prevent={if not event.repeat { keys.confirm() }}
     on.mount={await keep_painting(element)}
-    on.pointerdown={if event.button == 0 { pointer.down(event.id, square_under(event)) }}
-    on.pointermove={pointer.move(event.id, square_under(event))}
-    on.pointerup={pointer.up(event.id, square_under(event))}
+    on.pointerdown={if event.button == 0 { pointer.down(event.id, pointing(event)) }}
+    on.pointermove={pointer.move(event.id, pointing(event))}
+    on.pointerup={pointer.up(event.id, pointing(event))}
     on.pointercancel={pointer.cancel(event.id)}
-    on.pointerleave={if not event.touch and not event.pen { pointer.move(event.id, none) }}
+    on.pointerleave={if not event.touch and not event.pen { pointer.leave(event.id) }}
     class.grab={play.cursor is some(square) and play.game.can_lift(square)}
     class.grabbing={play.session.held is not none}
   ></canvas>
 }
 
-fn square_under(event: PointerEvent) -> Square? {
-  square_seen(play.session, camera_for(event.width, event.height), Point { x: event.x, y: event.y })
+fn pointing(event: PointerEvent) -> Pointing {
+  Pointing {
+    camera: camera_for(event.width, event.height),
+    point: Point { x: event.x, y: event.y },
+  }
 }
 
 // The camera frames the crater as it began, so that a move doesn't shift the picture.

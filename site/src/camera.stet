@@ -2,13 +2,15 @@
 import math { tau }
 import ./grid { Direction, Square, column, row, squares }
 import ./land { Land }
-import ./water { Water, block }
+import ./water { block }
 
 // A place in the world. x runs east and y south, in squares, and z runs up, in blocks.
 pub data Spot { x: F64, y: F64, z: F64 }
 
 // A place on the canvas, in CSS pixels.
 pub data Point { x: F64, y: F64 }
+
+pub fn Point.distance(self, other: Point) -> F64 { (@x - other.x).hypot(@y - other.y) }
 
 pub fn middle(square: Square, z: F64) -> Spot {
   Spot { x: F64(column(square)) + 0.5, y: F64(row(square)) + 0.5, z }
@@ -127,11 +129,12 @@ pub fn Camera.back_to_front(self) -> List<Square> {
   squares.sorted_by(square => @nearness(F64(column(square)), F64(row(square))))
 }
 
-// The nearest square whose top or side covers the point.
-pub fn Camera.pick(self, water: Water, point: Point) -> Square? {
+// The nearest square whose top or side covers the point. `tops` has each square's height in blocks,
+// which is 0 outside the crater.
+pub fn Camera.pick(self, tops: [F64], point: Point) -> Square? {
   @back_to_front().last_where(square => {
-    top = middle(square, in_blocks(water.surface[square]))
-    water.ground[square] > 0
+    top = middle(square, tops[square])
+    top.z > 0.0
       and (@covers(top.tile(), point)
         or @visible_sides().any(side => @covers(top.wall(side, 0.0), point)))
   })

@@ -2,12 +2,13 @@ import ./crater { Crater }
 import ./craters { craters }
 import ./game { Game }
 import ./grid { named }
+import ./scene { Scene }
 
 test "on the flat map, every square is picked where it's drawn" {
   game = Game(craters[9])
   camera = Camera(game.land, Angle { turns: F64(each(0..4)), tilt: 0.0 }, 390.0, 500.0)
   for square in squares {
-    picked = camera.pick(game.water, camera.project(middle(square, 0.0)))
+    picked = Scene(game).square_at(camera, camera.project(middle(square, 0.0)))
     expect picked == if game.land.is_inside(square) { some(square) } else { none }
   }
 }
@@ -19,8 +20,8 @@ test "a tall square hides the one behind it, until the view is turned" {
   back = Camera(game.land, Angle { turns: 2.0 }, 400.0, 400.0)
 
   // The view is skewed, so the line of sight enters the wall one square to the east.
-  expect front.pick(game.water, front.project(low)) == named("C2")
-  expect back.pick(game.water, back.project(low)) == named("B1")
+  expect Scene(game).square_at(front, front.project(low)) == named("C2")
+  expect Scene(game).square_at(back, back.project(low)) == named("B1")
 }
 
 test "every crater fits on the canvas from every side" {

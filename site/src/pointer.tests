@@ -91,3 +91,22 @@ test "a block can be dropped on ground that lifting it brought into view" {
   tab.pointer_up()
   expect status(tab) == "Every boat is home."
 }
+
+test "a shaky click on a block's far edge only lifts it, and another puts it back" {
+  tab = open_game()
+  visit(tab, 2)
+  edge = place(tab, played(2), "E6", east: 0.0, south: -0.42)
+  for expected in ["Choose a square next to it", "E6: 1 block of ash"] {
+    tab.point_at(map, edge.x, edge.y)
+    tab.pointer_down()
+    tab.point_at(map, edge.x + 4.0, edge.y + 1.0)
+    tab.pointer_up()
+    expect status(tab).starts_with(expected) and tab.is_disabled("Undo")
+  }
+
+  // Once the pointer has been away, that spot is the square behind.
+  click(tab, played(2), "E6")
+  hover(tab, played(2), "E7")
+  hover(tab, played(2), "E6")
+  expect status(tab) == "This is the flood after 15 cm of rain."
+}

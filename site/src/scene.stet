@@ -53,7 +53,7 @@ pub fn choosing(session: Session, cursor: Square?) -> Scene {
 
 // The square that the player sees at a point of the canvas.
 pub fn square_seen(session: Session, camera: Camera, point: Point) -> Square? {
-  camera.pick(session.game.water, point)
+  choosing(session, none).square_at(camera, point)
 }
 
 // The water waits for the block to be dropped before it runs into the gap.
@@ -75,4 +75,8 @@ pub fn Scene.depth(self, square: Square) -> F64 {
 // The middle of the square's surface, wet or dry.
 pub fn Scene.top(self, square: Square) -> Spot {
   middle(square, max(@levels[square], F64(@land.height(square))))
+}
+
+pub fn Scene.square_at(self, camera: Camera, point: Point) -> Square? {
+  camera.pick(squares.map(square => @top(square).z), point)
 }
