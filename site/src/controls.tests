@@ -1,5 +1,6 @@
-import test_tabs { BoundingBox, css }
-import ./player { open_game }
+import test_tabs { BoundingBox, BrowserTab, css, open_blank_tab }
+import ./crater { written_move }
+import ./player { move_by_keys, open_game, status, visit }
 
 with test_tabs
 
@@ -25,4 +26,35 @@ test "in a small window, the card at the end leaves the map's buttons free" {
   tab.resize(860, 700)
   for key in ["h", "enter"] { tab.press(key) }
   expect are_apart(tab.bounding_box(css(".ending")), tab.bounding_box("Turn the map"))
+}
+
+// The widths at which something is outside its strip, or is covered by the card.
+fn crowded_widths(tab: BrowserTab) -> List<Int> {
+  card = css(".ending")
+  List.filled_by(32, step => 320 + 32 * step).filter(width => {
+    tab.resize(width, 500)
+    strip = tab.bounding_box(css(".controls"))
+    buttons = tab.bounding_boxes(css(".top button, .view-buttons button, .controls button"))
+    parts = tab.bounding_boxes(css(".controls p, .controls button")).filter(box => box.width > 0.0)
+    tab.overflows_horizontally(css("html"))
+      or not parts.all(part => is_within(part, strip))
+      or (tab.count(card) > 0 and not buttons.all(box => are_apart(tab.bounding_box(card), box)))
+  })
+}
+
+test "at any width, the longest words fit and no button is covered" {
+  set_time_limit(120s)
+  tab = open_blank_tab()
+  if each(false, true) { tab.add_touch_screen() }
+  tab.set_frame_rate(4)
+  tab.set_reduced_motion(true)
+  tab.visit("/")
+  visit(tab, 1)
+  for move in "E6-F6 F6-G6 G6-G5".words() { move_by_keys(tab, written_move(move)) }
+  tab.point_at(css("h1"), 1.0, 1.0)
+  for key in ["a", "enter", "up"] { tab.press(key) }
+  expect status(tab) == "This is the last rain, and it doesn’t bring every boat home."
+  expect crowded_widths(tab) == []
+  tab.press("enter")
+  expect tab.is_visible("Try again") and crowded_widths(tab) == []
 }
