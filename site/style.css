@@ -91,15 +91,24 @@ main {
   .controls .primary:disabled, canvas:hover ~ .controls .primary { display: none }
 }
 
+/* Below this, the buttons would leave the words too little room beside them. */
+@media (width < 66rem) {
+  .controls { flex-direction: column; height: 6.5rem; padding-inline: 0.5rem; text-align: center }
+  .controls p { align-content: center }
+  .controls .row { --gap: 0 }
+  .controls button:not(.icon) { padding-inline: 0.55rem }
+}
+
 @media (width < 52rem) {
   .app { height: auto; min-height: 100dvh }
   .top { padding-inline: 0.75rem }
   .top h1 { font-size: 1.1rem }
   main { grid-template: "intro" auto "stage" auto "panel" 1fr / minmax(0, 1fr); padding-inline: 0.75rem }
   .intro h2 { font-size: 1.5rem }
+  main:has(.ending) .intro { opacity: 0 }
   .stage canvas { width: calc(100% + 1.5rem); max-width: none; height: min(100vw, 75dvh); margin-inline: -0.75rem }
-  .controls { flex-direction: column; height: 6.5rem; padding-inline: 0.5rem; text-align: center }
-  .controls p { align-content: center }
-  .controls .row { --gap: 0 }
-  .controls button:not(.icon) { padding-inline: 0.55rem }
+}
+
+@media (width < 22rem) {
+  .controls button:not(.icon) svg { display: none }
 }

@@ -42,10 +42,10 @@ view Page() {
         <Board/>
         <ViewButtons/>
         <Controls/>
-        if play.game.outcome() != :playing and play.playback is none {
-          <Ending on.choose_crater={@shows_atlas = true}/>
-        }
       </section>
+      if play.game.outcome() != :playing and play.playback is none {
+        <Ending on.choose_crater={@shows_atlas = true}/>
+      }
       <Panel/>
     </main>
     if @shows_atlas { <Atlas on.close={@shows_atlas = false}/> }

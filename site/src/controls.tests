@@ -1,5 +1,6 @@
 import test_tabs { BoundingBox, BrowserTab, css, open_blank_tab }
 import ./crater { written_move }
+import ./craters { craters }
 import ./player { move_by_keys, open_game, status, visit }
 
 with test_tabs
@@ -57,4 +58,15 @@ test "at any width, the longest words fit and no button is covered" {
   expect crowded_widths(tab) == []
   tab.press("enter")
   expect tab.is_visible("Try again") and crowded_widths(tab) == []
+}
+
+test "at any width, the largest card covers no button" {
+  set_time_limit(120s)
+  tab = open_game()
+  tab.set_reduced_motion(true)
+  scores = craters.map(crater => "\"{crater.name}\": 6").join(", ")
+  tab.store(:local, "progress", "\{\"fewest_moves\": \{{scores}}}")
+  visit(tab, 9)
+  for move in craters[9].solution { move_by_keys(tab, move) }
+  expect tab.is_visible("Every crater is solved") and crowded_widths(tab) == []
 }

@@ -1,11 +1,12 @@
 .ending {
-  position: absolute;
-  inset: 0 0 auto;
+  grid-area: stage;
+  place-self: start center;
+  position: relative;
   display: flex;
   align-items: center;
   gap: 1.25rem;
-  width: fit-content;
-  margin-inline: auto;
+  /* This leaves room for the buttons that turn the map. */
+  margin-left: 3.5rem;
   padding: 0.8rem 1.1rem;
   border: 1px solid var(--bad);
   border-radius: 14px;
@@ -20,7 +21,7 @@ button { flex: none }
 
 /* On a phone, the card covers the crater's story in place of its lakes. */
 @media (width < 52rem) {
-  .ending { inset: auto 0 100%; width: auto; min-height: 7rem; justify-content: space-between; background: var(--night) }
+  .ending { grid-area: intro; place-self: stretch; margin: 0; justify-content: space-between; background: var(--night) }
 }
 
 @media (prefers-reduced-motion: no-preference) {
