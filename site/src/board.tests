@@ -1,8 +1,8 @@
-import test_tabs { wait }
+import test_tabs { BrowserTab, wait }
 import ./grid { named }
 import ./camera { Angle, middle }
 import ./helpers { played }
-import ./player { blue_among, click, color_of, hover, make_moves, map, open_game, visit }
+import ./player { blue_among, click, color_of, hover, make_moves, map, open_game, place, visit }
 
 with test_tabs
 
@@ -61,4 +61,20 @@ test "a preview that would flood the village paints its ground red" {
   wait(300ms)
   color = tab.color_at(map, yard.x, yard.y)
   expect color.r > color.g + 50
+}
+
+// The cursor is a white line just inside a square's edge, and no rock is that pale.
+fn has_cursor(tab: BrowserTab, crater: Int, name: Str) -> Bool {
+  [-0.3, 0.0, 0.3].all(east => {
+    point = place(tab, played(crater), name, east: east, south: -0.475)
+    tab.color_at(map, point.x, point.y).b > 190
+  })
+}
+
+test "the cursor shows while the rain falls" {
+  tab = open_game()
+  visit(tab, 1)
+  for key in ["h", "enter", "right"] { tab.press(key) }
+  wait(500ms)
+  expect has_cursor(tab, 1, "F7")
 }
