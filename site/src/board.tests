@@ -78,3 +78,19 @@ test "the cursor shows while the rain falls" {
   wait(500ms)
   expect has_cursor(tab, 1, "F7")
 }
+
+test "in every frame of a turn, the cursor is drawn where the keys put it" {
+  set_time_limit(120s)
+  tab = open_game()
+  visit(tab, 1)
+  tab.set_frame_rate(8)
+
+  // The second move lets the boat sail, so its turn has every part.
+  for key in ["h", "enter", "h", "enter", "right", "right"] { tab.press(key) }
+  for frame in 0..28 {
+    (key, here, left) = if frame % 2 == 0 { ("up", "F6", "F7") } else { ("down", "F7", "F6") }
+    tab.press(key)
+    wait(125ms)
+    expect has_cursor(tab, 1, here) and not has_cursor(tab, 1, left)
+  }
+}
