@@ -7,10 +7,10 @@ import ./play
 import ./keys
 import ./pointer { Pointing }
 import ./viewpoint
-import ./scene { choosing }
+import ./scene { Scene, choosing }
 
 live shown = if play.playback is some(playback) {
-  playback.scene()
+  Scene { ..playback.scene(), cursor: play.cursor }
 } else {
   choosing(play.session, play.cursor)
 }

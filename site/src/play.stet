@@ -18,7 +18,7 @@ pub var cursor: Square? = none
 // How many moves a hint has asked the player to undo. It shows until they do anything else.
 pub var moves_astray: Int? = none
 
-// A move is made at once. This only shows it, and anything that the player does next cuts it short.
+// A move is made at once. This only shows it, and lifting a block, a hint or Undo cuts it short.
 pub var playback: Playback? = none
 
 task play_back {
