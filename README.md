@@ -41,6 +41,7 @@ These hold for any crater that a game can start in, and any moves.
 - **A boat sails to its jetty exactly when** the turn leaves it a way with 20 cm of water from end to end. Otherwise it stays where it was.
 - **A move is allowed exactly when** the game is still on and the first rule above allows it. It shifts one block of ash and no other ground, and never onto a house, a boat or a jetty. The marks, the jetties, the village and the forecast never change.
 - **The game is won exactly when** the rule above says so. It counts as flooded exactly when a house is under water, and otherwise goes on until the forecast runs out.
+- **A block is in hand only if it can be moved,** the squares offered for it are just the allowed ones, and a move empties the hand.
 - **The preview agrees with the move.** Aiming at an allowed square always gives a preview, a preview is never out of date, and dropping the block leaves exactly the game that was previewed.
 - **Undo brings back the very game that a move left,** and a second Undo the one before that. Redo takes an Undo back exactly, as Undo does a Redo, and lifting or aiming a block affects neither.
 

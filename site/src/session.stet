@@ -1,7 +1,7 @@
 // A game in the player's hands: the block that's lifted, the preview of its move, and Undo.
 import extra/undo
 import ./crater { Crater }
-import ./game { Game }
+import ./game { Game, is_legal }
 import ./grid { Square }
 import ./land { Move }
 
@@ -17,11 +17,13 @@ pub type Session {
   claim if @preview is some(preview) {
     @held == preview.move.from and @game.after(preview.move) == preview.game
   }
+  // The map is drawn without the held block, so there has to be one.
+  claim if @held is some(square) { @game.can_lift(square) }
   claim @history.max_steps == 1000
 
 pub fn Session.new(crater: Crater) -> Session {
   claim result.game.crater == Frozen.of(crater) and result.game.moves.is_empty()
-  claim not result.can_undo() and not result.can_redo()
+  claim not result.can_undo() and not result.can_redo() and result.held is none
 
   Session { game: Game(crater), held: none, preview: none, history: undo.History<Game>.new() }
 }
@@ -44,6 +46,10 @@ pub fn Session.put_back(edit self) {
 
 // The squares that the held block may be dropped on.
 pub fn Session.drops(self) -> List<Square> {
+  claim every to: Square {
+    result.has(to) == (@held is some(from) and is_legal(@game, Move { from, to }))
+  }
+
   if @held is some(from) { @game.drops_from(from) } else { [] }
 }
 
@@ -68,7 +74,7 @@ pub fn Session.aim(edit self, target: Square?) {
 // Makes the move that's being previewed, if there is one.
 pub fn Session.drop(edit self) {
   claim if old @preview is some(preview) {
-    @game == preview.game and (old @game).after(preview.move) == @game
+    @game == preview.game and (old @game).after(preview.move) == @game and @held is none
   } else {
     @game == old @game and @history == old @history
   }
