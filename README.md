@@ -57,6 +57,7 @@ As a game starts, its crater is checked: ash lies only on rock, nothing is above
 - That each crater can be won in par and no sooner. A test tries every shorter run of moves, from a list of the allowed moves that's proved complete.
 - That the hints lead to a win, from the start and from random positions.
 - How much water a crater starts with, and that a boat's way is the shortest.
+- That no crater has a hole in its floor. The proofs would count water that fell through one as over the rim.
 - That a third Undo, and each one after it, brings back the right game. Random sessions are compared with a plain list of games.
 - That no move is lost by a reload or a visit to another crater.
 - Starting over, saved scores and stars, the pointer and the keys.

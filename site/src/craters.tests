@@ -1,7 +1,8 @@
 import ./game { Game }
-import ./grid { Square, squares }
+import ./grid { Square, squares, squares_where }
 import ./land { Land }
 import ./model { slowly_settled }
+import ./reach { spread }
 import ./water { Water }
 
 test "every crater is won by its solution, and no sooner" {
@@ -18,6 +19,24 @@ test "every crater is won by its solution, and no sooner" {
 test "houses, boats and jetties stand on rock, so they can't be undermined" {
   game = Game(craters[each(0..craters.size)])
   expect not squares.any(square => game.is_occupied(square) and game.land.ash[square] > 0)
+}
+
+// The proofs count water as over the rim once it's on any square that has no rock.
+test "no crater has a hole in its floor" {
+  land = craters[each(0..craters.size)].land
+  is_outside = squares_where(square => not land.is_inside(square))
+  expect spread([0], is_outside).has == is_outside
+}
+
+test "a crater starts with its lakes and a centimeter of drizzle, as the model says" {
+  crater = craters[each(0..craters.size)]
+  ground = squares.map(square => 100 * (crater.land.rock[square] + crater.land.ash[square]))
+  var poured = ground.map(level => min(level, 1))
+  for (square, barrels) in crater.lakes { poured[square] += barrels }
+  model = slowly_settled(ground, poured)
+  game = Game(crater)
+  expect game.water.surface.map(level => Int(level)) == model.surface
+  expect game.fallen == poured.sum() - model.lost
 }
 
 test "there's always a move to make, until the game is over" (pick: u8, choices: [u8; 7]) {
