@@ -70,3 +70,16 @@ test "at any width, the largest card covers no button" {
   for move in craters[9].solution { move_by_keys(tab, move) }
   expect tab.is_visible("Every crater is solved") and crowded_widths(tab) == []
 }
+
+test "in a narrow window, a second click on Hint doesn't make the move" {
+  tab = open_game()
+  tab.resize(800, 900)
+  (strip, hint) = (tab.bounding_box(css(".controls")), tab.bounding_box("Hint"))
+  for _ in 0..2 {
+    tab.point_at(css(".controls"), hint.x - strip.x + 20.0, hint.y - strip.y + 15.0)
+    tab.pointer_down()
+    tab.pointer_up()
+  }
+
+  expect status(tab) == "This brings every boat home."
+}
