@@ -83,3 +83,19 @@ test "in a narrow window, a second click on Hint doesn't make the move" {
 
   expect status(tab) == "This brings every boat home."
 }
+
+test "at any width, neither a preview nor a move shifts the map or a button" {
+  set_time_limit(120s)
+  tab = open_game()
+  tab.set_reduced_motion(true)
+  visit(tab, 1)
+  targets = css(".stage canvas, .controls button:not(.primary)")
+  for width in 320..1300 by 160 {
+    tab.resize(width, 1000)
+    before = tab.bounding_boxes(targets)
+    for key in ["h", "enter", "z"] {
+      tab.press(key)
+      expect tab.bounding_boxes(targets) == before
+    }
+  }
+}
