@@ -86,9 +86,10 @@ main {
   .row { --gap: 0.25rem; flex-wrap: nowrap }
 }
 
-/* A mouse drops a block by a click, and would lose its preview on the way to this button. */
+/* A mouse drops a block by a click, and would lose its preview on the way to this button.
+   It keeps its place, or the others would shift under the pointer. */
 @media (hover: hover) {
-  .controls .primary:disabled, canvas:hover ~ .controls .primary { display: none }
+  .controls .primary:disabled, canvas:hover ~ .controls .primary { visibility: hidden }
 }
 
 /* Below this, the buttons would leave the words too little room beside them. */
