@@ -11,11 +11,19 @@ Click a pale block to lift it, point at a square beside it to preview the flood,
 
 It's written in Stet. Stet's pages are experimental, and this one has been tried only in Chromium.
 
+## Open questions for the owner
+
+The spec doesn't settle these, and each answer changes which games are won.
+
+1. **Should rain head for the lowest bed, or the lowest surface?** Today it's the bed. So in The Lock, rain on B4 runs into a lake that stands at 4.74 m, though there's ground at 3 m on its other side. That happens in seven of the ten solutions. If the lakes settled before the rain fell, nine of those would still win, and The Caldera's would end a centimeter too low. The pars would have to be searched again.
+2. **Is a village dry while a stream runs through it?** Today it is, however large the stream. In The Caldera, 600 barrels can pass through a house in one turn. The alternative is to lose when a lake spills through one.
+3. **Is a shore at its mark when it's 5 cm off?** Today it is. Six of the ten solutions need that leeway, so exact marks would mean moving theirs.
+
 ## The rules
 
 - A block is a meter high. Only ash moves, even from under water. It can't go diagonally, out of the crater, above 9 m, or onto a house, a boat or a jetty. There's no passing a turn.
 - Water is counted in whole barrels. A barrel is one centimeter on one square. A lake rises by whole centimeters, and keeps the barrels that are left over until they make up another. That centimeter has to cover any dry ground that's level with the lake too. The water that a crater starts with counts as fallen.
-- Rain takes the steepest way down, and crosses a flat to its nearest drop. If two ways or two outlets are equally good, the fixed order below decides, and the preview shows which.
+- Rain takes the steepest way down the bare ground, and crosses a flat to its nearest drop. If two ways or two outlets are equally good, the fixed order below decides. The preview draws where a lake spills, and any other stream that carries more than two squares' rain.
 - After a rain, a boat sails to its jetty if it has 20 cm of water all the way, and then it stays there.
 - You win when every boat is afloat at its jetty and each of those lakes is within 5 cm of its mark, all at once. You lose if a lake covers a house, or the forecast runs out. A stream that passes through the village does no harm.
 
@@ -61,7 +69,7 @@ As a game starts, its crater is checked: ash lies only on rock, nothing is above
 - That a third Undo, and each one after it, brings back the right game. Random sessions are compared with a plain list of games.
 - That no move is lost by a reload or a visit to another crater.
 - Starting over, saved scores and stars, the pointer and the keys.
-- What's shown, including the drawing of the preview. Tests read back the panel's figures and warnings, and sample the canvas's pixels. Nothing tests how the sounds sound.
+- What's shown, including the drawing of the preview. Tests read back the panel's figures and warnings, sample the canvas's pixels, and check the layout at widths from 320 pixels up. Nothing tests how the sounds sound.
 
 ## The code
 

@@ -26,9 +26,10 @@ pub view Help(on.close) {
         </p>
         <h3>"The water"</h3>
         <p>
-          "Rain runs down the steepest way. A lake fills to its lowest outlet, and the rest spills "
-          "over. If two are equally low, the preview shows which it takes. Nothing passes between "
-          "corners. A barrel is one centimeter on one square."
+          "Rain runs toward the lowest ground, even if that’s the bed of a high lake. A lake fills "
+          "to its lowest outlet, and the rest spills over. If two are equally low, the preview "
+          "shows which it takes. Nothing passes between corners. A barrel is one centimeter on one "
+          "square."
         </p>
         <h3>"The boats"</h3>
         <p>"After a rain, a boat sails to its jetty if it has {draft} cm of water all the way."</p>
