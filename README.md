@@ -11,21 +11,14 @@ Click a pale block to lift it, point at a square beside it to preview the flood,
 
 It's written in Stet. Stet's pages are experimental, and this one has been tried only in Chromium.
 
-## Open questions for the owner
-
-The spec doesn't settle these, and each answer changes which games are won.
-
-1. **Should rain head for the lowest bed, or the lowest surface?** Today it's the bed. So in The Lock, rain on B4 runs into a lake that stands at 4.74 m, though there's ground at 3 m on its other side. That happens in seven of the ten solutions. If the lakes settled before the rain fell, nine of those would still win, and The Caldera's would end a centimeter too low. The pars would have to be searched again.
-2. **Is a village dry while a stream runs through it?** Today it is, however large the stream. In The Caldera, 600 barrels can pass through a house in one turn. The alternative is to lose when a lake spills through one.
-3. **Is a shore at its mark when it's 5 cm off?** Today it is. Six of the ten solutions need that leeway, so exact marks would mean moving theirs.
-
 ## The rules
 
 - A block is a meter high. Only ash moves, even from under water. It can't go diagonally, out of the crater, above 9 m, or onto a house, a boat or a jetty. There's no passing a turn.
 - Water is counted in whole barrels. A barrel is one centimeter on one square. A lake rises by whole centimeters, and keeps the barrels that are left over until they make up another. That centimeter has to cover any dry ground that's level with the lake too. The water that a crater starts with counts as fallen.
-- Rain takes the steepest way down the bare ground, and crosses a flat to its nearest drop. If two ways or two outlets are equally good, the fixed order below decides. The preview draws where a lake spills, and any other stream that carries more than two squares' rain.
+- Rain takes the steepest way down the bare ground, so it heads for the lowest bed and not the lowest surface. It crosses a flat to its nearest drop. If two ways or two outlets are equally good, the fixed order below decides. The preview draws where a lake spills, and any other stream that carries more than two squares' rain.
 - After a rain, a boat sails to its jetty if it has 20 cm of water all the way, and then it stays there.
 - You win when every boat is afloat at its jetty and each of those lakes is within 5 cm of its mark, all at once. You lose if a lake covers a house, or the forecast runs out. A stream that passes through the village does no harm.
+- The map shows its column letters and row numbers however it's turned, and each square's height however deep its water. The preview shows each boat where the move will leave it.
 
 ### The order that water moves in
 
@@ -36,6 +29,31 @@ A flat is a patch of squares whose tops are equally high, wet or dry. A drop is 
 3. That flat's squares are ranked by their distance from that first water. Equally near ones go by their routes from it, a step at a time: north, then east, south and west.
 4. If the flat has drops, each square's water goes to the nearest, or the first in rank of those that are equally near. From there it falls to the lowest neighbor, or the first of north, east, south and west.
 5. If it has none, its water gathers at its deepest square, or the first in rank of those. The flat rises until it's level with its lowest shore, and what's left moves on from that square.
+
+## The workshop
+
+From Craters, start a new crater or a copy of any other.
+
+**Limits.** An edit that breaks one is refused, with the reason, and changes nothing.
+
+- The map is 10 by 10. A square is outside, or has at least 1 m of rock with any ash on top, and 9 m at most in all.
+- A square holds at most one house, boat or jetty, and only on bare rock. There are up to three boats, each with a jetty and a mark from 1.20 to 9.00 m.
+- A square starts with up to 99,999 barrels. A centimeter of drizzle is added, and what overflows before the first move never counts as fallen.
+- There are 1 to 12 rains, each of 1 to 100 cm, and a name has 1 to 40 characters.
+
+**Playing.** A crater can't be played while it's in several pieces, has a hole, has no boat, has a boat or a jetty without its partner, starts with a house under water, or allows no first move. A hole is an outside square with no way to the map's edge through other outside squares, and corners join nothing. The workshop lists every reason that applies.
+
+**Par** is the shortest win that's known for a made crater, and the hints follow that win. Until there's one, the crater can't be shared, and Hint offers only a move that wins at once. A copy starts with the original's par. Any edit except renaming clears the par, the best score and the saved game, and undoing it brings them back.
+
+**Keeping.** Made craters, playable or not, are kept under "Your craters", each with its own score and game whatever its name. Deleting one asks first. The ten can't be changed, and "of 10 solved" counts only them.
+
+**Sharing.** A link holds the crater and its shortest win. Opening it adds the crater, unsolved. If one with the same name and settings is there already, that one opens with its game and score, and takes the shorter par. A link that's unreadable, breaks a rule above or holds moves that don't win gets a message, and changes nothing.
+
+These must always hold:
+
+- Every crater that a link opens can be won in its par, and plays exactly as it did for the sender.
+- No link and no edit can crash the page, or change another crater, its score or its game.
+- In every made crater, the water adds up, lakes spill only at their lowest outlets, and the preview agrees with the move.
 
 ## What's proved
 
