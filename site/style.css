@@ -57,23 +57,24 @@ main {
 .stage {
   grid-area: stage;
   gap: 0.3rem;
-  position: relative;
   display: grid;
-  grid-template: minmax(0, 1fr) auto / minmax(0, 1fr);
+  grid-template: "buttons map" minmax(0, 1fr) "strip strip" auto / auto minmax(0, 1fr);
 
-  canvas { width: 100%; height: 100%; touch-action: none; user-select: none }
+  canvas { grid-area: map; width: 100%; height: 100%; touch-action: none; user-select: none }
   canvas:focus-visible { outline: 1px solid var(--quiet); outline-offset: -1px; border-radius: 14px }
   .grab { cursor: grab }
   .grabbing { cursor: grabbing }
 }
 
-.view-buttons { position: absolute; top: 0.4rem; left: 0.4rem; display: grid; border-radius: 10px; background: var(--panel) }
+/* These stay off the canvas, where they could cover a square or a ruler. */
+.view-buttons { grid-area: buttons; place-self: start; display: grid; border-radius: 10px; background: var(--panel) }
 
 .good { color: var(--good) }
 .bad { color: var(--bad) }
 
 /* This keeps one height whatever it says, or the map would shift under the pointer. */
 .controls {
+  grid-area: strip;
   display: flex;
   align-items: center;
   gap: 0.25rem 1rem;
@@ -107,6 +108,8 @@ main {
   main { grid-template: "intro" auto "stage" auto "panel" 1fr / minmax(0, 1fr); padding-inline: 0.75rem }
   .intro h2 { font-size: 1.5rem }
   main:has(.ending) .intro { opacity: 0 }
+  .stage { grid-template: "buttons" "map" "strip" / minmax(0, 1fr); align-content: start }
+  .view-buttons { grid-auto-flow: column }
   .stage canvas { width: calc(100% + 1.5rem); max-width: none; height: min(100vw, 75dvh); margin-inline: -0.75rem }
 }
 

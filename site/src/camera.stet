@@ -2,6 +2,7 @@
 import math { tau }
 import ./grid { Direction, Square, column, row, squares }
 import ./land { Land }
+import ./rulers { ticks }
 import ./water { block }
 
 // A place in the world. x runs east and y south, in squares, and z runs up, in blocks.
@@ -76,22 +77,30 @@ pub type Camera {
   sine: F64,
   cosine: F64,
   pub readonly tilt: F64,
+  // The nearest whole number of quarter turns.
+  pub readonly turns: Int,
   // The pixels across one square.
   pub readonly scale: F64 = 1.0,
   origin: Point = Point { x: 0.0, y: 0.0 },
 }
 
-// Makes the land as large as will fit on the canvas.
+// Makes the land and its rulers as large as will fit on the canvas.
 pub fn Camera.new(land: Land, angle: Angle, width: F64, height: F64) -> Camera {
   bearing = skew * angle.tilt + angle.turns * tau / 4.0
-  unscaled = Camera { sine: bearing.sin(), cosine: bearing.cos(), tilt: angle.tilt }
-  points = squares
+  turns = angle.turns.round().to_int() else panic("an angle isn't a number")
+  unscaled = Camera { sine: bearing.sin(), cosine: bearing.cos(), tilt: angle.tilt, turns }
+  ground = squares
     .filter(square => land.is_inside(square))
     .flat_map(
       square => middle(square, 0.0).tile(size: beach(width))
         + middle(square, F64(land.height(square)) + headroom).tile()
     )
-    .map(spot => unscaled.project(spot))
+
+  // The rulers change sides halfway through a turn. They get no room then, or the map would jump.
+  away = 2.0 * (angle.turns - F64(turns)).abs()
+  rulers = ticks(land, land, turns)
+    .flat_map(tick => tick.spot.toward(ground[0], away).tile(size: 0.5 * (1.0 - away)))
+  points = (ground + rulers).map(spot => unscaled.project(spot))
   (left, right) = extent(points.map(point => point.x))
   (top, bottom) = extent(points.map(point => point.y))
   fitted = min((width - 2.0 * margin) / (right - left), (height - 2.0 * margin) / (bottom - top))

@@ -57,7 +57,9 @@ pub fn neighbors(square: Square) -> List<Square> {
 }
 
 // A name such as "C4". The first square inside the margin is A1.
-pub fn name(square: Square) -> Text { "{Char(u8(64 + column(square)))}{row(square)}" }
+pub fn name(square: Square) -> Text { "{letter(column(square))}{row(square)}" }
+
+pub fn letter(of_column: Int) -> Text { "{Char(u8(64 + of_column))}" }
 
 // This is for names that are written in the source, so a wrong one is a bug.
 pub fn named(wanted: Str) -> Square {

@@ -1,7 +1,7 @@
 // Draws shapes that are given in the world's coordinates.
 import browser
 import math { tau }
-import ../camera { Camera, Spot, mix }
+import ../camera { Camera, Point, Spot, mix }
 
 pub data Color { red: F64, green: F64, blue: F64, opacity: F64 = 1.0 }
 
@@ -106,6 +106,15 @@ pub fn Brush.set_font(self, pixels: F64) {
   @pen.font = "600 {pixels.to_fixed(0)}px system-ui, sans-serif"
   @pen.text_align = :center
   @pen.text_baseline = :middle
+}
+
+// Pale letters with a dark edge can be read on anything.
+pub fn Brush.write_edged(self, text: Str, point: Point) {
+  @pen.stroke_style = night.faded(0.75).css()
+  @pen.line_width = 2.5
+  @pen.stroke_text(text, point.x, point.y)
+  @pen.fill_style = white.css()
+  @pen.fill_text(text, point.x, point.y)
 }
 
 // Writes in the far left corner of a square, which is the last part of it to be hidden.

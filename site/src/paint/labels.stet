@@ -1,10 +1,17 @@
-// Paints the signs, on top of everything else.
+// Paints the rulers and the signs, on top of everything else.
 import browser
+import ../rulers { ticks }
 import ../scene { Scene }
 import ../signs { signs }
 import ./brush { Brush, night, rgb, white }
 
 pub fn paint_labels(brush: Brush, scene: Scene) {
+  brush.set_font((brush.camera.scale * 0.26).clamp(10.0, 15.0))
+  land = scene.game.crater.land
+  for tick in ticks(land, land, brush.camera.turns) {
+    brush.write_edged(tick.text, brush.camera.project(tick.spot))
+  }
+
   pen = brush.pen
   for sign in signs(scene, brush.camera) {
     (paper, ink) = if sign.boat is some(boat) {
