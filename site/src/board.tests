@@ -94,3 +94,17 @@ test "in every frame of a turn, the cursor is drawn where the keys put it" {
     expect has_cursor(tab, 1, here) and not has_cursor(tab, 1, left)
   }
 }
+
+test "a height stands out from deep water, and from a preview's flood" {
+  tab = open_game()
+  visit(tab, 9)
+  if each(false, true) { tab.click("Hint") }
+  wait(300ms)
+
+  // E2 is under 1.91 m of water, which the hinted move raises.
+  box = tab.bounding_box(map)
+  camera = Camera(played(9).land, Angle {}, box.width, box.height)
+  corner = camera.corner_of(middle(named("E2"), 5.91))
+  greens = List.filled_by(9, at => tab.color_at(map, corner.x - 4.0 + F64(at), corner.y).g)
+  expect greens.any(green => green > 210) and greens.any(green => green < 80)
+}

@@ -125,6 +125,12 @@ pub fn Camera.project(self, spot: Spot) -> Point {
   Point { x: @origin.x + across * @scale, y: @origin.y + down * @scale }
 }
 
+// The far left corner of a square, which is the last part of it to be hidden.
+pub fn Camera.corner_of(self, top: Spot) -> Point {
+  point = @project(top)
+  Point { x: point.x - mix(0.32, 0.2, @tilt) * @scale, y: point.y - 0.28 * @scale }
+}
+
 // How squarely a wall faces the viewer, from 1 down to 0 or less if it can't be seen.
 pub fn Camera.facing(self, direction: Direction) -> F64 {
   @nearness(F64(direction.columns), F64(direction.rows))

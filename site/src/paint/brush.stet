@@ -113,17 +113,10 @@ pub fn Brush.write_edged(self, text: Str, point: Point) {
   @pen.stroke_style = night.faded(0.75).css()
   @pen.line_width = 2.5
   @pen.stroke_text(text, point.x, point.y)
-  @pen.fill_style = white.css()
-  @pen.fill_text(text, point.x, point.y)
+  @write(text, point, white)
 }
 
-// Writes in the far left corner of a square, which is the last part of it to be hidden.
-pub fn Brush.write_in_corner(self, text: Str, spot: Spot, color: Color) {
-  point = @camera.project(spot)
+pub fn Brush.write(self, text: Str, point: Point, color: Color) {
   @pen.fill_style = color.css()
-  @pen.fill_text(
-    text,
-    point.x - mix(0.32, 0.2, @camera.tilt) * @camera.scale,
-    point.y - 0.28 * @camera.scale,
-  )
+  @pen.fill_text(text, point.x, point.y)
 }

@@ -28,6 +28,7 @@ pub fn paint_island(brush: Brush, scene: Scene) {
     if scene.land.is_inside(square) { paint_ground(brush, scene, square) }
     paint_streams(brush, scene, square)
     paint_guides(brush, scene, square)
+    if scene.land.is_inside(square) { paint_height(brush, scene.land, square, scene.top(square)) }
     paint_buildings(brush, scene, square)
   }
 
@@ -43,7 +44,6 @@ pub fn paint_island(brush: Brush, scene: Scene) {
 fn paint_ground(brush: Brush, scene: Scene, square: Square) {
   paint_column(brush, scene.land, square)
   if scene.depth(square) > 0.0 { paint_water(brush, scene, square) }
-  paint_height(brush, scene.land, square, scene.top(square))
 }
 
 fn paint_buildings(brush: Brush, scene: Scene, square: Square) {

@@ -95,17 +95,11 @@ fn paint_grit(brush: Brush, top: Spot, size: F64) {
   }
 }
 
-// The height of a lake's bed is written faintly on its surface.
+// The height of a lake's bed is written on its surface, which may be any shade of blue.
 pub fn paint_height(brush: Brush, land: Land, square: Square, surface: Spot) {
   height = land.height(square)
+  corner = brush.camera.corner_of(surface)
+  if surface.z > F64(height) { return brush.write_edged("{height}", corner) }
   is_dark = land.ash[square] == 0 and height <= 2
-  ink = if surface.z > F64(height) {
-    night.faded(0.35)
-  } else if is_dark {
-    white.faded(0.7)
-  } else {
-    night.faded(0.65)
-  }
-
-  brush.write_in_corner("{height}", surface, ink)
+  brush.write("{height}", corner, if is_dark { white.faded(0.7) } else { night.faded(0.65) })
 }
