@@ -108,3 +108,22 @@ test "a height stands out from deep water, and from a preview's flood" {
   greens = List.filled_by(9, at => tab.color_at(map, corner.x - 4.0 + F64(at), corner.y).g)
   expect greens.any(green => green > 210) and greens.any(green => green < 80)
 }
+
+// Whether Poppy's red sail is over this square of The First Notch, at this level.
+fn has_sail(tab: BrowserTab, name: Str, level: F64) -> Bool {
+  wait(300ms)
+  box = tab.bounding_box(map)
+  camera = Camera(played(0).land, Angle {}, box.width, box.height)
+  keel = camera.project(middle(named(name), level).plus(-0.12, -0.1, 0.0))
+  color = tab.color_at(map, keel.x + 0.08 * camera.scale, keel.y - 0.27 * camera.scale)
+  (color.r, color.g, color.b) == (0xff, 0x7a, 0x66)
+}
+
+test "the preview draws the boat at its jetty, on the water that's coming" {
+  tab = open_game()
+  tab.set_reduced_motion(true)
+  tab.click("Hint")
+  expect not has_sail(tab, "C5", 1.03) and has_sail(tab, "E6", 2.0)
+  tab.press("escape")
+  expect has_sail(tab, "C5", 1.03) and not has_sail(tab, "E6", 2.0)
+}

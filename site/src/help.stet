@@ -38,7 +38,7 @@ pub view Help(on.close) {
         <h3>"The preview"</h3>
         <p>
           "Hold a block over a square, or tap the square once, to see exactly what will happen. "
-          "White stripes will flood, and gold stripes will dry out."
+          "White stripes will flood, gold stripes will dry out, and each boat is where it will be."
         </p>
         <h3>"Keys"</h3>
         <p>"The arrows choose a square, and Enter lifts or drops."</p>

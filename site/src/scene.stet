@@ -13,6 +13,7 @@ pub data Scene {
   // The top of each square's water, in blocks. The square is dry unless this is above its ground.
   levels: List<F64>,
   streams: List<Flow>,
+  // Each boat's waterline. In a preview, that's where the move will leave it.
   boats: List<Spot>,
   // The underside of the block that's in the air.
   lifted: Spot? = none,
@@ -27,8 +28,11 @@ pub data Scene {
 
 pub fn Scene.new(game: Game) -> Scene {
   levels = squares.map(square => in_blocks(game.water.surface[square]))
-  boats = game.boats.map(square => middle(square, levels[square]))
-  Scene { game, land: game.land, levels, streams: streams_of(game), boats }
+  Scene { game, land: game.land, levels, streams: streams_of(game), boats: boats_of(game) }
+}
+
+fn boats_of(game: Game) -> List<Spot> {
+  game.boats.map(square => middle(square, in_blocks(game.water.surface[square])))
 }
 
 // How many blocks above the surface a lifted one hangs.
@@ -46,6 +50,7 @@ pub fn choosing(session: Session, cursor: Square?) -> Scene {
   if session.preview is some(preview) {
     scene.coming = preview.game
     scene.streams = streams_of(preview.game)
+    scene.boats = boats_of(preview.game)
   }
 
   scene

@@ -19,6 +19,19 @@ test "a preview shows the streams that the move then makes" {
   expect choosing(session, none).streams == Scene(played(0, moves: "C4-D4")).streams
 }
 
+test "a preview shows each boat where the move then leaves it" {
+  crater = craters[each(0..craters.size)]
+  var session = Session(crater)
+  for move in crater.solution {
+    session.lift(move.from)
+    expect choosing(session, none).boats == Scene(session.game).boats
+    session.aim(move.to)
+    previewed = choosing(session, none).boats
+    session.drop()
+    expect previewed == Scene(session.game).boats
+  }
+}
+
 // Walks up the line of sight, with a little room to spare, and looks for anything in the way.
 fn is_in_view(scene: Scene, camera: Camera, spot: Spot) -> Bool {
   (east, south) = (camera.facing(:east), camera.facing(:south))

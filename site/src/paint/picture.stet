@@ -34,7 +34,7 @@ pub fn paint_island(brush: Brush, scene: Scene) {
 
   // Boats come after all the ground, so that a cliff never hides one.
   for boat, spot in scene.boats {
-    is_afloat = scene.depth(spot.square()) > in_blocks(draft) - 0.001
+    is_afloat = spot.z - F64(scene.land.height(spot.square())) > in_blocks(draft) - 0.001
     paint_boat(brush, spot, is_afloat, rgb(Boat.all[boat].color))
   }
 
