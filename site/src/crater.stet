@@ -1,5 +1,6 @@
 // A puzzle, as it stands before the first move.
 import ./chart { Chart }
+import ./fleet { Boat }
 import ./grid { Square, named }
 import ./land { Land, Move }
 import ./water { Level }
@@ -10,7 +11,7 @@ pub const max_rain = 100
 pub type Rain = Int where 1 <= it <= max_rain
 
 // A boat, the jetty that it has to reach, and the level that's marked there.
-pub data Voyage { start: Square, jetty: Square, mark: Level }
+pub data Voyage { boat: Boat, start: Square, jetty: Square, mark: Level }
 
 pub data Crater {
   name: Text,
@@ -42,6 +43,7 @@ pub fn Crater.new(
     land: drawn.land(),
     village: drawn.marked('V'),
     voyages: List.filled_by(marks.size, index => Voyage {
+      boat: Boat.all[index],
       start: drawn.marked("abc"[index])[0],
       jetty: drawn.marked("ABC"[index])[0],
       mark: marks[index],

@@ -1,4 +1,4 @@
-// The boats' names and colors, in the order of a crater's voyages.
+// The boats' names and colors.
 
 pub table Boat | label: Str | color: Int {
   poppy        | "Poppy"    | 0xff7a66

@@ -20,6 +20,11 @@ pub fn column(square: Square) -> Int { square % side }
 
 pub fn row(square: Square) -> Int { square / side }
 
+// Whether the square is one of the ten by ten, and not in the margin.
+pub fn is_on_map(square: Square) -> Bool {
+  0 < column(square) < side - 1 and 0 < row(square) < side - 1
+}
+
 pub fn square_at(x: Int, y: Int) -> Square? {
   if 0 <= x < side and 0 <= y < side { Square(y * side + x) } else { none }
 }

@@ -1,7 +1,6 @@
 // The forecast, the gauges and the count of the water. During a preview they show what's coming.
 import icons { Icon }
 import ./boats { leeway }
-import ./fleet { Boat }
 import ./play
 import ./readings { boat_report, shore, shore_reading, village_report }
 import ./words { meters }
@@ -52,8 +51,8 @@ view Gauge(boat: Int) {
   voyage = @shown.crater.voyages.get(boat) else return
   excess = (shore(@shown, boat) else 0) - voyage.mark
 
-  <li class="boat-{Boat.all[boat].name}">
-    <strong><Icon name={icons.sailboat}/>{Boat.all[boat].label}</strong>
+  <li class="boat-{voyage.boat.name}">
+    <strong><Icon name={icons.sailboat}/>{voyage.boat.label}</strong>
     <span class="reading">{shore_reading(@shown, boat)}</span>
     // The gauge reaches a meter each way from the mark, so a centimeter is half a percent.
     <div class="gauge" aria-hidden="true">

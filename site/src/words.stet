@@ -1,5 +1,4 @@
 // The figures and sentences that the page shows.
-import ./fleet { Boat }
 import ./game { Game, Outcome }
 import ./grid { Square, name }
 import ./session { Session }
@@ -54,11 +53,12 @@ fn describe(game: Game, square: Square) -> Text {
 
 fn fixture(game: Game, square: Square) -> Text {
   if game.crater.village.has(square) { return "the village" }
-  if game.crater.voyages.find_where(voyage => voyage.jetty == square) is some(boat) {
-    return "{Boat.all[boat].label}’s jetty"
+  voyages = game.crater.voyages
+  if voyages.first_where(voyage => voyage.jetty == square) is some(voyage) {
+    return "{voyage.boat.label}’s jetty"
   }
 
-  if game.boats.find(square) is some(boat) { Boat.all[boat].label } else { "solid rock" }
+  if game.boats.find(square) is some(boat) { voyages[boat].boat.label } else { "solid rock" }
 }
 
 // How a game that's over went.
