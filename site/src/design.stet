@@ -19,6 +19,14 @@ pub type Forecast = List<Rain> where 1 <= it.size <= max_rains
 
 pub type Fixture = house | boat(Boat) | jetty(Boat, Mark)
 
+pub fn Fixture.label(self) -> Text {
+  match self {
+    :house => "a house"
+    :boat(boat) => boat.label
+    :jetty(boat, _) => "{boat.label}’s jetty"
+  }
+}
+
 // What's on one square. It's outside the crater if it has no rock.
 pub data Plot { rock: Height = 0, ash: Height = 0, barrels: Barrels = 0, fixture: Fixture? = none }
   where rock + ash <= max_height

@@ -1,7 +1,9 @@
 // Made craters, for the tests.
 import ./crater { Crater, written_move }
 import ./design { Design, design_of }
+import ./edits { Paint, painted }
 import ./game { Game }
+import ./grid { named }
 import ./land { Move }
 
 pub const ponds = design_of(
@@ -38,6 +40,15 @@ pub const basin = design_of(
     forecast: [100; 12],
   )
 )
+
+// Paints some squares, such as "A1 B1".
+pub fn with_paint(take design: Design, names: Str, paint: Paint) -> Design {
+  for name in names.words() {
+    design = painted(design, named(name), paint) catch _ { panic("the edit was refused") }
+  }
+
+  design
+}
 
 pub fn moves(written: Str) -> List<Move> { written.words().list().map(written_move) }
 
