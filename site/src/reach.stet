@@ -57,6 +57,20 @@ fn Reach.add(edit self, square: Square) {
   @squares.push(square)
 }
 
+// The open squares, in groups that are joined by their sides.
+pub fn patches(is_open: [Bool; area]) -> List<List<Square>> {
+  var is_unlisted = is_open
+  var found = List<List<Square>>()
+  for square in 0..area {
+    if not is_unlisted[square] { continue }
+    patch = spread([square], is_unlisted).squares
+    for part in patch { is_unlisted[part] = false }
+    found.push(patch)
+  }
+
+  found
+}
+
 // The shortest way over open squares from one square to another, with both of its ends.
 pub fn way_between(from: Square, to: Square, is_open: [Bool; area]) -> List<Square>? {
   claim if result is some(way) {

@@ -4,7 +4,7 @@
 // a depth of one centimeter, so nothing is ever rounded.
 import ./grid { Square, are_adjacent, area, is_way, squares_where }
 import ./land { max_height }
-import ./reach { spread }
+import ./reach { patches }
 
 pub const block = 100
 pub const max_level = max_height * block
@@ -111,16 +111,7 @@ pub fn Water.barrels(self) -> Int {
 
 // The squares of each lake.
 pub fn Water.lakes(self) -> List<List<Square>> {
-  var is_unlisted = squares_where(square => @is_wet(square))
-  var lakes = List<List<Square>>()
-  for square in 0..area {
-    if not is_unlisted[square] { continue }
-    lake = spread([square], is_unlisted).squares
-    for part in lake { is_unlisted[part] = false }
-    lakes.push(lake)
-  }
-
-  lakes
+  patches(squares_where(square => @is_wet(square)))
 }
 
 // Some barrels that ran from one square to the next.

@@ -8,6 +8,14 @@ pub fn meters(level: Int) -> Text { "{level / block}.{(level % block).zero_pad(2
 
 expect meters(305) == "3.05"
 
+// Some squares, such as "D2 and E2". A long list is cut short.
+pub fn listed(squares: [Square]) -> Text {
+  var names = squares.map(name)
+  if names.size > 4 { names = names[..3] + ["{names.size - 3} more"] }
+  last = names.pop() else return ""
+  if names.is_empty() { last } else { "{names.join(", ")} and {last}" }
+}
+
 // What to do next, or what the previewed move would do.
 pub fn advice(session: Session, cursor: Square?) -> Text {
   game = session.game
