@@ -22,7 +22,7 @@ pub data Crater {
   // The water that's there from the start, as barrels to pour on a square.
   lakes: List<(Square, Size)>,
   forecast: List<Rain>,
-  // One way to win, which gives the hints and sets the par.
+  // One way to win, which gives the hints and sets the par. A made crater may have none yet.
   solution: List<Move>,
 }
 
@@ -59,5 +59,7 @@ pub fn written_move(word: Str) -> Move {
   (from, some(to)) = word.cut('-') else panic("a move has no dash")
   Move { from: named(from), to: named(to) }
 }
+
+pub fn Crater.has_par(self) -> Bool { not @solution.is_empty() }
 
 pub fn Crater.par(self) -> Int { @solution.size }

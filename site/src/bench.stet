@@ -1,0 +1,48 @@
+// A made crater on the workshop's bench, with Undo and Redo.
+import extra/undo
+import ./design { Design }
+import ./made { Made, Name }
+
+// Each step keeps the par, the score and the game that its design had.
+pub type Bench { pub readonly made: Made, history: undo.History<Made> }
+
+pub fn Bench.new(made: Made) -> Bench { Bench { made, history: undo.History<Made>.new() } }
+
+// What was known of the old design doesn't hold for the new one.
+pub fn Bench.redesign(edit self, design: Design) {
+  if design != @made.design { @step_to(Made { name: @made.name, design }) }
+}
+
+pub fn Bench.rename(edit self, name: Name) {
+  if name != @made.name { @step_to(Made { ..@made, name }) }
+}
+
+fn Bench.step_to(edit self, take made: Made) { @history.record(replace(edit @made, made)) }
+
+// Takes in what has happened away from the bench, such as a win. After another tab's edit, the
+// steps are forgotten, or Undo would erase that tab's work.
+pub fn Bench.catch_up(edit self, latest: Made) {
+  if latest.name != @made.name or latest.design != @made.design { @history.clear() }
+  @made = latest
+}
+
+pub fn Bench.can_undo(self) -> Bool { @history.can_undo() }
+
+pub fn Bench.can_redo(self) -> Bool { @history.can_redo() }
+
+pub fn Bench.undo(edit self) {
+  left = copy @made
+  @history.undo(edit @made)
+  @keep_progress_of(left)
+}
+
+pub fn Bench.redo(edit self) {
+  left = copy @made
+  @history.redo(edit @made)
+  @keep_progress_of(left)
+}
+
+// A step that changed only the name mustn't take back what has been played since.
+fn Bench.keep_progress_of(edit self, left: Made) {
+  if left.design == @made.design { @made = Made { ..left, name: @made.name } }
+}

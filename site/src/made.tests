@@ -1,0 +1,31 @@
+import ./craters { craters }
+import ./design { design_of }
+import ./samples { moves, ponds }
+
+test "par is the shortest win so far" {
+  var made = Made { name: "Ponds", design: ponds }
+  expect not made.crater().has_par()
+  made.record_win(moves("C2-C1 B3-B2"))
+  expect made.crater().par() == 2 and made.best == 2
+  made.record_win(moves("C2-B2"))
+  made.record_win(moves("C2-C1 B3-B2"))
+  expect made.win == moves("C2-B2") and made.best == 1
+}
+
+test "moves that don't win set no par and no score" {
+  var made = Made { name: "Ponds", design: ponds }
+  made.record_win(moves(each("", "C2-C1", "C2-D2", "C2-B2 B3-A3")))
+  expect made == Made { name: "Ponds", design: ponds }
+}
+
+test "a copy starts with the original's par, and a name that fits" {
+  caldera = craters[9]
+  made = copy_of(caldera.name, design_of(caldera), caldera.solution)
+  expect made.name == "Copy of The Caldera" and made.crater().par() == 5 and made.best is none
+  expect copy_of("é".repeat(40), ponds, []).name == "Copy of {"é".repeat(32)}"
+}
+
+test "a name has 1 to 40 characters, however many bytes they take" {
+  expect name_from(each("", "  ", "\u{a0}", "x".repeat(41))) fails Refusal.bad_name
+  expect name_from(" x ") == "x" and name_from("🌋".repeat(40)).size == 160
+}
