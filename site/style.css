@@ -49,7 +49,7 @@ main {
   display: grid;
   gap: 0.2rem;
 
-  h2 { font-size: 1.9rem; font-weight: 500; line-height: 1.15 }
+  h2 { font-size: 1.9rem; font-weight: 500; line-height: 1.15; overflow-wrap: anywhere }
   p { color: var(--quiet) }
   small { color: var(--gold); font-size: 0.72rem; letter-spacing: 0.08em; text-transform: uppercase }
 }

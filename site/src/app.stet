@@ -1,5 +1,7 @@
 // Lakes in the Crater: move a block of ash before each rainfall, and float every boat to its jetty.
 import icons { Icon }
+import widgets/dialog
+import widgets/toasts
 import widgets/tooltips
 import ./atlas { Atlas }
 import ./board { Board }
@@ -10,10 +12,20 @@ import ./help { Help }
 import ./keys
 import ./panel { Panel }
 import ./play
+import ./sharing
 import ./sound
+import ./words { par_label }
 
 var shows_atlas = false
 var shows_help = false
+
+task follow_links {
+  run while sharing.is_link_waiting
+
+  @shows_atlas = false
+  @shows_help = false
+  sharing.open_link()
+}
 
 view Page() {
   <div class="app dark" on.keydown={keys.press(event)}>
@@ -32,24 +44,36 @@ view Page() {
         <Icon name={icons.circle_question_mark}/>
       </IconButton>
     </header>
-    <main>
-      <section class="intro">
-        <small>"Crater {play.number + 1} of {craters.size} · Par {play.game.crater.par()}"</small>
-        <h2>{play.game.crater.name}</h2>
-        <p>{play.game.crater.story}</p>
-      </section>
-      <section class="stage">
-        <Board/>
-        <ViewButtons/>
-        <Controls/>
-      </section>
-      if play.game.outcome() != :playing and play.playback is none {
-        <Ending on.choose_crater={@shows_atlas = true}/>
-      }
-      <Panel/>
-    </main>
+    if not play.is_resuming { <Playing/> }
     if @shows_atlas { <Atlas on.close={@shows_atlas = false}/> }
     if @shows_help { <Help on.close={@shows_help = false}/> }
+    <dialog.ConfirmDialog/>
+    <toasts.ToastList/>
     <tooltips.Tooltips/>
   </div>
+}
+
+view Playing() {
+  live origin = if play.place is :built_in(number) {
+    "Crater {number + 1} of {craters.size}"
+  } else {
+    "Your crater"
+  }
+
+  <main>
+    <section class="intro">
+      <small>"{@origin} · {par_label(play.game.crater)}"</small>
+      <h2>{play.game.crater.name}</h2>
+      <p>{play.game.crater.story}</p>
+    </section>
+    <section class="stage">
+      <Board/>
+      <ViewButtons/>
+      <Controls/>
+    </section>
+    if play.game.outcome() != :playing and play.playback is none {
+      <Ending on.choose_crater={@shows_atlas = true}/>
+    }
+    <Panel/>
+  </main>
 }

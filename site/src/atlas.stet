@@ -7,9 +7,11 @@ import ./craters { craters }
 import ./game { Game }
 import ./paint/brush { Brush }
 import ./paint/picture { paint_island }
-import ./play
+import ./play { Place }
 import ./progress
 import ./scene { Scene }
+import ./shelf
+import ./words { par_label }
 
 pub view Atlas(on.close) {
   <dialog.Dialog class="atlas" aria-label="Choose a crater" on.close={on.close()}>
@@ -20,30 +22,67 @@ pub view Atlas(on.close) {
     </header>
     <div class="islands">
       for number, crater in craters key number {
-        <button
-          class="plain"
-          aria-current={number == play.number}
-          on.click={
-            play.visit(number)
-            on.close()
-          }
-        >
-          <canvas
-            width="520"
-            height="420"
-            aria-hidden="true"
-            on.mount={paint_miniature(element, crater)}
-          ></canvas>
-          <strong>{crater.name}</strong>
-          <small class.good={progress.fewest_moves(crater) is not none}>{standing(crater)}</small>
-        </button>
+        <Island
+          place={:built_in(number)}
+          crater={crater}
+          best={progress.fewest_moves(crater)}
+          on.leave={on.close()}
+        />
+      }
+    </div>
+    <header class="row">
+      <h3>"Your craters"</h3>
+    </header>
+    if shelf.ids.is_empty() { <p class="muted">"Craters that you build or are sent are kept here."</p> }
+    <div class="islands yours">
+      for id in shelf.ids {
+        made = shelf.all.get(id) else continue
+        <Island place={:made(id)} crater={made.crater()} best={made.best} on.leave={on.close()}/>
       }
     </div>
   </dialog.Dialog>
 }
 
-fn standing(crater: Crater) -> Text {
-  moves = progress.fewest_moves(crater) else return "Par {crater.par()}"
+view Island(place: Place, crater: Crater, best: Int?, on.leave) {
+  <div class="island">
+    <button
+      class="plain"
+      aria-current={place == play.place}
+      on.click={
+        play.visit(place)
+        on.leave()
+      }
+    >
+      <canvas
+        width="520"
+        height="420"
+        aria-hidden="true"
+        on.mount={paint_miniature(element, crater)}
+      ></canvas>
+      <strong>{crater.name}</strong>
+      <small class.good={best is not none}>{standing(crater, best)}</small>
+    </button>
+    <div class="row">
+      if place is :made(id) {
+        <button class="ghost small" aria-label="Delete {crater.name}" on.click={ask_to_delete(id, crater.name)}>
+          "Delete"
+        </button>
+      }
+    </div>
+  </div>
+}
+
+action ask_to_delete(id: Text, name: Text) {
+  skip if running
+
+  detail = "Its par, your best score and your game go with it."
+  if await dialog.confirm("Delete “{name}”?", detail: detail, accept: "Delete", is_destructive: true) {
+    shelf.remove(id)
+  }
+}
+
+fn standing(crater: Crater, best: Int?) -> Text {
+  moves = best else return par_label(crater)
   sign = if moves <= crater.par() { "★" } else { "✓" }
   "{sign} {moves.with_noun("move", "moves")}, par {crater.par()}"
 }

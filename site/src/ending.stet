@@ -12,7 +12,7 @@ pub view Ending(on.choose_crater) {
       <h2>
         if not @is_won {
           "Not this time"
-        } else if progress.solved_count == craters.size {
+        } else if play.place is :built_in(_) and progress.solved_count == craters.size {
           "Every crater is solved"
         } else {
           "Safe harbor"
@@ -22,8 +22,8 @@ pub view Ending(on.choose_crater) {
     </div>
     if not @is_won {
       <button class="primary" autofocus on.click={play.start_over()}>"Try again"</button>
-    } else if play.number + 1 < craters.size {
-      <button class="primary" autofocus on.click={play.visit(play.number + 1)}>
+    } else if play.place is :built_in(number) and number + 1 < craters.size {
+      <button class="primary" autofocus on.click={play.visit(:built_in(number + 1))}>
         "Next crater"
       </button>
     } else {

@@ -1,4 +1,5 @@
 // A crater that a player has made or been sent, along with how they've done in it.
+import json { Json }
 import unicode
 import ./bookmark { Bookmark }
 import ./crater { Crater }
@@ -20,6 +21,8 @@ pub data Made {
   best: Size? = none,
   bookmark: Bookmark = Bookmark {},
 }
+
+Made is Json
 
 pub fn Made.crater(self) -> Crater { @design.crater(name: @name, solution: @win) }
 

@@ -1,15 +1,28 @@
 // The game that's being played, and what the player can do to it.
-import ./bookmark { bookmark_of }
+import ./bookmark { Bookmark, bookmark_of }
 import ./craters { craters }
 import ./grid { Square }
 import ./hints { hint }
 import ./playback { Playback }
 import ./progress
+import ./shelf
 import ./sound
 
-pub var number = progress.last_visited()
-live saved = progress.bookmark(craters[@number])
-pub var session = @saved.open(craters[@number])
+// One of the ten craters, by its number, or a made one, by its id.
+pub type Place = built_in(Int) | made(Text)
+
+pub var place = Place.built_in(progress.last_visited())
+pub live made = if @place is :made(id) { shelf.all.get(id) } else { none }
+
+// This is none for a moment when the crater is deleted.
+live crater = if @place is :built_in(number) { some(craters[number]) } else { @made?.crater() }
+live saved = if @place is :built_in(number) {
+  progress.bookmark(craters[number])
+} else {
+  @made?.bookmark else Bookmark {}
+}
+
+pub var session = @saved.open(craters[progress.last_visited()])
 pub live game = @session.game
 
 // The square that the player is pointing at.
@@ -35,27 +48,62 @@ task play_back {
 
 // Tabs on one crater share its game, or a move in one would overwrite those made in another.
 task follow_other_tabs {
-  restart on @saved
+  restart on @saved, @crater
 
-  if @saved != bookmark_of(@session) { reopen() }
+  if @crater is none { return visit(:built_in(progress.last_visited())) }
+  if @saved != bookmark_of(@session) { reopen() } else { refresh() }
+}
+
+// Made craters take a moment to load, so a page that was left on one has to wait for it.
+pub var is_resuming = progress.last_visited_made() is not none
+
+task resume {
+  run while @is_resuming and not shelf.is_loading
+
+  if progress.last_visited_made() is some(id) and shelf.all.has(id) { visit(:made(id)) }
+  @is_resuming = false
 }
 
 pub fn prefers_stillness() -> Bool { Window.matches_media("(prefers-reduced-motion: reduce)") }
 
-pub fn visit(crater: Int) {
-  @number = crater
+pub fn visit(destination: Place) {
+  @place = destination
   reopen()
-  progress.record_visit(craters[crater])
+  match destination {
+    :built_in(number) => progress.record_visit(craters[number])
+    :made(id) => progress.record_visit_to_made(id)
+  }
 }
 
 fn reopen() {
-  @session = @saved.open(craters[@number])
+  @session = @saved.open(@crater else return)
   @cursor = none
   move_on()
 }
 
+// The game stays where it is when its crater gets a new par or a new name.
+fn refresh() {
+  latest = @crater else return
+  if Frozen.of(latest) == @game.crater { return }
+  @session = Bookmark { ..bookmark_of(@session), made: @game.moves.size }.open(latest)
+}
+
 fn save() {
-  progress.record_bookmark(@game.crater.name, bookmark_of(@session))
+  bookmark = bookmark_of(@session)
+  match @place {
+    :built_in(number) => progress.record_bookmark(craters[number].name, bookmark)
+    :made(id) => shelf.change(id, it => it.bookmark = bookmark)
+  }
+}
+
+fn record_win() {
+  moves = @game.moves
+  match @place {
+    :built_in(number) => progress.record_win(craters[number].name, moves.size)
+    :made(id) => shelf.change(id, it => it.record_win(moves))
+  }
+
+  refresh()
 }
 
 pub fn point_at(square: Square?) {
@@ -76,7 +124,7 @@ pub fn drop() {
   before = @session.game
   @session.drop()
   save()
-  if @game.outcome() == :won { progress.record_win(@game.crater.name, @game.moves.size) }
+  if @game.outcome() == :won { record_win() }
   sound.play_move(@game.outcome())
   if not prefers_stillness() { @playback = Playback { before, after: @session.game } }
 }

@@ -2,18 +2,22 @@
 import test_tabs { BrowserTab, TestColor, css, open_blank_tab, role, wait }
 import ./camera { Angle, Camera, Point, in_blocks, middle }
 import ./craters { craters }
+import ./design { Design }
 import ./helpers { played }
 import ./game { Game }
 import ./grid { Direction, named, step }
 import ./land { Move }
+import ./link { pack }
+import ./made { Made, Name }
+import ./samples { moves }
 
 pub const map = css(".stage canvas")
 
-pub fn open_game() -> BrowserTab {
-  tab = open_blank_tab()
+pub fn open_game(address: Str = "/", browser: Str = "tab") -> BrowserTab {
+  tab = open_blank_tab(browser: browser)
   tab.resize(1100, 720)
   tab.set_frame_rate(4)
-  tab.visit("/")
+  tab.visit(address)
   tab
 }
 
@@ -90,4 +94,30 @@ pub fn move_by_keys(tab: BrowserTab, move: Move) {
 
   way = Direction.all.find_where(way => step(move.from, way) == move.to) else panic("too far")
   for key in ["enter", ["up", "right", "down", "left"][way], "enter"] { tab.press(key) }
+}
+
+// Makes some moves, such as "C2-C1 B3-B2", and lets the last one play out.
+pub fn play_by_keys(tab: BrowserTab, written: Str) {
+  for move in moves(written) { move_by_keys(tab, move) }
+  wait(4s)
+}
+
+pub fn link_to(name: Name, design: Design, win: Str) -> Text {
+  "/#{pack(Made { name, design, win: moves(win) })}"
+}
+
+// The line above the crater's name.
+pub fn heading(tab: BrowserTab) -> Text { tab.texts(css(".intro small")).join("") }
+
+pub fn ledger_of(tab: BrowserTab) -> Text {
+  figures = tab.texts(css(".ledger dd"))
+  "{figures[0]} = {figures[1]} + {figures[2]}"
+}
+
+// Each of "Your craters", with its standing.
+pub fn your_craters(tab: BrowserTab) -> List<Text> {
+  tab.click("Craters")
+  (names, standings) = (tab.texts(css(".yours strong")), tab.texts(css(".yours small")))
+  tab.click("Close")
+  List.filled_by(names.size, at => "{names[at]}: {standings[at]}")
 }

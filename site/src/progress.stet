@@ -1,11 +1,19 @@
-// What the browser remembers between visits. Craters go by name, so that they can be reordered.
+// What the browser remembers between visits. The ten craters go by name, so that they can be
+// reordered. Made craters keep their own scores and games, on the shelf.
 import json { Json }
 import storage
 import ./bookmark { Bookmark }
 import ./crater { Crater }
 import ./craters { craters }
 
-data Progress { visiting: Text = "", fewest_moves: Map<Text, Int> = Map() }
+// `visiting` is the latest of the ten, and `visiting_made` any made crater that has been opened
+// since.
+data Progress {
+  visiting: Text = "",
+  visiting_made: Text? = none,
+  fewest_moves: Map<Text, Int> = Map(),
+}
+
 Progress is Json
 
 live saved = storage.slot("progress", Progress {})
@@ -17,11 +25,20 @@ pub fn last_visited() -> Int {
   craters.find_where(crater => crater.name == @saved.value.visiting) else 0
 }
 
+pub fn last_visited_made() -> Text? { @saved.value.visiting_made }
+
 pub fn fewest_moves(crater: Crater) -> Int? { @saved.value.fewest_moves.get(crater.name) }
 
 pub live solved_count = craters.count(crater => fewest_moves(crater) is not none)
 
-pub fn record_visit(crater: Crater) { @saved.change(it => it.visiting = copy crater.name) }
+pub fn record_visit(crater: Crater) {
+  @saved.change(it => {
+    it.visiting = copy crater.name
+    it.visiting_made = none
+  })
+}
+
+pub fn record_visit_to_made(id: Text) { @saved.change(it => it.visiting_made = copy id) }
 
 pub fn record_win(name: Text, moves: Int) {
   @saved.change(it => it.fewest_moves[name] = min(moves, it.fewest_moves.get(name) else moves))

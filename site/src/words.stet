@@ -1,4 +1,5 @@
 // The figures and sentences that the page shows.
+import ./crater { Crater }
 import ./game { Game, Outcome }
 import ./grid { Square, name }
 import ./session { Session }
@@ -7,6 +8,10 @@ import ./water { block }
 pub fn meters(level: Int) -> Text { "{level / block}.{(level % block).zero_pad(2)}" }
 
 expect meters(305) == "3.05"
+
+pub fn par_label(crater: Crater) -> Text {
+  if crater.has_par() { "Par {crater.par()}" } else { "No par yet" }
+}
 
 // Some squares, such as "D2 and E2". A long list is cut short.
 pub fn listed(squares: [Square]) -> Text {
