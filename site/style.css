@@ -44,6 +44,9 @@ main {
   padding: 0 1.25rem 1rem;
 }
 
+main:has(.actions) { grid-template-areas: "stage intro" "stage actions" "stage panel"; grid-template-rows: auto auto minmax(0, 1fr) }
+.actions { grid-area: actions; --gap: 0.4rem }
+
 .intro {
   grid-area: intro;
   display: grid;
@@ -105,7 +108,9 @@ main {
   .app { height: auto; min-height: 100dvh }
   .top { padding-inline: 0.75rem }
   .top h1 { font-size: 1.1rem }
-  main { grid-template: "intro" auto "stage" auto "panel" 1fr / minmax(0, 1fr); padding-inline: 0.75rem }
+  main, main:has(.actions) { grid-template: "intro" auto "stage" auto "panel" 1fr / minmax(0, 1fr); padding-inline: 0.75rem }
+  /* These share a row with the buttons that turn the map. */
+  .actions { grid-area: stage; place-self: start end; z-index: 1 }
   .intro h2 { font-size: 1.5rem }
   main:has(.ending) .intro { opacity: 0 }
   .stage { grid-template: "buttons" "map" "strip" / minmax(0, 1fr); align-content: start }

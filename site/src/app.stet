@@ -12,7 +12,7 @@ import ./help { Help }
 import ./keys
 import ./panel { Panel }
 import ./play
-import ./sharing
+import ./sharing { ShareButton }
 import ./sound
 import ./words { par_label }
 
@@ -66,6 +66,9 @@ view Playing() {
       <h2>{play.game.crater.name}</h2>
       <p>{play.game.crater.story}</p>
     </section>
+    if play.made is some(made) {
+      <div class="actions row"><ShareButton made={made}/></div>
+    }
     <section class="stage">
       <Board/>
       <ViewButtons/>

@@ -20,6 +20,8 @@ h3 {
 
 .forecast { display: flex; gap: 0.3rem }
 
+.forecast.long { display: grid; grid-template-columns: repeat(6, minmax(0, 3.2rem)) }
+
 .forecast li {
   flex: 0 1 3.2rem;
   display: grid;

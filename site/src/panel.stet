@@ -16,10 +16,12 @@ pub view Panel() {
       </h3>
       <ul class="shores">
         for boat in 0..@shown.boats.size { <Gauge boat={boat}/> }
-        <li class="village" class.bad={@shown.outcome() == :flooded}>
-          <strong><Icon name={icons.house}/>"Village"</strong>
-          <span>{village_report(@shown)}</span>
-        </li>
+        if not @shown.crater.village.is_empty() {
+          <li class="village" class.bad={@shown.outcome() == :flooded}>
+            <strong><Icon name={icons.house}/>"Village"</strong>
+            <span>{village_report(@shown)}</span>
+          </li>
+        }
       </ul>
     </section>
     <Ledger/>
@@ -31,7 +33,7 @@ view Forecast() {
 
   <section>
     <h3>"Forecast, in cm of rain"</h3>
-    <ol class="forecast">
+    <ol class="forecast" class.long={play.game.crater.forecast.size > 7}>
       for day, rain in play.game.crater.forecast key day {
         <li
           class.past={day < @turn}

@@ -121,3 +121,12 @@ pub fn your_craters(tab: BrowserTab) -> List<Text> {
   tab.click("Close")
   List.filled_by(names.size, at => "{names[at]}: {standings[at]}")
 }
+
+// Presses Share, and gives the link as an address in the site.
+pub fn shared_link(tab: BrowserTab) -> Text {
+  tab.click("Share")
+  link = tab.value("Link")
+  expect tab.copied() == link and tab.is_visible("It’s been copied.") and link.starts_with("http")
+  tab.click("Close")
+  "/#{link.cut('#').1 else panic("the link has no data")}"
+}

@@ -1,7 +1,11 @@
-// Opens the crater in the page's address.
+// Gives out a crater's link, and opens the one in the page's address.
+import browser
+import icons { Icon }
 import router
+import widgets/dialog
 import widgets/toasts
-import ./link { Arrival, receive }
+import ./link { Arrival, pack, receive }
+import ./made { Made }
 import ./play
 import ./shelf
 
@@ -21,3 +25,38 @@ pub fn open_link() {
 
 const refusal =
   "This link doesn’t hold a crater that can be played and won. Ask for it to be sent again."
+
+pub view ShareButton(made: Made) {
+  var link: Text? = none
+  var is_copied: Bool? = none
+
+  action share() {
+    restart if running
+
+    address = "{window.origin}/#{pack(made)}"
+    @link = address
+    @is_copied = none
+    @is_copied = await Clipboard.write(address)
+  }
+
+  <button disabled={made.win.is_empty()} on.click={share()}>
+    <Icon name={icons.link}/>"Share"
+  </button>
+  if @link is some(link) {
+    <dialog.Dialog class="share stack" aria-label="Share this crater" on.close={@link = none}>
+      <header class="row">
+        <h2>"Share this crater"</h2>
+        <button class="end" on.click={@link = none}>"Close"</button>
+      </header>
+      <p>"The link holds the whole crater and its par, as they are now."</p>
+      <textarea aria-label="Link" readonly value={link}></textarea>
+      <p role="status">
+        match @is_copied {
+          some(true) => "It’s been copied."
+          some(false) => "This browser wouldn’t copy it, so select it and copy it yourself."
+          none => ""
+        }
+      </p>
+    </dialog.Dialog>
+  }
+}

@@ -1,9 +1,10 @@
 import test_tabs { BrowserTab, css, wait }
 import ./link { forged }
+import ./made { Name }
 import ./player {
-  heading, ledger_of, link_to, open_game, play_by_keys, status, visit, your_craters,
+  heading, ledger_of, link_to, open_game, play_by_keys, shared_link, status, visit, your_craters,
 }
-import ./samples { ponds, with_paint }
+import ./samples { basin, ponds, with_paint }
 
 with test_tabs
 
@@ -43,6 +44,30 @@ test "a link to a crater that's there keeps its game and score, and the shorter 
     expect heading(tab) == "Your crater · Par 1" and ledger_of(tab) == "294 = 224 + 70"
     expect your_craters(tab) == ["Ponds: ✓ 2 moves, par 1"]
   }
+}
+
+test "Share shows and copies a link that has the shortest win" {
+  set_time_limit(120s)
+  tab = open_game(address: slow)
+  expect shared_link(tab) == slow
+  play_by_keys(tab, "C2-B2")
+  expect shared_link(tab) == quick
+  visit(tab, 0)
+  expect not tab.is_visible("Share")
+}
+
+test "on a phone, the largest crater's rains can all be read, and it can be won" {
+  set_time_limit(120s)
+  win = "E5-F5 F5-E5 ".repeat(4)
+  tab = open_game(address: link_to(Name("W".repeat(40)), basin, win))
+  tab.resize(320, 640)
+  tab.set_reduced_motion(true)
+  expect tab.texts(css(".forecast li")) == List.filled(12, Text("100"))
+  expect tab.bounding_boxes(css(".forecast li")).all(box => box.width > 36.0)
+  expect ledger_of(tab) == "64 = 64 + 0" and not tab.is_visible("Village")
+  play_by_keys(tab, win)
+  expect ledger_of(tab) == "80,064 = 51,100 + 28,964" and status(tab) == "Every boat is home."
+  expect not tab.overflows_horizontally(css("html, .forecast, .forecast li, .ledger"))
 }
 
 test "craters with one name share neither a score nor a game" {
