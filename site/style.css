@@ -72,6 +72,27 @@ main:has(.actions) { grid-template-areas: "stage intro" "stage actions" "stage p
 /* These stay off the canvas, where they could cover a square or a ruler. */
 .view-buttons { grid-area: buttons; place-self: start; display: grid; border-radius: 10px; background: var(--panel) }
 
+.panel {
+  grid-area: panel;
+  display: flex;
+  flex-direction: column;
+  gap: 0.6rem;
+  overflow-y: auto;
+  font-variant-numeric: tabular-nums;
+
+  section { padding: 0.7rem 1rem 0.8rem; border-radius: 14px; background: var(--panel) }
+
+  h3 {
+    margin-bottom: 0.55rem;
+    color: var(--quiet);
+    font-size: 0.72rem;
+    letter-spacing: 0.08em;
+    text-transform: uppercase;
+  }
+}
+
+:where(.panel :is(ol, ul, dl, dd, li)) { margin: 0; padding: 0; list-style: none }
+
 .good { color: var(--good) }
 .bad { color: var(--bad) }
 

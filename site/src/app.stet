@@ -4,14 +4,16 @@ import widgets/dialog
 import widgets/toasts
 import widgets/tooltips
 import ./atlas { Atlas }
-import ./board { Board }
+import ./board { Board, DrawingBoard }
 import ./controls { Controls, IconButton, ViewButtons }
 import ./craters { craters }
 import ./ending { Ending }
 import ./help { Help }
 import ./keys
+import ./made { Made }
 import ./panel { Panel }
 import ./play
+import ./settings { Settings }
 import ./sharing { ShareButton }
 import ./sound
 import ./words { par_label }
@@ -28,7 +30,7 @@ task follow_links {
 }
 
 view Page() {
-  <div class="app dark" on.keydown={keys.press(event)}>
+  <div class="app dark" on.keydown={if not play.is_building { keys.press(event) }}>
     <header class="top">
       <h1>"Lakes in the Crater"</h1>
       <button class="ghost" aria-label="Craters" on.click={@shows_atlas = true}>
@@ -44,7 +46,11 @@ view Page() {
         <Icon name={icons.circle_question_mark}/>
       </IconButton>
     </header>
-    if not play.is_resuming { <Playing/> }
+    if play.is_building and play.made is some(made) {
+      <Building made={made}/>
+    } else if not play.is_resuming {
+      <Playing/>
+    }
     if @shows_atlas { <Atlas on.close={@shows_atlas = false}/> }
     if @shows_help { <Help on.close={@shows_help = false}/> }
     <dialog.ConfirmDialog/>
@@ -67,7 +73,10 @@ view Playing() {
       <p>{play.game.crater.story}</p>
     </section>
     if play.made is some(made) {
-      <div class="actions row"><ShareButton made={made}/></div>
+      <div class="actions row">
+        <button on.click={play.toggle_building()}><Icon name={icons.hammer}/>"Build"</button>
+        <ShareButton made={made}/>
+      </div>
     }
     <section class="stage">
       <Board/>
@@ -78,5 +87,29 @@ view Playing() {
       <Ending on.choose_crater={@shows_atlas = true}/>
     }
     <Panel/>
+  </main>
+}
+
+view Building(made: Made) {
+  <main class="workshop">
+    <section class="intro">
+      <small>"Workshop · {par_label(made.crater())}"</small>
+      <h2>{made.name}</h2>
+    </section>
+    <div class="actions row">
+      <button
+        class="primary"
+        disabled={not play.faults.is_empty()}
+        on.click={play.toggle_building()}
+      >
+        <Icon name={icons.play}/>"Play"
+      </button>
+      <ShareButton made={made}/>
+    </div>
+    <section class="stage">
+      <DrawingBoard/>
+      <ViewButtons/>
+    </section>
+    <Settings/>
   </main>
 }

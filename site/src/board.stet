@@ -8,8 +8,11 @@ import ./keys
 import ./pointer { Pointing }
 import ./viewpoint
 import ./scene { Scene, choosing }
+import ./workshop
 
-live shown = if play.playback is some(playback) {
+live shown = if play.is_building {
+  workshop.scene
+} else if play.playback is some(playback) {
   Scene { ..playback.scene(), cursor: play.cursor }
 } else {
   choosing(play.session, play.cursor)
@@ -34,6 +37,16 @@ pub view Board() {
   ></canvas>
 }
 
+pub view DrawingBoard() {
+  <canvas
+    id="map"
+    role="application"
+    tabindex="0"
+    aria-label="The crater that you’re building."
+    on.mount={await keep_painting(element)}
+  ></canvas>
+}
+
 fn pointing(event: PointerEvent) -> Pointing {
   Pointing {
     camera: camera_for(event.width, event.height),
@@ -41,9 +54,8 @@ fn pointing(event: PointerEvent) -> Pointing {
   }
 }
 
-// The camera frames the crater as it began, so that a move doesn't shift the picture.
 fn camera_for(width: F64, height: F64) -> Camera {
-  Camera(play.game.crater.land, viewpoint.angle, width, height)
+  Camera(@shown.frame(), viewpoint.angle, width, height)
 }
 
 fn keep_painting(canvas: HTMLCanvasElement) {

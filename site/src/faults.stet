@@ -28,7 +28,7 @@ pub fn Fault.reason(self) -> Text {
   }
 }
 
-pub fn faults(design: Design) -> List<Fault> {
+pub fn faults_of(design: Design) -> List<Fault> {
   start = Game(design.crater())
   var found = List<Fault>()
   cut_off = cut_off_from_the_most(start.land)

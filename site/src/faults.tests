@@ -2,11 +2,11 @@ import ./craters { craters }
 import ./design { blank, design_of }
 import ./samples { basin, ponds, with_paint }
 
-fn reasons(design: Design) -> List<Text> { faults(design).map(fault => fault.reason()) }
+fn reasons(design: Design) -> List<Text> { faults_of(design).map(fault => fault.reason()) }
 
-expect faults(ponds) == [] and faults(basin) == []
-expect craters.all(crater => faults(design_of(crater)) == [])
-expect faults(blank) == [:no_boat, :no_first_move]
+expect faults_of(ponds) == [] and faults_of(basin) == []
+expect craters.all(crater => faults_of(design_of(crater)) == [])
+expect faults_of(blank) == [:no_boat, :no_first_move]
 
 test "a wet house and a missing jetty are both listed, and nothing else is" {
   design = with_paint(with_paint(ponds, "B2", :house), "E2", :no_fixture)
@@ -36,12 +36,12 @@ test "a notch in the map's edge isn't a hole" {
 }
 
 test "there's no first move if there's no ash, or if it's hemmed in" {
-  expect faults(with_paint(ponds, "C2 B3", :ash(0))) == [:no_first_move]
+  expect faults_of(with_paint(ponds, "C2 B3", :ash(0))) == [:no_first_move]
   walled = with_paint(with_paint(ponds, "C2", :ash(0)), "A3 C3", :rock(9))
-  expect faults(walled) == []
-  expect faults(with_paint(walled, "B2", :jetty(:poppy))) == [:no_first_move]
+  expect faults_of(walled) == []
+  expect faults_of(with_paint(walled, "B2", :jetty(:poppy))) == [:no_first_move]
 }
 
 test "a stream through a house doesn't stop a crater from being played" {
-  expect faults(with_paint(with_paint(ponds, "C2", :ash(0)), "C2", :house)) == []
+  expect faults_of(with_paint(with_paint(ponds, "C2", :ash(0)), "C2", :house)) == []
 }

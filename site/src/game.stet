@@ -219,7 +219,7 @@ pub fn Game.after(self, move: Move) -> Game? {
     water: settled.water,
     flows: settled.flows,
     boats: @boats_after_sailing(settled.water),
-    moves: @moves + [move],
+    moves: copy @moves + [move],
     fallen: @fallen + rain.sum(),
     lost: @lost + settled.lost,
   }

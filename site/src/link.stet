@@ -3,7 +3,7 @@ import bytes { Bytes }
 import codec
 import crc
 import ./design { Design }
-import ./faults { faults }
+import ./faults { faults_of }
 import ./land { Move }
 import ./made { Made, Name, is_won_in_par }
 
@@ -29,7 +29,7 @@ pub fn unpack(data: Str) -> Made? {
   if crc.crc32(0, envelope.parcel) != envelope.checksum { return none }
   parcel = try bytes.try_decode<Parcel>(envelope.parcel)
   made = Made { name: parcel.name, design: parcel.design, win: parcel.win }
-  if faults(made.design).is_empty() and is_won_in_par(made.crater()) { made } else { none }
+  if faults_of(made.design).is_empty() and is_won_in_par(made.crater()) { made } else { none }
 }
 
 // `id` is that of the kept crater that it replaces, if it isn't a new one.

@@ -1,23 +1,3 @@
-.panel {
-  grid-area: panel;
-  display: flex;
-  flex-direction: column;
-  gap: 0.6rem;
-  overflow-y: auto;
-  font-variant-numeric: tabular-nums;
-}
-
-section { padding: 0.7rem 1rem 0.8rem; border-radius: 14px; background: var(--panel) }
-ol, ul, dl, dd, li { margin: 0; padding: 0; list-style: none }
-
-h3 {
-  margin-bottom: 0.55rem;
-  color: var(--quiet);
-  font-size: 0.72rem;
-  letter-spacing: 0.08em;
-  text-transform: uppercase;
-}
-
 .forecast { display: flex; gap: 0.3rem }
 
 .forecast.long { display: grid; grid-template-columns: repeat(6, minmax(0, 3.2rem)) }

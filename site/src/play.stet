@@ -1,6 +1,7 @@
 // The game that's being played, and what the player can do to it.
 import ./bookmark { Bookmark, bookmark_of }
 import ./craters { craters }
+import ./faults { Fault, faults_of }
 import ./grid { Square }
 import ./hints { hint }
 import ./playback { Playback }
@@ -14,8 +15,14 @@ pub type Place = built_in(Int) | made(Text)
 pub var place = Place.built_in(progress.last_visited())
 pub live made = if @place is :made(id) { shelf.all.get(id) } else { none }
 
+// Whether the made crater is in the workshop, where it has to stay while it has any faults.
+pub var is_building = false
+live design = @made?.design
+pub live faults = if @design is some(design) { faults_of(design) } else { List<Fault>() }
+
 // This is none for a moment when the crater is deleted.
 live crater = if @place is :built_in(number) { some(craters[number]) } else { @made?.crater() }
+
 live saved = if @place is :built_in(number) {
   progress.bookmark(craters[number])
 } else {
@@ -51,6 +58,8 @@ task follow_other_tabs {
   restart on @saved, @crater
 
   if @crater is none { return visit(:built_in(progress.last_visited())) }
+  if not @faults.is_empty() { @is_building = true }
+  if @is_building { return }
   if @saved != bookmark_of(@session) { reopen() } else { refresh() }
 }
 
@@ -60,20 +69,26 @@ pub var is_resuming = progress.last_visited_made() is not none
 task resume {
   run while @is_resuming and not shelf.is_loading
 
-  if progress.last_visited_made() is some(id) and shelf.all.has(id) { visit(:made(id)) }
+  if progress.last_visited_made() is some(id) and shelf.all.has(id) {
+    visit(:made(id), to_build: progress.was_building())
+  }
+
   @is_resuming = false
 }
 
 pub fn prefers_stillness() -> Bool { Window.matches_media("(prefers-reduced-motion: reduce)") }
 
-pub fn visit(destination: Place) {
+pub fn visit(destination: Place, to_build: Bool = false) {
   @place = destination
+  @is_building = to_build or not @faults.is_empty()
   reopen()
   match destination {
     :built_in(number) => progress.record_visit(craters[number])
-    :made(id) => progress.record_visit_to_made(id)
+    :made(id) => progress.record_visit_to_made(id, @is_building)
   }
 }
+
+pub fn toggle_building() { visit(@place, to_build: not @is_building) }
 
 fn reopen() {
   @session = @saved.open(@crater else return)

@@ -11,6 +11,7 @@ import ./craters { craters }
 data Progress {
   visiting: Text = "",
   visiting_made: Text? = none,
+  is_building: Bool = false,
   fewest_moves: Map<Text, Int> = Map(),
 }
 
@@ -27,6 +28,8 @@ pub fn last_visited() -> Int {
 
 pub fn last_visited_made() -> Text? { @saved.value.visiting_made }
 
+pub fn was_building() -> Bool { @saved.value.is_building }
+
 pub fn fewest_moves(crater: Crater) -> Int? { @saved.value.fewest_moves.get(crater.name) }
 
 pub live solved_count = craters.count(crater => fewest_moves(crater) is not none)
@@ -38,7 +41,12 @@ pub fn record_visit(crater: Crater) {
   })
 }
 
-pub fn record_visit_to_made(id: Text) { @saved.change(it => it.visiting_made = copy id) }
+pub fn record_visit_to_made(id: Text, is_building: Bool) {
+  @saved.change(it => {
+    it.visiting_made = copy id
+    it.is_building = is_building
+  })
+}
 
 pub fn record_win(name: Text, moves: Int) {
   @saved.change(it => it.fewest_moves[name] = min(moves, it.fewest_moves.get(name) else moves))

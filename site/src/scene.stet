@@ -1,11 +1,15 @@
 // What there is to see at one instant, as plain values for the painter.
 import ./camera { Camera, Point, Spot, in_blocks, middle }
+import ./design { Design }
+import ./fleet { Boat }
 import ./game { Game }
-import ./grid { Square, squares }
-import ./land { Land }
+import ./grid { Square, area, is_on_map, squares }
+import ./land { Height, Land, max_height }
 import ./session { Session }
 import ./streams { streams }
-import ./water { Flow }
+import ./water { Flow, Level }
+
+pub data Jetty { boat: Boat, square: Square, mark: Level }
 
 pub data Scene {
   game: Game,
@@ -15,6 +19,9 @@ pub data Scene {
   streams: List<Flow>,
   // Each boat's waterline. In a preview, that's where the move will leave it.
   boats: List<Spot>,
+  // Which boat each of those is.
+  fleet: List<Boat>,
+  jetties: List<Jetty>,
   // The underside of the block that's in the air.
   lifted: Spot? = none,
   // How hard it's raining, from 0 to 1.
@@ -24,15 +31,56 @@ pub data Scene {
   cursor: Square? = none,
   // The game that the previewed move leads to.
   coming: Game? = none,
+  // The design that's being built.
+  plan: Design? = none,
 }
 
 pub fn Scene.new(game: Game) -> Scene {
   levels = squares.map(square => in_blocks(game.water.surface[square]))
-  Scene { game, land: game.land, levels, streams: streams_of(game), boats: boats_of(game) }
+  voyages = game.crater.voyages
+  Scene {
+    game,
+    land: game.land,
+    levels,
+    streams: streams_of(game),
+    boats: boats_of(game),
+    fleet: voyages.map(voyage => voyage.boat),
+    jetties: voyages.map(it => Jetty { boat: it.boat, square: it.jetty, mark: it.mark }),
+  }
 }
 
 fn boats_of(game: Game) -> List<Spot> {
   game.boats.map(square => middle(square, in_blocks(game.water.surface[square])))
+}
+
+// A made crater as it would start. Its boats and jetties show even if they have no partners.
+pub fn building(design: Design) -> Scene {
+  start = Scene(Game(design.crater()))
+  Scene {
+    ..start,
+    plan: design,
+    boats: Boat.all.filter_map(boat => start.top(try design.start_of(boat))),
+    fleet: Boat.all.filter(boat => design.start_of(boat) is not none),
+    jetties: Boat.all.filter_map(boat => {
+      (square, mark) = try design.jetty_of(boat)
+      Jetty { boat, square, mark }
+    }),
+  }
+}
+
+// The most land that there can be.
+pub const whole_map = highest_land()
+
+fn highest_land() -> Land {
+  var rock: [Height; area] = [0; area]
+  for square in squares.filter(is_on_map) { rock[square] = max_height }
+  Land { rock, ash: [0; area] }
+}
+
+// The land that the camera frames, which is such that neither a move nor an edit shifts the
+// picture.
+pub fn Scene.frame(self) -> Land {
+  if @plan is none { @game.crater.land } else { whole_map }
 }
 
 // How many blocks above the surface a lifted one hangs.

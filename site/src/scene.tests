@@ -3,6 +3,7 @@ import ./camera { Angle }
 import ./craters { craters }
 import ./grid { name, named, neighbors }
 import ./helpers { played }
+import ./samples { ponds, with_paint }
 
 test "the streams run through the notch, and out over the rim" {
   shown = Scene(played(0, moves: "C4-D4")).streams.filter(stream => stream.barrels > 20)
@@ -72,4 +73,10 @@ test "the pointer finds whichever square is drawn under it, with or without a bl
       expect square_seen(session, camera, camera.project(spot)) == square
     }
   }
+}
+
+test "the workshop shows a boat and a jetty that have no partners" {
+  scene = building(with_paint(with_paint(ponds, "D2", :no_fixture), "A1", :boat(:heather)))
+  expect scene.fleet == [:heather] and scene.boats == [middle(named("A1"), 5.0)]
+  expect scene.jetties == [Jetty { boat: :poppy, square: named("E2"), mark: 200 }]
 }

@@ -20,9 +20,9 @@ fn Sign.overlaps(self, other: Sign) -> Bool {
 pub fn signs(scene: Scene, camera: Camera) -> List<Sign> {
   font_size = (camera.scale * 0.21).clamp(9.0, 14.0).round()
   var placed = List<Sign>()
-  for voyage in scene.game.crater.voyages {
-    center = camera.project(signpost_top(scene.top(voyage.jetty), in_blocks(voyage.mark)))
-    var flag = Sign { text: meters(voyage.mark), center, font_size, boat: voyage.boat }
+  for jetty in scene.jetties {
+    center = camera.project(signpost_top(scene.top(jetty.square), in_blocks(jetty.mark)))
+    var flag = Sign { text: meters(jetty.mark), center, font_size, boat: jetty.boat }
     flag.center.x += flag.width() / 2.0 - 2.0
     place(edit placed, flag)
   }

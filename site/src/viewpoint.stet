@@ -4,10 +4,23 @@ import ./grid { Direction }
 import ./play
 
 var turns = 0
-pub var is_flat = false
 
-// This follows the two above, and takes a moment to get there.
+// The workshop starts from above, where no cliff can hide a square.
+var is_flat_to_play = false
+var is_flat_to_build = true
+pub live is_flat = if play.is_building { @is_flat_to_build } else { @is_flat_to_play }
+
+live goal = Angle { turns: F64(@turns), tilt: if @is_flat { 0.0 } else { 1.0 } }
+
+// This follows the goal, and takes a moment to get there.
 pub var angle = Angle {}
+
+task follow_the_workshop {
+  restart on play.is_building
+
+  glide.stop()
+  @angle = @goal
+}
 
 pub fn turn() {
   @turns += 1
@@ -15,7 +28,7 @@ pub fn turn() {
 }
 
 pub fn toggle_flat() {
-  @is_flat = not @is_flat
+  if play.is_building { @is_flat_to_build = not @is_flat } else { @is_flat_to_play = not @is_flat }
   glide()
 }
 
@@ -28,7 +41,7 @@ action glide() {
   restart if running
 
   from = @angle
-  to = Angle { turns: F64(@turns), tilt: if @is_flat { 0.0 } else { 1.0 } }
+  to = @goal
   start = await Window.next_frame()
   while not play.prefers_stillness() {
     part = (await Window.next_frame() - start) / 500.0

@@ -110,9 +110,7 @@ pub fn Water.barrels(self) -> Int {
 }
 
 // The squares of each lake.
-pub fn Water.lakes(self) -> List<List<Square>> {
-  patches(squares_where(square => @is_wet(square)))
-}
+pub fn Water.lakes(self) -> List<List<Square>> { patches(squares_where(square => @is_wet(square))) }
 
 // Some barrels that ran from one square to the next.
 pub data Flow { from: Square, to: Square, barrels: Size }

@@ -1,10 +1,11 @@
 // The marks that help the player to make a move: where a block can go, and what would follow.
 import browser
 import ../camera { Spot, in_blocks, middle }
-import ../grid { Direction, Square, step }
+import ../design { Plot }
+import ../grid { Direction, Square, is_on_map, step }
 import ../scene { Scene }
 import ../water { Water }
-import ./brush { Brush, Color, rgb, white }
+import ./brush { Brush, Color, night, rgb, white }
 
 pub const gold = rgb(0xffcf6b)
 const flood = rgb(0x8fe6ff)
@@ -18,11 +19,22 @@ pub fn paint_guides(brush: Brush, scene: Scene, square: Square) {
     brush.outline(top.tile(size: 0.82), gold, 0.035)
   }
 
-  if scene.is_settled and scene.lifted is none and scene.game.can_lift(square) {
+  if scene.plan is some(plan) {
+    if is_on_map(square) { paint_plot(brush, plan.plots[square], top) }
+  } else if scene.is_settled and scene.lifted is none and scene.game.can_lift(square) {
     brush.outline(top.tile(size: 0.93), gold.faded(0.7 + 0.3 * (brush.time * 2.5).sin()), 0.05)
   }
 
   if scene.cursor == square { brush.outline(top.tile(size: 0.95), white.faded(0.85), 0.03) }
+}
+
+// The workshop outlines the squares that are outside, and puts a dot where water is poured.
+fn paint_plot(brush: Brush, plot: Plot, top: Spot) {
+  if plot.rock == 0 { brush.outline(top.tile(size: 0.9), white.faded(0.2), 0.02) }
+  if plot.barrels == 0 { return }
+  spring = top.plus(-0.3, 0.3, 0.0)
+  brush.dots([spring], 0.13, night)
+  brush.dots([spring], 0.09, flood)
 }
 
 // Rising water is a pale sheet at its new level. Ground that's about to be flooded or to dry out is

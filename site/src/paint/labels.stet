@@ -7,8 +7,7 @@ import ./brush { Brush, night, rgb, white }
 
 pub fn paint_labels(brush: Brush, scene: Scene) {
   brush.set_font((brush.camera.scale * 0.26).clamp(10.0, 15.0))
-  land = scene.game.crater.land
-  for tick in ticks(land, land, brush.camera.turns) {
+  for tick in ticks(scene.frame(), scene.game.crater.land, brush.camera.turns) {
     brush.write_edged(tick.text, brush.camera.project(tick.spot))
   }
 

@@ -34,7 +34,7 @@ pub fn paint_island(brush: Brush, scene: Scene) {
   // Boats come after all the ground, so that a cliff never hides one.
   for boat, spot in scene.boats {
     is_afloat = spot.z - F64(scene.land.height(spot.square())) > in_blocks(draft) - 0.001
-    paint_boat(brush, spot, is_afloat, rgb(scene.game.crater.voyages[boat].boat.color))
+    paint_boat(brush, spot, is_afloat, rgb(scene.fleet[boat].color))
   }
 
   if scene.lifted is some(block) { paint_lifted_block(brush, block, scene.top(block.square())) }
@@ -46,10 +46,9 @@ fn paint_ground(brush: Brush, scene: Scene, square: Square) {
 }
 
 fn paint_buildings(brush: Brush, scene: Scene, square: Square) {
-  crater = scene.game.crater
-  if crater.village.has(square) { paint_houses(brush, scene.top(square)) }
-  for voyage in crater.voyages {
-    if voyage.jetty != square { continue }
-    paint_jetty(brush, scene.top(square), in_blocks(voyage.mark), rgb(voyage.boat.color))
+  if scene.game.crater.village.has(square) { paint_houses(brush, scene.top(square)) }
+  for jetty in scene.jetties {
+    if jetty.square != square { continue }
+    paint_jetty(brush, scene.top(square), in_blocks(jetty.mark), rgb(jetty.boat.color))
   }
 }
