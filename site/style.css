@@ -122,6 +122,7 @@ main:has(.actions) { grid-template-areas: "stage intro" "stage actions" "stage p
   .controls { flex-direction: column; height: 6.5rem; padding-inline: 0.5rem; text-align: center }
   .controls p { align-content: center }
   .controls .row { --gap: 0 }
+  .workshop .controls { flex-direction: row; height: 4.4rem; padding: 0.2rem 0.3rem 0.2rem 0.8rem; text-align: start }
   .controls button:not(.icon) { padding-inline: 0.55rem }
 }
 

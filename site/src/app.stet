@@ -5,7 +5,7 @@ import widgets/toasts
 import widgets/tooltips
 import ./atlas { Atlas }
 import ./board { Board, DrawingBoard }
-import ./controls { Controls, IconButton, ViewButtons }
+import ./controls { Controls, IconButton, ViewButtons, WorkshopControls }
 import ./craters { craters }
 import ./ending { Ending }
 import ./help { Help }
@@ -109,6 +109,7 @@ view Building(made: Made) {
     <section class="stage">
       <DrawingBoard/>
       <ViewButtons/>
+      <WorkshopControls/>
     </section>
     <Settings/>
   </main>

@@ -6,12 +6,13 @@ import ./paint/picture { paint }
 import ./play
 import ./keys
 import ./pointer { Pointing }
+import ./strokes
 import ./viewpoint
 import ./scene { Scene, choosing }
 import ./workshop
 
 live shown = if play.is_building {
-  workshop.scene
+  Scene { ..workshop.scene, cursor: workshop.cursor }
 } else if play.playback is some(playback) {
   Scene { ..playback.scene(), cursor: play.cursor }
 } else {
@@ -43,7 +44,15 @@ pub view DrawingBoard() {
     role="application"
     tabindex="0"
     aria-label="The crater that you’re building."
-    on.mount={await keep_painting(element)}
+    on.mount={
+      strokes.forget()
+      await keep_painting(element)
+    }
+    on.pointerdown={if event.button == 0 { strokes.down(event.id, pointing(event)) }}
+    on.pointermove={strokes.move(event.id, pointing(event))}
+    on.pointerup={strokes.up(event.id)}
+    on.pointercancel={strokes.cancel(event.id)}
+    on.pointerleave={if not event.touch and not event.pen { workshop.point_at(none) }}
   ></canvas>
 }
 

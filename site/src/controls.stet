@@ -1,8 +1,10 @@
 // The strip under the map, which says what's happening and has the buttons for a move.
 import icons { Icon }
+import ./edits { reason }
 import ./play
 import ./viewpoint
-import ./words { advice }
+import ./words { advice, describe_plot }
+import ./workshop
 
 pub view Controls() {
   live coming = play.session.preview.map(preview => preview.game.outcome())
@@ -34,6 +36,28 @@ pub view Controls() {
         on.click={play.start_over()}
       >
         <Icon name={icons.skip_back}/>
+      </IconButton>
+    </div>
+  </div>
+}
+
+pub view WorkshopControls() {
+  <div class="controls">
+    <p role="status" class.bad={workshop.refusal is not none}>
+      if workshop.refusal is some(refusal) {
+        {reason(refusal)}
+      } else if (workshop.cursor, workshop.scene.plan) is (some(square), some(plan)) {
+        {describe_plot(plan.plots[square], square, workshop.scene.game.water.depth(square))}
+      } else {
+        "Choose a tool, and then press or drag on the map."
+      }
+    </p>
+    <div class="row">
+      <IconButton label="Undo" disabled={not workshop.can_undo} on.click={workshop.undo()}>
+        <Icon name={icons.undo_2}/>
+      </IconButton>
+      <IconButton label="Redo" disabled={not workshop.can_redo} on.click={workshop.redo()}>
+        <Icon name={icons.redo_2}/>
       </IconButton>
     </div>
   </div>

@@ -74,6 +74,22 @@ pub fn painted(design: Design, square: Square, paint: Paint) -> Design {
   }
 }
 
+// `refusal` is for the last square that was left as it was.
+pub data Stroked { design: Design, refusal: Refusal? = none }
+
+// Paints each of the squares that can take it.
+pub fn stroked(design: Design, stroke: [Square], paint: Paint) -> Stroked {
+  var done = Stroked { design }
+  for square in stroke {
+    done.design = painted(done.design, square, paint) catch refusal {
+      done.refusal = refusal
+      continue
+    }
+  }
+
+  done
+}
+
 fn piled(plot: Plot, square: Square, rock: Int, ash: Int) -> Plot {
   if not (1 <= rock <= max_height and 0 <= ash <= max_height - rock) {
     fail Refusal.bad_height(square)

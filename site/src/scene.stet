@@ -1,5 +1,5 @@
 // What there is to see at one instant, as plain values for the painter.
-import ./camera { Camera, Point, Spot, in_blocks, middle }
+import ./camera { Camera, Point, Spot, in_blocks, middle, mix }
 import ./design { Design }
 import ./fleet { Boat }
 import ./game { Game }
@@ -130,6 +130,20 @@ pub fn Scene.top(self, square: Square) -> Spot {
   middle(square, max(@levels[square], F64(@land.height(square))))
 }
 
+// In the workshop, a square that's outside the crater can be picked too, as a sliver of ground.
 pub fn Scene.square_at(self, camera: Camera, point: Point) -> Square? {
-  camera.pick(squares.map(square => @top(square).z), point)
+  tops = squares.map(square => {
+    max(@top(square).z, if @plan is not none and is_on_map(square) { 0.01 } else { 0.0 })
+  })
+
+  camera.pick(tops, point)
+}
+
+// The squares under a straight drag, which may cross several between two of the pointer's events.
+pub fn Scene.squares_along(self, camera: Camera, from: Point, to: Point) -> List<Square> {
+  steps = (3.0 * from.distance(to) / camera.scale).ceil().to_int_clamped(1, 100)
+  parts = List.filled_by(steps, step => F64(step + 1) / F64(steps))
+  parts.filter_map(
+    part => @square_at(camera, Point { x: mix(from.x, to.x, part), y: mix(from.y, to.y, part) })
+  )
 }

@@ -1,10 +1,12 @@
-// The workshop's panel: what stops the crater from being played, and the lakes that it starts with.
+// The workshop's panel: the tools, what stops the crater from being played, and the lakes that it starts with.
 import ./play
+import ./tools { Tools }
 import ./words { listed, meters }
 import ./workshop
 
 pub view Settings() {
   <div class="panel">
+    <Tools/>
     <Faults/>
     <Lakes/>
   </div>

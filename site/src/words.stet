@@ -1,5 +1,6 @@
 // The figures and sentences that the page shows.
 import ./crater { Crater }
+import ./design { Plot }
 import ./game { Game, Outcome }
 import ./grid { Square, name }
 import ./session { Session }
@@ -8,6 +9,14 @@ import ./water { block }
 pub fn meters(level: Int) -> Text { "{level / block}.{(level % block).zero_pad(2)}" }
 
 expect meters(305) == "3.05"
+
+// Reads what someone has typed, such as "5,000".
+pub fn whole_number(typed: Str) -> Int? {
+  number = try typed.trim().replace(",", "").to_int()
+  if typed.has(',') and typed.trim() != number.with_commas() { none } else { number }
+}
+
+expect whole_number(" 5,000") == 5000 and whole_number("1,5") is none and whole_number("") is none
 
 pub fn par_label(crater: Crater) -> Text {
   if crater.has_par() { "Par {crater.par()}" } else { "No par yet" }
@@ -72,6 +81,17 @@ fn fixture(game: Game, square: Square) -> Text {
   }
 
   if game.boats.find(square) is some(boat) { voyages[boat].boat.label } else { "solid rock" }
+}
+
+// What has been set on a square in the workshop.
+pub fn describe_plot(plot: Plot, square: Square, depth: Int) -> Text {
+  if plot.rock == 0 { return "{name(square)} is outside the crater." }
+  var parts: List<Text> = ["{plot.rock} m of rock"]
+  if plot.ash > 0 { parts.push(plot.ash.with_noun("block of ash", "blocks of ash")) }
+  if plot.fixture is some(standing) { parts.push(standing.label()) }
+  if plot.barrels > 0 { parts.push("{plot.barrels.with_noun("barrel", "barrels")} poured") }
+  if depth > 0 { parts.push("under {depth} cm of water") }
+  "{name(square)}: {parts.join(", ")}."
 }
 
 // How a game that's over went.

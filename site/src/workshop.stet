@@ -1,7 +1,89 @@
 // The crater that's being built, and what its maker can do to it.
+import ./bench { Bench }
 import ./design { blank }
+import ./edits { Refusal, Stroked, stroked }
+import ./grid { Square }
 import ./play
 import ./scene { building }
+import ./shelf
+import ./tools
+
+// Each crater keeps its Undo until the page is closed, through any play and any visits to others.
+var benches = Map<Text, Bench>()
+live id = if play.place is :made(id) { some(id) } else { none }
+pub live can_undo = @id is some(id) and @benches.get(id)?.can_undo() == true
+pub live can_redo = @id is some(id) and @benches.get(id)?.can_redo() == true
+
+// The squares that a drag has been over. They show at once, and become one edit when it ends.
+var stroke = List<Square>()
 
 pub live design = play.made?.design else blank
-pub live scene = building(@design)
+pub live saved_scene = building(@design)
+live draft = if tools.paint is some(paint) {
+  stroked(@design, @stroke, paint)
+} else {
+  Stroked { design: @design, refusal: :bad_barrels }
+}
+
+pub live scene = if @stroke.is_empty() { @saved_scene } else { building(@draft.design) }
+
+pub var cursor: Square? = none
+
+// Why some of the latest stroke wasn't painted. It shows until the maker moves on.
+pub var refusal: Refusal? = none
+
+task follow_the_shelf {
+  restart on play.made
+
+  work(_ => {})
+}
+
+task start_afresh {
+  restart on play.place, play.is_building
+
+  cancel_stroke()
+  @cursor = none
+}
+
+// Every edit goes through here, and so reaches only the crater that's open.
+fn work(change: fn(edit Bench)) {
+  (some(open), some(made)) = (@id, play.made) else return
+  edit bench = @benches.get_or_insert(open, Bench(made))
+  bench.catch_up(made)
+  change(edit bench)
+  shelf.put(open, bench.made)
+}
+
+pub fn point_at(square: Square?) {
+  if square != @cursor and square is not none { @refusal = none }
+  @cursor = square
+}
+
+pub fn extend_stroke(square: Square) {
+  if @stroke.last() == square { return }
+  @stroke.retain(other => other != square)
+  @stroke.push(square)
+}
+
+pub fn finish_stroke() {
+  if @stroke.is_empty() { return }
+  finished = @draft
+  @stroke = []
+  @refusal = finished.refusal
+  work(bench => bench.redesign(finished.design))
+}
+
+pub fn cancel_stroke() {
+  @stroke = []
+  @refusal = none
+}
+
+pub fn undo() {
+  cancel_stroke()
+  work(bench => bench.undo())
+}
+
+pub fn redo() {
+  cancel_stroke()
+  work(bench => bench.redo())
+}

@@ -1,16 +1,14 @@
-import test_tabs { BrowserTab, css }
+import test_tabs { css }
+import ./maker { faults_shown, new_crater }
 import ./player { heading, ledger_of, link_to, open_game, play_by_keys, shared_link, your_craters }
 import ./samples { ponds }
 
 with test_tabs
 
-fn faults_shown(tab: BrowserTab) -> List<Text> { tab.texts(css(".faults li")) }
-
 test "a new crater opens in the workshop, says why it can't be played, and outlasts a reload" {
   set_time_limit(120s)
   tab = open_game()
-  tab.click("Craters")
-  tab.click("New crater")
+  new_crater(tab)
   for _ in 0..2 {
     expect heading(tab) == "Workshop · No par yet"
     expect faults_shown(tab)
