@@ -13,7 +13,7 @@ import ./keys
 import ./made { Made }
 import ./panel { Panel }
 import ./play
-import ./settings { Settings }
+import ./settings { NameField, Settings }
 import ./sharing { ShareButton }
 import ./sound
 import ./words { par_label }
@@ -94,7 +94,7 @@ view Building(made: Made) {
   <main class="workshop">
     <section class="intro">
       <small>"Workshop · {par_label(made.crater())}"</small>
-      <h2>{made.name}</h2>
+      <NameField name={made.name}/>
     </section>
     <div class="actions row">
       <button

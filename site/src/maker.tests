@@ -55,3 +55,8 @@ pub fn paint(tab: BrowserTab, tool: Str, strokes: Str) {
 }
 
 pub fn faults_shown(tab: BrowserTab) -> List<Text> { tab.texts(css(".faults li")) }
+
+pub fn enter(tab: BrowserTab, field: Str, text: Str) {
+  tab.type(field, text)
+  tab.press("enter")
+}

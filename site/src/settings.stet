@@ -1,4 +1,7 @@
-// The workshop's panel: the tools, what stops the crater from being played, and the lakes that it starts with.
+// The workshop's panel, which has all that isn't set or seen on the map.
+import icons { Icon }
+import widgets/toasts
+import ./edits { Refusal, reason }
 import ./play
 import ./tools { Tools }
 import ./words { listed, meters }
@@ -8,6 +11,8 @@ pub view Settings() {
   <div class="panel">
     <Tools/>
     <Faults/>
+    <Marks/>
+    <Rains/>
     <Lakes/>
   </div>
 }
@@ -32,6 +37,62 @@ view Faults() {
     }
   </section>
 }
+
+view Marks() {
+  if workshop.saved_scene.jetties.is_empty() { return }
+  <section>
+    <h3>"Marks, in meters"</h3>
+    <div class="marks">
+      for jetty in workshop.saved_scene.jetties key jetty.boat {
+        <label>
+          {jetty.boat.label}
+          <input
+            aria-label="{jetty.boat.label}’s mark"
+            inputmode="decimal"
+            value={meters(jetty.mark)}
+            on.change={workshop.set_mark(jetty.boat, value) catch refusal { refuse(refusal) }}
+          />
+        </label>
+      }
+    </div>
+  </section>
+}
+
+view Rains() {
+  <section>
+    <h3>"Forecast, in cm of rain"</h3>
+    <div class="rains">
+      for day, rain in workshop.design.forecast key day {
+        <input
+          aria-label="Rain {day + 1}"
+          inputmode="numeric"
+          value="{rain}"
+          on.change={workshop.set_rain(day, value) catch refusal { refuse(refusal) }}
+        />
+      }
+    </div>
+    <div class="row">
+      <button class="ghost small" on.click={workshop.add_rain() catch refusal { refuse(refusal) }}>
+        <Icon name={icons.plus}/>"Add a rain"
+      </button>
+      <button class="ghost small" on.click={workshop.remove_rain() catch refusal { refuse(refusal) }}>
+        <Icon name={icons.minus}/>"Remove the last"
+      </button>
+    </div>
+  </section>
+}
+
+pub view NameField(name: Str) {
+  <input
+    class="name"
+    aria-label="Name"
+    value={name}
+    on.change={workshop.rename(value) catch refusal { refuse(refusal) }}
+  />
+}
+
+// On a phone, the strip under the map may be far from the field.
+fn refuse(refusal: Refusal) { toasts.show(reason(refusal), kind: :error) }
 
 view Lakes() {
   live water = workshop.scene.game.water

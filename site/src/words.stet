@@ -10,6 +10,13 @@ pub fn meters(level: Int) -> Text { "{level / block}.{(level % block).zero_pad(2
 
 expect meters(305) == "3.05"
 
+type Meters = Decimal(2)
+
+// Reads a level that someone has typed in meters. Some phones offer a comma in place of the point.
+pub fn centimeters(typed: Str) -> Int? { Meters.read(typed.trim().replace(",", "."))?.units }
+
+expect centimeters("2") == 200 and centimeters("1,2") == 120 and centimeters("1.195") is none
+
 // Reads what someone has typed, such as "5,000".
 pub fn whole_number(typed: Str) -> Int? {
   number = try typed.trim().replace(",", "").to_int()

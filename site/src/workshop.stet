@@ -1,12 +1,15 @@
 // The crater that's being built, and what its maker can do to it.
 import ./bench { Bench }
-import ./design { blank }
-import ./edits { Refusal, Stroked, stroked }
+import ./design { Design, blank }
+import ./edits { Refusal, Stroked, stroked, with_mark, with_rains }
+import ./fleet { Boat }
 import ./grid { Square }
+import ./made { name_from }
 import ./play
 import ./scene { building }
 import ./shelf
 import ./tools
+import ./words { centimeters, whole_number }
 
 // Each crater keeps its Undo until the page is closed, through any play and any visits to others.
 var benches = Map<Text, Bench>()
@@ -19,6 +22,7 @@ var stroke = List<Square>()
 
 pub live design = play.made?.design else blank
 pub live saved_scene = building(@design)
+
 live draft = if tools.paint is some(paint) {
   stroked(@design, @stroke, paint)
 } else {
@@ -70,13 +74,39 @@ pub fn finish_stroke() {
   finished = @draft
   @stroke = []
   @refusal = finished.refusal
-  work(bench => bench.redesign(finished.design))
+  redesign(finished.design)
 }
 
 pub fn cancel_stroke() {
   @stroke = []
   @refusal = none
 }
+
+pub fn rename(typed: Str) {
+  name = name_from(typed)
+  work(bench => bench.rename(name))
+}
+
+pub fn set_mark(boat: Boat, typed: Str) {
+  redesign(with_mark(@design, boat, centimeters(typed) else fail Refusal.bad_mark))
+}
+
+pub fn set_rain(day: Int, typed: Str) {
+  var amounts = rains()
+  amounts[day] = whole_number(typed) else fail Refusal.bad_rain
+  redesign(with_rains(@design, amounts))
+}
+
+// A new rain is as heavy as the one before it.
+pub fn add_rain() {
+  redesign(with_rains(@design, rains() + rains()[rains().size - 1..]))
+}
+
+pub fn remove_rain() { redesign(with_rains(@design, rains()[..rains().size - 1])) }
+
+fn rains() -> List<Int> { @design.forecast.map(rain => Int(rain)) }
+
+fn redesign(latest: Design) { work(bench => bench.redesign(latest)) }
 
 pub fn undo() {
   cancel_stroke()

@@ -1,6 +1,8 @@
-import test_tabs { css }
-import ./maker { faults_shown, new_crater }
-import ./player { heading, ledger_of, link_to, open_game, play_by_keys, shared_link, your_craters }
+import test_tabs { css, wait }
+import ./maker { enter, faults_shown, new_crater, open_ponds, paint }
+import ./player {
+  heading, ledger_of, link_to, open_game, play_by_keys, shared_link, status, visit, your_craters,
+}
 import ./samples { ponds }
 
 with test_tabs
@@ -41,4 +43,90 @@ test "a copy has the original's par, and neither its score nor its game" {
   tab.click("Play")
   expect ledger_of(tab) == "204 = 204 + 0" and tab.is_disabled("Redo")
   expect your_craters(tab) == ["Ponds: ★ 1 move, par 1", "Copy of Ponds: Par 1"]
+}
+
+test "a mark, a rain or a name that breaks a limit is refused with the reason" {
+  set_time_limit(120s)
+  tab = open_ponds()
+  for (field, typed, kept, reason) in [
+    ("Poppy’s mark", "1.19", "2.00", "A mark is from 1.20 to 9.00 m, in whole centimeters."),
+    ("Poppy’s mark", "high", "2.00", "A mark is from 1.20 to 9.00 m, in whole centimeters."),
+    ("Rain 2", "0", "5", "A rain is from 1 to 100 cm, in whole centimeters."),
+    ("Rain 2", "101", "5", "A rain is from 1 to 100 cm, in whole centimeters."),
+    ("Name", "", "Ponds", "A name has 1 to 40 characters."),
+  ] {
+    expect not tab.is_visible(reason)
+    enter(tab, field, typed)
+    expect tab.is_visible(reason) and tab.value(field) == kept and tab.is_disabled("Undo")
+    wait(6s)
+  }
+
+  expect shared_link(tab) == link_to("Ponds", ponds, "C2-B2")
+}
+
+test "there's no thirteenth rain, and there's always a first" {
+  set_time_limit(120s)
+  tab = open_ponds()
+  for (button, presses, left) in [("Remove the last", 2, 1), ("Add a rain", 11, 12)] {
+    for _ in 0..presses { tab.click(button) }
+    expect not tab.is_visible("A crater has 1 to 12 rains.")
+    tab.click(button)
+    expect tab.is_visible("A crater has 1 to 12 rains.") and tab.count(css(".rains input")) == left
+    wait(6s)
+  }
+
+  enter(tab, "Rain 12", "100")
+  tab.resize(320, 640)
+  expect not tab.overflows_horizontally(css("html, .rains input"))
+}
+
+test "a new name keeps the par and the score, and an edit clears them until it's undone" {
+  set_time_limit(120s)
+  tab = open_game()
+  visit(tab, 1)
+  play_by_keys(tab, "E6-E7 E7-D7")
+  tab.click("Undo")
+  tab.visit(link_to("Ponds", ponds, "C2-C1 B3-B2"))
+  play_by_keys(tab, "C2-C1 B3-B2")
+  tab.click("Undo")
+  tab.visit(link_to("Ponds", ponds, "C2-B2"))
+  tab.click("Build")
+  enter(tab, "Name", "The Leak")
+  expect your_craters(tab) == ["The Leak: ✓ 2 moves, par 1"]
+
+  paint(tab, "Rock 4", "F2")
+  expect your_craters(tab) == ["The Leak: No par yet"] and tab.is_disabled("Share")
+  tab.click("Play")
+  expect tab.is_disabled("Undo") and tab.is_disabled("Redo")
+  play_by_keys(tab, "C2-B2")
+  expect tab.texts(css(".reading")) == ["2.12 m"] and tab.count(css(".ending")) == 0
+
+  tab.click("Build")
+  tab.click("Undo")
+  expect your_craters(tab) == ["The Leak: ✓ 2 moves, par 1"]
+  expect shared_link(tab) == link_to("The Leak", ponds, "C2-B2")
+  tab.click("Play")
+  expect ledger_of(tab) == "294 = 224 + 70"
+
+  tab.click("Craters")
+  expect tab.texts(css(".islands small"))[1] == "★ 2 moves, par 2"
+  tab.click(css(".islands:not(.yours) strong", text: "The Leak"))
+  expect tab.count(css(".forecast .past")) == 1 and tab.is_enabled("Redo")
+}
+
+test "a copy of The Caldera reaches a friend under any name, and its hints win" {
+  set_time_limit(120s)
+  name = "Æsa & <b>Bo</b> #1 100%"
+  maker = open_game()
+  maker.click("Craters")
+  maker.click("Copy The Caldera")
+  enter(maker, "Name", name)
+  friend = open_game(address: shared_link(maker), browser: "friend")
+  expect friend.texts(css("h2")) == [name] and heading(friend) == "Your crater · Par 5"
+  for _ in 0..5 {
+    friend.click("Hint")
+    friend.click("Let it rain")
+  }
+
+  expect status(friend) == "Every boat is home." and ledger_of(friend) == "5,050 = 1,220 + 3,830"
 }
