@@ -72,10 +72,10 @@ view Playing() {
       <h2>{play.game.crater.name}</h2>
       <p>{play.game.crater.story}</p>
     </section>
-    if play.made is some(made) {
+    if play.made is not none {
       <div class="actions row">
         <button on.click={play.toggle_building()}><Icon name={icons.hammer}/>"Build"</button>
-        <ShareButton made={made}/>
+        <ShareButton/>
       </div>
     }
     <section class="stage">
@@ -104,7 +104,7 @@ view Building(made: Made) {
       >
         <Icon name={icons.play}/>"Play"
       </button>
-      <ShareButton made={made}/>
+      <ShareButton/>
     </div>
     <section class="stage">
       <DrawingBoard/>

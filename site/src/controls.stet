@@ -11,11 +11,7 @@ pub view Controls() {
 
   <div class="controls">
     <p role="status" class.good={@coming == :won} class.bad={@coming == :flooded}>
-      if play.moves_astray is some(moves) {
-        "The hints follow another way. Undo {moves.with_noun("move", "moves")} to pick it up."
-      } else {
-        {advice(play.session, play.cursor)}
-      }
+      {play.remark else advice(play.session, play.cursor)}
     </p>
     <div class="row">
       <button class="primary" disabled={@coming is none} on.click={play.drop()}>

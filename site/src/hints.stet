@@ -2,7 +2,8 @@
 import ./game { Game }
 import ./land { Move }
 
-pub type Hint = make(Move) | undo(moves: Int)
+// `unknown` is for a made crater that hasn't been won yet.
+pub type Hint = make(Move) | undo(moves: Int) | unknown
 
 pub fn hint(game: Game) -> Hint {
   solution = game.crater.solution
@@ -11,5 +12,6 @@ pub fn hint(game: Game) -> Hint {
   if agreed == game.moves.size and solution.get(agreed) is some(next) { return :make(next) }
 
   winner = game.allowed_moves().first_where(move => game.after(move)?.outcome() == :won)
-  if winner is some(move) { :make(move) } else { :undo(game.moves.size - agreed) }
+  if winner is some(move) { return :make(move) }
+  if game.crater.has_par() { :undo(game.moves.size - agreed) } else { :unknown }
 }

@@ -3,10 +3,15 @@ import ./crater { written_move }
 import ./craters { craters }
 import ./helpers { played }
 import ./player { make_moves, open_game, status, visit }
+import ./samples { basin, game_in, ponds }
 
 expect hint(played(1, moves: "E6-E7")) == :make(written_move("E7-D7"))
 expect hint(played(1, moves: "E6-D6")) == :make(written_move("D6-D7"))
 expect hint(played(9, moves: "G8-G9 G3-G2 G2-G1")) == :undo(2)
+
+// With no par, only a move that wins at once is offered.
+expect hint(game_in(ponds)) == :make(written_move("C2-B2"))
+expect hint(game_in(basin)) == :unknown and hint(game_in(basin, written: "E5-F5")) == :unknown
 
 test "the hints lead to a win from wherever the player has got to" (
   pick: u8,

@@ -35,8 +35,8 @@ pub live game = @session.game
 // The square that the player is pointing at.
 pub var cursor: Square? = none
 
-// How many moves a hint has asked the player to undo. It shows until they do anything else.
-pub var moves_astray: Int? = none
+// What a hint said, if it had no move to offer. It shows until the player does anything else.
+pub var remark: Text? = none
 
 // A move is made at once. This only shows it, and lifting a block, a hint or Undo cuts it short.
 pub var playback: Playback? = none
@@ -122,7 +122,7 @@ fn record_win() {
 }
 
 pub fn point_at(square: Square?) {
-  if square != @cursor { @moves_astray = none }
+  if square != @cursor { @remark = none }
   @cursor = square
   @session.aim(square)
 }
@@ -152,16 +152,19 @@ pub fn show_hint() {
       @session.lift(move.from)
       point_at(move.to)
     }
-    :undo(moves) => {
-      put_back()
-      @moves_astray = moves
-    }
+    :undo(moves) => say("The hints follow another way. Undo {moves.with_noun("move", "moves")} to pick it up.")
+    :unknown => say("There’s no hint. No win is known yet, and no move wins at once.")
   }
+}
+
+fn say(words: Text) {
+  put_back()
+  @remark = words
 }
 
 fn move_on() {
   @playback = none
-  @moves_astray = none
+  @remark = none
 }
 
 pub fn undo() {

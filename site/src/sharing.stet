@@ -5,7 +5,6 @@ import router
 import widgets/dialog
 import widgets/toasts
 import ./link { Arrival, pack, receive }
-import ./made { Made }
 import ./play
 import ./shelf
 
@@ -26,20 +25,20 @@ pub fn open_link() {
 const refusal =
   "This link doesn’t hold a crater that can be played and won. Ask for it to be sent again."
 
-pub view ShareButton(made: Made) {
+pub view ShareButton() {
   var link: Text? = none
   var is_copied: Bool? = none
 
   action share() {
     restart if running
 
-    address = "{window.origin}/#{pack(made)}"
+    address = "{window.origin}/#{pack(play.made else return)}"
     @link = address
     @is_copied = none
     @is_copied = await Clipboard.write(address)
   }
 
-  <button disabled={made.win.is_empty()} on.click={share()}>
+  <button disabled={play.made?.win.is_empty() else true} on.click={share()}>
     <Icon name={icons.link}/>"Share"
   </button>
   if @link is some(link) {

@@ -130,3 +130,57 @@ test "a copy of The Caldera reaches a friend under any name, and its hints win" 
 
   expect status(friend) == "Every boat is home." and ledger_of(friend) == "5,050 = 1,220 + 3,830"
 }
+
+test "with no par, Hint offers a move that wins at once, or says that it has none" {
+  set_time_limit(120s)
+  tab = open_ponds()
+  paint(tab, "Rock 6", "A1")
+  tab.click("Play")
+  tab.click("Hint")
+  expect status(tab) == "This brings every boat home."
+  tab.click("Build")
+  enter(tab, "Poppy’s mark", "9")
+  tab.click("Play")
+  tab.click("Hint")
+  expect status(tab) == "There’s no hint. No win is known yet, and no move wins at once."
+}
+
+test "Ponds is built from nothing, won and sent, and comes back with a shorter par" {
+  set_time_limit(180s)
+  maker = open_game()
+  new_crater(maker)
+  for (tool, strokes) in [
+    ("Rock 5", "F1-A1-A3-F3"),
+    ("Rock 2", "B2 F2"),
+    ("Rock 3", "C2 B3 D3"),
+    ("Rock 1", "D2-E2"),
+    ("Ash 1", "C2 B3"),
+    ("Boat Poppy", "D2"),
+    ("Jetty Poppy", "E2"),
+    ("House", "D3"),
+    ("Water 200", "B2"),
+  ] {
+    paint(maker, tool, strokes)
+  }
+
+  for (field, text) in [("Name", "Ponds"), ("Poppy’s mark", "2.00"), ("Rain 1", "5")] {
+    enter(maker, field, text)
+  }
+
+  for _ in 0..2 { maker.click("Add a rain") }
+  expect maker.texts(css(".lakes li")) == ["B2 at 4.00 m", "D2 and E2 at 1.02 m"]
+  maker.click("Play")
+  expect ledger_of(maker) == "204 = 204 + 0" and heading(maker) == "Your crater · No par yet"
+  expect maker.is_disabled("Share")
+  play_by_keys(maker, "C2-C1")
+  expect ledger_of(maker) == "294 = 224 + 70" and maker.texts(css(".reading")) == ["1.62 m"]
+  expect maker.texts(css(".report")) == ["At its jetty · 38 cm too low"]
+  play_by_keys(maker, "B3-B2")
+  expect ledger_of(maker) == "384 = 200 + 184" and heading(maker) == "Your crater · Par 2"
+
+  friend = open_game(address: shared_link(maker), browser: "friend")
+  expect your_craters(friend) == ["Ponds: Par 2"]
+  play_by_keys(friend, "C2-B2")
+  maker.visit(shared_link(friend))
+  expect your_craters(maker) == ["Ponds: ✓ 2 moves, par 1"]
+}
