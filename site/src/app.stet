@@ -5,6 +5,7 @@ import widgets/toasts
 import widgets/tooltips
 import ./atlas { Atlas }
 import ./board { Board, DrawingBoard }
+import ./building_keys
 import ./controls { Controls, IconButton, ViewButtons, WorkshopControls }
 import ./craters { craters }
 import ./ending { Ending }
@@ -30,7 +31,7 @@ task follow_links {
 }
 
 view Page() {
-  <div class="app dark" on.keydown={if not play.is_building { keys.press(event) }}>
+  <div class="app dark" on.keydown={if play.is_building { building_keys.press(event) } else { keys.press(event) }}>
     <header class="top">
       <h1>"Lakes in the Crater"</h1>
       <button class="ghost" aria-label="Craters" on.click={@shows_atlas = true}>

@@ -1,5 +1,6 @@
 // The canvas that shows the crater.
 import browser
+import ./building_keys
 import ./camera { Camera, Point }
 import ./paint/brush { Brush }
 import ./paint/picture { paint }
@@ -43,7 +44,9 @@ pub view DrawingBoard() {
     id="map"
     role="application"
     tabindex="0"
-    aria-label="The crater that you’re building."
+    aria-label="Your crater. The arrow keys choose a square, and Enter uses the tool on it."
+    on.keydown.enter.prevent={building_keys.confirm()}
+    on.keydown.space.prevent={building_keys.confirm()}
     on.mount={
       strokes.forget()
       await keep_painting(element)

@@ -2,6 +2,7 @@
 import widgets/dialog
 import widgets/shortcuts
 import ./boats { draft, leeway }
+import ./building_keys
 import ./keys
 import ./land { max_height }
 
@@ -33,6 +34,11 @@ pub view Help(on.close) {
         </p>
         <h3>"The boats"</h3>
         <p>"After a rain, a boat sails to its jetty if it has {draft} cm of water all the way."</p>
+        <h3>"Your own craters"</h3>
+        <p>
+          "From Craters, start a new crater or a copy. Choose a tool, and press or drag on the map. "
+          "Win your crater once to set its par, and then Share gives you a link to send."
+        </p>
       </div>
       <div>
         <h3>"The preview"</h3>
@@ -43,6 +49,11 @@ pub view Help(on.close) {
         <h3>"Keys"</h3>
         <p>"The arrows choose a square, and Enter lifts or drops."</p>
         <shortcuts.Sheet commands={keys.commands}/>
+        <h3>"Keys in the workshop"</h3>
+        <p>
+          "Enter uses the tool, and so does Shift with an arrow. A digit picks the amount or the boat."
+        </p>
+        <shortcuts.Sheet commands={building_keys.commands}/>
       </div>
     </div>
   </dialog.Dialog>

@@ -3,15 +3,15 @@ import ./edits { Paint }
 import ./fleet { Boat }
 import ./words { whole_number }
 
-pub table Tool | label: Str | use: Str {
-  rock | "Rock" | "Meters of rock"
-  ash | "Ash" | "Blocks of ash on top"
-  outside | "Outside" | "Takes a square out of the crater, with its ash and water."
-  water | "Water" | "Barrels to start with"
-  house | "House" | "A house stands on bare rock, and has to stay dry."
-  boat | "Boat" | "Which boat"
-  jetty | "Jetty" | "Whose jetty"
-  remove | "Remove" | "Takes away a house, a boat or a jetty."
+pub table Tool | label: Str | shortcut: Str | use: Str {
+  rock | "Rock" | "r" | "Meters of rock"
+  ash | "Ash" | "a" | "Blocks of ash on top"
+  outside | "Outside" | "o" | "Takes a square out of the crater, with its ash and water."
+  water | "Water" | "w" | "Barrels to start with"
+  house | "House" | "h" | "A house stands on bare rock, and has to stay dry."
+  boat | "Boat" | "b" | "Which boat"
+  jetty | "Jetty" | "j" | "Whose jetty"
+  remove | "Remove" | "x" | "Takes away a house, a boat or a jetty."
 }
 
 var tool = Tool.rock
@@ -30,6 +30,15 @@ pub live paint: Paint? = match @tool {
   :boat => :boat(@boat)
   :jetty => :jetty(@boat)
   :remove => :no_fixture
+}
+
+pub fn choose(choice: Tool) { @tool = choice }
+
+// A digit picks one of the choices that the tool offers.
+pub fn choose_amount(digit: Int) {
+  if @tool == :rock and digit > 0 { @meters = digit }
+  if @tool == :ash and digit < 9 { @blocks = digit }
+  if @tool is :boat | :jetty and Boat.all.get(digit - 1) is some(choice) { @boat = choice }
 }
 
 pub view Tools() {
