@@ -94,7 +94,10 @@ view Playing() {
 view Building(made: Made) {
   <main class="workshop">
     <section class="intro">
-      <small>"Workshop · {par_label(made.crater())}"</small>
+      <small>
+        "Workshop · {par_label(made.crater())}"
+        if made.best is some(best) { " · Your best {best}" }
+      </small>
       <NameField name={made.name}/>
     </section>
     <div class="actions row">

@@ -25,14 +25,11 @@ view Faults() {
     <ul class="faults bad">
       for at, fault in play.faults key at { <li>{fault.reason()}</li> }
     </ul>
-    if play.faults.is_empty() and play.made is some(made) {
+    // These words never change, or leaving a field could shift the button that's being pressed.
+    if play.faults.is_empty() {
       <p>
-        if made.best is some(best) { "Your best is {best.with_noun("move", "moves")}. " }
-        if made.win.is_empty() {
-          "Win it once to set its par, and then you can share it."
-        } else {
-          "Any edit but a new name clears the par, the score and the game. Undo brings them back."
-        }
+        "A win sets the par, and lets you share. Any edit but a new name clears the par, your score "
+        "and your game, and Undo brings them back."
       </p>
     }
   </section>

@@ -102,8 +102,9 @@ test "a new name keeps the par and the score, and an edit clears them until it's
   expect tab.texts(css(".reading")) == ["2.12 m"] and tab.count(css(".ending")) == 0
 
   tab.click("Build")
+  expect heading(tab) == "Workshop · No par yet"
   tab.click("Undo")
-  expect your_craters(tab) == ["The Leak: ✓ 2 moves, par 1"]
+  expect heading(tab) == "Workshop · Par 1 · Your best 2"
   expect shared_link(tab) == link_to("The Leak", ponds, "C2-B2")
   tab.click("Play")
   expect ledger_of(tab) == "294 = 224 + 70"
@@ -183,4 +184,14 @@ test "Ponds is built from nothing, won and sent, and comes back with a shorter p
   play_by_keys(friend, "C2-B2")
   maker.visit(shared_link(friend))
   expect your_craters(maker) == ["Ponds: ✓ 2 moves, par 1"]
+}
+
+test "a button can be pressed straight from a field whose edit clears the par" {
+  tab = open_game(address: link_to("Ponds", ponds, "C2-B2"))
+  play_by_keys(tab, "C2-B2")
+  tab.click("Build")
+  before = tab.bounding_box("Add a rain")
+  tab.type("Rain 3", "7")
+  tab.click("Add a rain")
+  expect tab.value("Rain 4") == "7" and tab.bounding_box("Add a rain") == before
 }
