@@ -1,0 +1,117 @@
+// What has to hold for any crater that the workshop can make.
+import random
+import ./camera { Angle, Camera }
+import ./design { Design, blank }
+import ./edits { Paint, stroked, with_mark, with_rains }
+import ./faults { faults_of }
+import ./fleet { Boat }
+import ./game { Game }
+import ./grid { named, squares }
+import ./link { pack, unpack }
+import ./made { Made }
+import ./model { slowly_settled }
+import ./playback { Playback }
+import ./scene { building, choosing }
+import ./session { Session }
+import ./signs { signs }
+
+// Rough ground of any size, with a few more edits on it that may or may not be allowed.
+fn random_design(seed: u64) -> Design {
+  var rng = random.new(seed)
+  (width, depth) = (2 + rng.below(9), 2 + rng.below(9))
+  patch = squares.filter(it => 1 <= grid.column(it) <= width and 1 <= grid.row(it) <= depth)
+  var design = blank
+  for square in patch {
+    design = stroked(design, [square], :rock(1 + rng.below(6))).design
+  }
+
+  var paints: List<Paint> = [:house, :outside, :rock(9), :water(rng.below(400)), :water(99_999)]
+  paints.retain(_ => rng.below(3) == 0)
+  boat = Boat.all[rng.below(3)]
+  for paint in paints + [:boat(boat), :jetty(boat), :ash(1), :ash(1 + rng.below(3))] {
+    design = stroked(design, [patch[rng.below(patch.size)]], paint).design
+  }
+
+  // A boat seldom shares a lake with its jetty by chance.
+  if rng.below(2) == 0 {
+    design = stroked(design, [named("B2"), named("C2")], :rock(1)).design
+    design = stroked(design, [named("B2")], :boat(boat)).design
+    design = stroked(design, [named("C2")], :jetty(boat)).design
+  }
+
+  rains = List.filled_by(1 + rng.below(4), _ => 1 + rng.below(100))
+  with_rains(design, rains) catch _ { panic("the rains are within the limits") }
+}
+
+fn levels(game: Game) -> List<Int> { game.water.surface.map(level => Int(level)) }
+
+test "any design can be shown, and starts with the lakes that the model says" (seed: u64) {
+  set_time_limit(120s)
+  design = random_design(seed)
+  ground = design.plots.map(plot => 100 * (plot.rock + plot.ash))
+  poured = design.plots.map(plot => if plot.rock > 0 { plot.barrels + 1 } else { 0 })
+  model = slowly_settled(ground, poured)
+  scene = building(design)
+  expect levels(scene.game) == model.surface and scene.game.fallen == poured.sum() - model.lost
+  shown = signs(scene, Camera(scene.frame(), Angle {}, 360.0, 360.0))
+  expect shown.size == scene.jetties.size + scene.game.water.lakes().size
+}
+
+test "a crater with no faults has a move until it's over, and each goes as previewed and as the model says" (
+  seed: u64,
+) {
+  set_time_limit(120s)
+  design = random_design(seed)
+  if not faults_of(design).is_empty() { return }
+  var rng = random.new(seed), session = Session(design.crater())
+  for rain in design.forecast {
+    before = copy session.game
+    moves = before.allowed_moves()
+    move = moves[rng.below(moves.size)]
+    session.lift(move.from)
+    session.aim(move.to)
+    previewed = choosing(session, none)
+    session.drop()
+    game = copy session.game
+    expect previewed.coming == game and game.fallen == game.water.barrels() + game.lost
+    for seconds in [0.1, 1.0, 2.5] {
+      expect Playback { before, after: game, seconds }.scene().boats.size == game.boats.size
+    }
+
+    ground = game.water.ground.map(level => Int(level))
+    poured = squares.map(square => {
+      before.water.depth(square)
+        + before.water.spare[square]
+        + if ground[square] > 0 { Int(rain) } else { 0 }
+    })
+
+    expect levels(game) == slowly_settled(ground, poured).surface
+    if game.outcome() != :playing { break }
+  }
+
+  expect session.game.outcome() != :playing
+}
+
+test "a crater that has been won plays the same for whoever gets its link" {
+  set_time_limit(120s)
+  var sent = 0
+  for seed in 0..150 {
+    rough = random_design(u64(seed))
+    if not faults_of(rough).is_empty() { continue }
+
+    // Putting the mark where a move leaves the lake often makes that move a win.
+    start = Game(rough.crater())
+    move = start.allowed_moves()[0]
+    voyage = start.crater.voyages[0]
+    level = start.after(move)?.water.surface[voyage.jetty] else panic("not allowed")
+    design = with_mark(rough, voyage.boat, level) catch _ { continue }
+    var made = Made { name: "Rough", design }
+    made.record_win([move])
+    if made.win.is_empty() { continue }
+    opened = unpack(pack(made)) else panic("a fair link was refused")
+    expect Game(opened.crater()).after(move) == Game(made.crater()).after(move)
+    sent += 1
+  }
+
+  expect sent >= 10
+}
