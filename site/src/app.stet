@@ -16,8 +16,11 @@ import ./panel { Panel }
 import ./play
 import ./settings { NameField, Settings }
 import ./sharing { ShareButton }
+import ./shelf
 import ./sound
 import ./words { par_label }
+
+claim before shelf.remove(_) { dialog.confirm returned true }
 
 var shows_atlas = false
 var shows_help = false
@@ -31,7 +34,10 @@ task follow_links {
 }
 
 view Page() {
-  <div class="app dark" on.keydown={if play.is_building { building_keys.press(event) } else { keys.press(event) }}>
+  <div
+    class="app dark"
+    on.keydown={if play.is_building { building_keys.press(event) } else { keys.press(event) }}
+  >
     <header class="top">
       <h1>"Lakes in the Crater"</h1>
       <button class="ghost" aria-label="Craters" on.click={@shows_atlas = true}>

@@ -5,15 +5,24 @@ import ./made { Made, Name }
 
 // Each step keeps the par, the score and the game that its design had.
 pub type Bench { pub readonly made: Made, history: undo.History<Made> }
+  claim @history.max_steps == 1000
 
 pub fn Bench.new(made: Made) -> Bench { Bench { made, history: undo.History<Made>.new() } }
 
 // What was known of the old design doesn't hold for the new one.
 pub fn Bench.redesign(edit self, design: Design) {
+  claim if design == old @made.design {
+    self == old self
+  } else {
+    @made == Made { name: old @made.name, design } and undone(self).made == old @made
+  }
+
   if design != @made.design { @step_to(Made { name: @made.name, design }) }
 }
 
 pub fn Bench.rename(edit self, name: Name) {
+  claim @made == Made { ..old @made, name }
+
   if name != @made.name { @step_to(Made { ..@made, name }) }
 }
 
@@ -31,12 +40,16 @@ pub fn Bench.can_undo(self) -> Bool { @history.can_undo() }
 pub fn Bench.can_redo(self) -> Bool { @history.can_redo() }
 
 pub fn Bench.undo(edit self) {
+  claim @made.design != old @made.design or @made == Made { ..old @made, name: @made.name }
+
   left = copy @made
   @history.undo(edit @made)
   @keep_progress_of(left)
 }
 
 pub fn Bench.redo(edit self) {
+  claim @made.design != old @made.design or @made == Made { ..old @made, name: @made.name }
+
   left = copy @made
   @history.redo(edit @made)
   @keep_progress_of(left)
@@ -45,4 +58,10 @@ pub fn Bench.redo(edit self) {
 // A step that changed only the name mustn't take back what has been played since.
 fn Bench.keep_progress_of(edit self, left: Made) {
   if left.design == @made.design { @made = Made { ..left, name: @made.name } }
+}
+
+// What Undo would leave, for the claim above.
+fn undone(take bench: Bench) -> Bench {
+  bench.undo()
+  bench
 }

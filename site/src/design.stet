@@ -5,6 +5,7 @@
 // are.
 import ./crater { Crater, Rain, Voyage }
 import ./fleet { Boat }
+import ./game { can_start }
 import ./grid { Square, area, is_on_map, squares }
 import ./land { Height, Land, Move, max_height }
 import ./water { max_level }
@@ -47,6 +48,12 @@ pub data Design { plots: [Plot; area], forecast: Forecast }
 pub const blank = Design { plots: [Plot {}; area], forecast: [10] }
 
 pub fn Design.land(self) -> Land {
+  claim every square: Square {
+    result.rock[square] == @plots[square].rock and result.ash[square] == @plots[square].ash
+  }
+
+  claim result.is_sound()
+
   var land = Land { rock: [0; area], ash: [0; area] }
   for square in 0..area {
     land.rock[square] = @plots[square].rock
@@ -57,10 +64,15 @@ pub fn Design.land(self) -> Land {
 }
 
 pub fn Design.start_of(self, boat: Boat) -> Square? {
+  claim every square: Square { @plots[square].has_boat(boat) == (result == square) }
+
   squares.first_where(square => @plots[square].has_boat(boat))
 }
 
 pub fn Design.jetty_of(self, boat: Boat) -> (Square, Mark)? {
+  claim every square: Square { @plots[square].has_jetty(boat) == (result?.0 == square) }
+  claim if result is some((square, mark)) { @plots[square].fixture == :jetty(boat, mark) }
+
   for square in 0..area {
     if @plots[square].fixture is some(:jetty(owner, mark)) and owner == boat {
       return (square, mark)
@@ -72,6 +84,8 @@ pub fn Design.jetty_of(self, boat: Boat) -> (Square, Mark)? {
 
 // A boat or a jetty that has no partner is left out.
 pub fn Design.crater(self, name: Str = "", solution: [Move] = []) -> Crater {
+  claim can_start(result)
+
   Crater {
     name,
     story: "",

@@ -2,7 +2,7 @@
 import ./crater { Rain }
 import ./design { Barrels, Design, Fixture, Forecast, Mark, Plot }
 import ./fleet { Boat }
-import ./grid { Square, area, is_on_map, name }
+import ./grid { Square, is_on_map, name }
 import ./land { Height, max_height }
 import ./water { block, max_level }
 
@@ -44,6 +44,23 @@ pub table reason(refusal: Refusal) -> Text {
 
 // A boat or a jetty that's already on the map moves to the square.
 pub fn painted(design: Design, square: Square, paint: Paint) -> Design {
+  claim never panics
+  claim succeeds == (is_on_map(square) and may_paint(design.plots[square], paint))
+  claim if succeeds {
+    result.forecast == design.forecast and shows(result.plots[square], paint)
+  }
+
+  // Nothing happens to any other square, except that a boat or a jetty may leave it.
+  claim if succeeds {
+    every other: Square {
+      other == square
+        or result.plots[other] == design.plots[other]
+        or (shows(design.plots[other], paint)
+          and paint is :boat(_) | :jetty(_)
+          and result.plots[other] == Plot { ..design.plots[other], fixture: none })
+    }
+  }
+
   if not is_on_map(square) { fail Refusal.off_the_map }
   plot = design.plots[square]
   match paint {
@@ -71,6 +88,32 @@ pub fn painted(design: Design, square: Square, paint: Paint) -> Design {
       with_fixture(design, square, :jetty(boat, mark))
     }
     :no_fixture => with_plot(design, square, Plot { ..plot, fixture: none })
+  }
+}
+
+// The limits, spelled out apart from the code.
+spec fn may_paint(plot: Plot, paint: Paint) -> Bool {
+  is_free = plot.rock >= 1 and plot.fixture is none
+  match paint {
+    :rock(meters) => meters >= 1 and meters + plot.ash <= 9
+    :ash(blocks) => blocks == 0 or (blocks > 0 and is_free and plot.rock + blocks <= 9)
+    :outside => plot.fixture is none
+    :water(barrels) => barrels == 0 or (0 < barrels <= 99_999 and plot.rock >= 1)
+    :house | :boat(_) | :jetty(_) => shows(plot, paint) or (is_free and plot.ash == 0)
+    :no_fixture => true
+  }
+}
+
+spec fn shows(plot: Plot, paint: Paint) -> Bool {
+  match paint {
+    :rock(meters) => plot.rock == meters
+    :ash(blocks) => plot.ash == blocks
+    :outside => plot.rock == 0
+    :water(barrels) => plot.barrels == barrels
+    :house => plot.fixture == :house
+    :boat(boat) => plot.has_boat(boat)
+    :jetty(boat) => plot.has_jetty(boat)
+    :no_fixture => plot.fixture is none
   }
 }
 
@@ -106,30 +149,42 @@ fn check_is_free(plot: Plot, square: Square) {
 fn with_plot(design: Design, square: Square, plot: Plot) -> Design {
   var plots = design.plots
   plots[square] = plot
-  Design { ..design, plots }
+  Design { ..copy design, plots }
 }
 
 fn with_fixture(design: Design, square: Square, fixture: Fixture) -> Design {
   if design.plots[square].fixture == fixture { return design }
   check_is_free(design.plots[square], square)
   if design.plots[square].ash > 0 { fail Refusal.not_bare(square) }
-  var plots = design.plots
-  for other in 0..area {
-    if fixture != :house and plots[other].fixture == fixture { plots[other].fixture = none }
+  left = match fixture {
+    :house => none
+    :boat(boat) => design.start_of(boat)
+    :jetty(boat, _) => design.jetty_of(boat)?.0
   }
 
-  plots[square].fixture = fixture
-  Design { ..design, plots }
+  cleared = if left is some(spot) {
+    with_plot(design, spot, Plot { ..design.plots[spot], fixture: none })
+  } else {
+    design
+  }
+
+  with_plot(cleared, square, Plot { ..design.plots[square], fixture })
 }
 
 // The level is in centimeters. A boat that has no jetty has no mark to set.
 pub fn with_mark(design: Design, boat: Boat, level: Int) -> Design {
+  claim never panics
+  claim succeeds == (120 <= level <= 900)
+
   mark = Mark.of(level) else fail Refusal.bad_mark
   (square, _) = design.jetty_of(boat) else return design
   with_plot(design, square, Plot { ..design.plots[square], fixture: :jetty(boat, mark) })
 }
 
 pub fn with_rains(design: Design, amounts: [Int]) -> Design {
+  claim never panics
+  claim succeeds == (1 <= amounts.size <= 12 and every amount in amounts { 1 <= amount <= 100 })
+
   var rains = List<Rain>()
   for amount in amounts { rains.push(Rain.of(amount) else fail Refusal.bad_rain) }
   Design { ..design, forecast: Forecast.of(rains) else fail Refusal.bad_rain_count }

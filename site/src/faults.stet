@@ -29,6 +29,8 @@ pub fn Fault.reason(self) -> Text {
 }
 
 pub fn faults_of(design: Design) -> List<Fault> {
+  claim never panics
+
   start = Game(design.crater())
   var found = List<Fault>()
   cut_off = cut_off_from_the_most(start.land)

@@ -37,20 +37,29 @@ pub type Game {
       and @land.ash[voyage.jetty] <= @crater.land.ash[voyage.jetty]
   }
 
+// Its land is sound, and all the water that it will ever get can be counted.
+pub fn can_start(crater: Crater) -> Bool {
+  poured = crater.lakes.sum(lake => i128(lake.1))
+  rain = (1 + i128(crater.forecast.size) * max_rain) * area
+  crater.land.is_sound() and poured + rain <= max_barrels
+}
+
 // A centimeter of drizzle has already fallen, which leaves a puddle to show each hollow.
 pub fn Game.new(crater: Crater) -> Game {
-  require crater.land.is_sound()
+  require can_start(crater)
+  claim never panics
   claim result.crater == Frozen.of(crater) and result.land == crater.land
   claim result.moves.is_empty() and result.lost == 0
   claim every boat, voyage in crater.voyages { result.boats[boat] == voyage.start }
 
   var poured = shower(crater.land, 1)
-  for (square, barrels) in crater.lakes { poured[square] += barrels }
-  water = settle(ground_of(crater.land), poured).water
-  if water.barrels() + crater.forecast.size * max_rain * area > max_barrels {
-    panic("the crater has more water than can be counted")
+  for at, (square, barrels) in crater.lakes {
+    invariant poured.sum() <= area + crater.lakes[..at].sum(lake => i128(lake.1))
+
+    poured[square] += barrels
   }
 
+  water = settle(ground_of(crater.land), poured).water
   Game {
     crater: Frozen.of(crater),
     land: crater.land,
@@ -233,6 +242,7 @@ fn Game.boats_after_sailing(self, water: Water) -> List<Square> {
 }
 
 fn ground_of(land: Land) -> [Level; area] {
+  require land.is_sound()
   claim every square: Square { result[square] == land.height(square) * block }
 
   var ground: [Level; area] = [0; area]

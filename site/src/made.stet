@@ -5,7 +5,7 @@ import ./bookmark { Bookmark }
 import ./crater { Crater }
 import ./design { Design }
 import ./edits { Refusal }
-import ./game { Game }
+import ./game { Game, can_start }
 import ./land { Move }
 
 pub const longest_name = 40
@@ -38,15 +38,32 @@ pub fn copy_of(name: Str, design: Design, win: [Move]) -> Made {
   Made { name: Name(label.trim()), design, win }
 }
 
-// Whether the crater's solution is a run of allowed moves that ends in a win.
 pub fn is_won_in_par(crater: Crater) -> Bool {
+  require can_start(crater)
+  claim result == wins(Game(crater), crater.solution)
+
   var game = Game(crater)
-  for move in crater.solution { game = game.after(move) else return false }
+  for at, move in crater.solution {
+    invariant wins(game, crater.solution[at..]) == wins(Game(crater), crater.solution)
+
+    game = game.after(move) else return false
+  }
+
   game.outcome() == :won
+}
+
+// Each of the moves is allowed in its turn, and the game is won after the last.
+pub spec fn wins(game: Game, moves: [Move]) -> Bool {
+  first = moves.first() else return game.outcome() == :won
+  game.after(first) is some(next) and wins(next, moves[1..])
 }
 
 // The moves are played through again, since another tab may have edited the crater meanwhile.
 pub fn Made.record_win(edit self, moves: [Move]) {
+  claim @name == old @name and @design == old @design and @bookmark == old @bookmark
+  claim @win == old @win or (@win == moves and is_won_in_par(@crater()))
+  claim (old @win).is_empty() or @win.size <= (old @win).size
+
   if not is_won_in_par(Made { ..self, win: moves }.crater()) { return }
   if @win.is_empty() or moves.size < @win.size { @win = moves }
   @best = min(moves.size, @best else moves.size)

@@ -152,7 +152,8 @@ pub fn show_hint() {
       @session.lift(move.from)
       point_at(move.to)
     }
-    :undo(moves) => say("The hints follow another way. Undo {moves.with_noun("move", "moves")} to pick it up.")
+    :undo(moves) =>
+      say("The hints follow another way. Undo {moves.with_noun("move", "moves")} to pick it up.")
     :unknown => say("There’s no hint. No win is known yet, and no move wins at once.")
   }
 }

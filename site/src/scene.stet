@@ -143,7 +143,8 @@ pub fn Scene.square_at(self, camera: Camera, point: Point) -> Square? {
 pub fn Scene.squares_along(self, camera: Camera, from: Point, to: Point) -> List<Square> {
   steps = (3.0 * from.distance(to) / camera.scale).ceil().to_int_clamped(1, 100)
   parts = List.filled_by(steps, step => F64(step + 1) / F64(steps))
-  parts.filter_map(
-    part => @square_at(camera, Point { x: mix(from.x, to.x, part), y: mix(from.y, to.y, part) })
-  )
+  parts.filter_map(part => @square_at(camera, Point {
+    x: mix(from.x, to.x, part),
+    y: mix(from.y, to.y, part),
+  }))
 }

@@ -72,7 +72,10 @@ view Rains() {
       <button class="ghost small" on.click={workshop.add_rain() catch refusal { refuse(refusal) }}>
         <Icon name={icons.plus}/>"Add a rain"
       </button>
-      <button class="ghost small" on.click={workshop.remove_rain() catch refusal { refuse(refusal) }}>
+      <button
+        class="ghost small"
+        on.click={workshop.remove_rain() catch refusal { refuse(refusal) }}
+      >
         <Icon name={icons.minus}/>"Remove the last"
       </button>
     </div>

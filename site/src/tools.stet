@@ -4,14 +4,14 @@ import ./fleet { Boat }
 import ./words { whole_number }
 
 pub table Tool | label: Str | shortcut: Str | use: Str {
-  rock | "Rock" | "r" | "Meters of rock"
-  ash | "Ash" | "a" | "Blocks of ash on top"
-  outside | "Outside" | "o" | "Takes a square out of the crater, with its ash and water."
-  water | "Water" | "w" | "Barrels to start with"
-  house | "House" | "h" | "A house stands on bare rock, and has to stay dry."
-  boat | "Boat" | "b" | "Which boat"
-  jetty | "Jetty" | "j" | "Whose jetty"
-  remove | "Remove" | "x" | "Takes away a house, a boat or a jetty."
+  rock         | "Rock"     | "r"           | "Meters of rock"
+  ash          | "Ash"      | "a"           | "Blocks of ash on top"
+  outside      | "Outside"  | "o"           | "Takes a square out of the crater, with its ash and water."
+  water        | "Water"    | "w"           | "Barrels to start with"
+  house        | "House"    | "h"           | "A house stands on bare rock, and has to stay dry."
+  boat         | "Boat"     | "b"           | "Which boat"
+  jetty        | "Jetty"    | "j"           | "Whose jetty"
+  remove       | "Remove"   | "x"           | "Takes away a house, a boat or a jetty."
 }
 
 var tool = Tool.rock

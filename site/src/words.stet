@@ -94,9 +94,15 @@ fn fixture(game: Game, square: Square) -> Text {
 pub fn describe_plot(plot: Plot, square: Square, depth: Int) -> Text {
   if plot.rock == 0 { return "{name(square)} is outside the crater." }
   var parts: List<Text> = ["{plot.rock} m of rock"]
-  if plot.ash > 0 { parts.push(plot.ash.with_noun("block of ash", "blocks of ash")) }
+  if plot.ash > 0 {
+    parts.push(plot.ash.with_noun("block of ash", "blocks of ash"))
+  }
+
   if plot.fixture is some(standing) { parts.push(standing.label()) }
-  if plot.barrels > 0 { parts.push("{plot.barrels.with_noun("barrel", "barrels")} poured") }
+  if plot.barrels > 0 {
+    parts.push("{plot.barrels.with_noun("barrel", "barrels")} poured")
+  }
+
   if depth > 0 { parts.push("under {depth} cm of water") }
   "{name(square)}: {parts.join(", ")}."
 }
