@@ -85,6 +85,15 @@ pub fn Design.jetty_of(self, boat: Boat) -> (Square, Mark)? {
 // A boat or a jetty that has no partner is left out.
 pub fn Design.crater(self, name: Str = "", solution: [Move] = []) -> Crater {
   claim can_start(result)
+  claim every square: Square {
+    result.village.has(square) == (@plots[square].fixture == :house)
+  }
+
+  claim every voyage in result.voyages {
+    @plots[voyage.start].fixture == :boat(voyage.boat)
+      and @plots[voyage.jetty].fixture is some(:jetty(boat, mark))
+      and (boat, mark) == (voyage.boat, voyage.mark)
+  }
 
   Crater {
     name,

@@ -1,7 +1,7 @@
 // Why a made crater can't be played yet.
 import ./design { Design }
 import ./fleet { Boat }
-import ./game { Game }
+import ./game { Game, is_legal }
 import ./grid { Square, name, neighbors, squares, squares_where }
 import ./land { Land, Move }
 import ./reach { patches, spread }
@@ -30,6 +30,11 @@ pub fn Fault.reason(self) -> Text {
 
 pub fn faults_of(design: Design) -> List<Fault> {
   claim never panics
+
+  // Nobody is let into a game that's over already, or in which they can't move.
+  claim if result.is_empty() {
+    any move: Move { is_legal(Game(design.crater()), move) }
+  }
 
   start = Game(design.crater())
   var found = List<Fault>()
