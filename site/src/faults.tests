@@ -1,5 +1,7 @@
+import random
 import ./craters { craters }
 import ./design { blank, design_of }
+import ./edits { stroked }
 import ./samples { basin, ponds, with_paint }
 
 fn reasons(design: Design) -> List<Text> { faults_of(design).map(fault => fault.reason()) }
@@ -44,4 +46,36 @@ test "there's no first move if there's no ash, or if it's hemmed in" {
 
 test "a stream through a house doesn't stop a crater from being played" {
   expect faults_of(with_paint(with_paint(ponds, "C2", :ash(0)), "C2", :house)) == []
+}
+
+// Gives each square the lowest number in its region, by passing numbers across sides until none
+// changes. It shares nothing with the game's search.
+fn regions(is_inside: [Bool]) -> List<Int> {
+  var numbers = List.filled_by(144, at => at), before = List<Int>()
+  while numbers != before {
+    before = numbers
+    for at in 0..144 {
+      for next in [at + 12, if at % 12 < 11 { at + 1 } else { at }] {
+        if next >= 144 or is_inside[next] != is_inside[at] { continue }
+        numbers[at] = min(numbers[at], numbers[next])
+        numbers[next] = numbers[at]
+      }
+    }
+  }
+
+  numbers
+}
+
+test "holes and pieces are just what a slow model finds" (seed: u64) {
+  var rng = random.new(seed)
+  gaps = 1 + rng.below(50)
+  is_inside = squares.map(square => grid.is_on_map(square) and rng.below(100) >= gaps)
+  design = stroked(blank, squares.filter(square => is_inside[square]), :rock(1)).design
+  numbers = regions(is_inside)
+  pieces = Set.of(squares.filter(square => is_inside[square]).map(square => numbers[square]))
+  holes = squares.filter(square => not is_inside[square] and numbers[square] != 0)
+  found = faults_of(design)
+  expect found.any(fault => fault is :pieces(_)) == (pieces.size > 1)
+  expect found.filter(fault => fault is :holes(_))
+    == if holes.is_empty() { [] } else { [:holes(holes)] }
 }

@@ -1,8 +1,10 @@
 import test_tabs { BrowserTab, css, open_blank_tab, wait }
-import ./grid { is_on_map, name, squares }
+import ./camera { Angle, Camera, middle }
+import ./grid { is_on_map, name, named, squares }
 import ./maker { choose, faults_shown, new_crater, open_ponds, paint, plot, point_to }
 import ./player { heading, link_to, map, open_game, shared_link, status }
 import ./samples { basin, ponds }
+import ./scene { whole_map }
 
 with test_tabs
 
@@ -103,4 +105,27 @@ test "on a phone, a finger can edit every square of the largest crater" {
     tab.finger_up()
     expect status(tab).starts_with("{name(square)}: 4 m of rock")
   }
+}
+
+test "on the tilted map, a drag paints what was under it, and not what has risen there since" {
+  tab = open_game()
+  new_crater(tab)
+  tab.click("Look from above")
+  choose(tab, "Rock 9")
+  wait(1s)
+  box = tab.bounding_box(map)
+  camera = Camera(whole_map, Angle {}, box.width, box.height)
+  for at, square in ["E6", "E5", "E4"] {
+    point = camera.project(middle(named(square), 0.0))
+    tab.point_at(map, point.x, point.y)
+    if at == 0 { tab.pointer_down() }
+  }
+
+  tab.pointer_up()
+  tab.click("Look from above")
+  wait(1s)
+  expect "E3 E4 E5 E6 E7 F6 F7".words()
+      .list()
+      .filter(square => describe(tab, square).contains("9 m"))
+    == ["E4", "E5", "E6"]
 }
