@@ -82,6 +82,8 @@ pub type Camera {
   // The pixels across one square.
   pub readonly scale: F64 = 1.0,
   origin: Point = Point { x: 0.0, y: 0.0 },
+  // The canvas's bottom right corner.
+  pub readonly limit: Point = Point { x: 0.0, y: 0.0 },
 }
 
 // Makes the land and its rulers as large as will fit on the canvas.
@@ -110,7 +112,7 @@ pub fn Camera.new(land: Land, angle: Angle, width: F64, height: F64) -> Camera {
     y: (height - (top + bottom) * scale) / 2.0,
   }
 
-  Camera { ..unscaled, scale, origin }
+  Camera { ..unscaled, scale, origin, limit: Point { x: width, y: height } }
 }
 
 fn extent(values: [F64]) -> (F64, F64) { (values.min() else 0.0, values.max() else 1.0) }

@@ -24,6 +24,10 @@ pub fn signs(scene: Scene, camera: Camera) -> List<Sign> {
     center = camera.project(signpost_top(scene.top(jetty.square), in_blocks(jetty.mark)))
     var flag = Sign { text: meters(jetty.mark), center, font_size, boat: jetty.boat }
     flag.center.x += flag.width() / 2.0 - 2.0
+
+    // A made crater may have a jetty at its very edge, or a mark far above its ground.
+    flag.center.x = min(flag.center.x, camera.limit.x - flag.width() / 2.0)
+    flag.center.y = max(flag.center.y, flag.height() / 2.0)
     place(edit placed, flag)
   }
 

@@ -1,5 +1,7 @@
 import ./camera { Angle }
+import ./crater { Crater }
 import ./craters { craters }
+import ./game { Game }
 import ./grid { named }
 import ./scene { choosing }
 import ./session { Session }
@@ -28,4 +30,12 @@ test "on a phone, no sign covers another" {
     expect shown.all(sign => shown.count(other => other.overlaps(sign)) == 1)
     session.drop()
   }
+}
+
+test "a flag stays on the canvas, wherever its jetty is and however high its mark" {
+  crater = Crater("Low", chart: "1 1 1 1 1 1 1 1 1a 1A", marks: [900], forecast: [1])
+  camera = Camera(crater.land, Angle { turns: F64(each(0..4)), tilt: each(0.0, 1.0) }, 320.0, 320.0)
+  flag = signs(Scene(Game(crater)), camera)[0]
+  expect flag.width() / 2.0 <= flag.center.x <= 320.0 - flag.width() / 2.0
+  expect flag.height() / 2.0 <= flag.center.y <= 320.0 - flag.height() / 2.0
 }

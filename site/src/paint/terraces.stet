@@ -1,7 +1,7 @@
 // The columns of rock and ash.
 import ../camera { Spot, middle }
 import ../grid { Direction, Square, step }
-import ../land { Land }
+import ../land { Land, max_height }
 import ./brush { Brush, Color, night, rgb, scatter, shaded, white }
 
 // As on a relief map, each height has its own tint.
@@ -100,6 +100,6 @@ pub fn paint_height(brush: Brush, land: Land, square: Square, surface: Spot) {
   height = land.height(square)
   corner = brush.camera.corner_of(surface)
   if surface.z > F64(height) { return brush.write_edged("{height}", corner) }
-  is_dark = land.ash[square] == 0 and height <= 2
+  is_dark = land.ash[square] == 0 and (height <= 2 or height == max_height)
   brush.write("{height}", corner, if is_dark { white.faded(0.7) } else { night.faded(0.65) })
 }
