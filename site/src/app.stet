@@ -15,7 +15,7 @@ import ./made { Made }
 import ./panel { Panel }
 import ./play
 import ./settings { NameField, Settings }
-import ./sharing { ShareButton }
+import ./sharing { BadLink, ShareButton }
 import ./shelf
 import ./sound
 import ./words { par_label }
@@ -60,6 +60,7 @@ view Page() {
     }
     if @shows_atlas { <Atlas on.close={@shows_atlas = false}/> }
     if @shows_help { <Help on.close={@shows_help = false}/> }
+    <BadLink/>
     <dialog.ConfirmDialog/>
     <toasts.ToastList/>
     <tooltips.Tooltips/>

@@ -3,7 +3,6 @@ import browser
 import icons { Icon }
 import router
 import widgets/dialog
-import widgets/toasts
 import ./link { Arrival, pack, receive }
 import ./play
 import ./shelf
@@ -12,18 +11,35 @@ import ./shelf
 pub live is_link_waiting =
   not router.fragment().is_empty() and not shelf.is_loading and not play.is_resuming
 
+var is_refused = false
+
 pub fn open_link() {
   arrival = receive(router.fragment(), shelf.all)
 
   // Or a reload would open it again, even after the crater had been edited or deleted.
   router.replace("/")
-  Arrival { id, made } = arrival else return toasts.show(refusal, kind: :error, duration: 0s)
+  @is_refused = arrival is none
+  Arrival { id, made } = arrival else return
   if id is some(known) { shelf.put(known, made) }
   play.visit(:made(id else shelf.add(made)))
 }
 
-const refusal =
-  "This link doesn’t hold a crater that can be played and won. Ask for it to be sent again."
+const refusal = "It doesn’t hold a crater that can be played and won. Ask for it to be sent again."
+
+pub view BadLink() {
+  if not @is_refused { return }
+  <dialog.AlertDialog
+    class="share stack"
+    aria-label="This link can’t be opened"
+    on.close={@is_refused = false}
+  >
+    <header class="row">
+      <h2>"This link can’t be opened"</h2>
+      <button class="end" on.click={@is_refused = false}>"Close"</button>
+    </header>
+    <p>{refusal}</p>
+  </dialog.AlertDialog>
+}
 
 pub view ShareButton() {
   var link: Text? = none

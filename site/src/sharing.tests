@@ -110,9 +110,17 @@ test "a bad link gets a message, and changes nothing" {
     expect not tab.is_visible(refusal)
     tab.visit(link)
     expect tab.is_visible(refusal)
+    tab.click("Close")
     tab.reload()
     expect everything(tab) == before
   }
+}
+
+test "a bad link's message doesn't stay over the crater from a good one" {
+  tab = open_game(address: "/#nonsense")
+  expect tab.is_visible(refusal)
+  tab.visit(quick)
+  expect not tab.is_visible(refusal) and tab.texts(css("h2")) == ["Ponds"]
 }
 
 test "deleting a crater asks first, and leaves the others" {
