@@ -28,7 +28,10 @@ pub view Board() {
     aria-label="The crater. The arrow keys choose a square, and Enter lifts or drops a block."
     on.keydown.enter.prevent={if not event.repeat { keys.confirm() }}
     on.keydown.space.prevent={if not event.repeat { keys.confirm() }}
-    on.mount={await keep_painting(element)}
+    on.mount={
+      pointer.forget()
+      await keep_painting(element)
+    }
     on.pointerdown={if event.button == 0 { pointer.down(event.id, pointing(event)) }}
     on.pointermove={pointer.move(event.id, pointing(event))}
     on.pointerup={pointer.up(event.id, pointing(event))}

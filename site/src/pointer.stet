@@ -73,5 +73,8 @@ pub fn cancel(pointer: Int) {
   if @press.take() is not none { play.put_back() }
 }
 
+// A press can't outlast its map, since nothing would hear it end.
+pub fn forget() { @press = none }
+
 // While one finger is down, the others are ignored.
 fn is_another(pointer: Int) -> Bool { @press is some(press) and press.pointer != pointer }

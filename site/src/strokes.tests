@@ -2,8 +2,8 @@ import test_tabs { BrowserTab, css, open_blank_tab, wait }
 import ./camera { Angle, Camera, middle }
 import ./grid { is_on_map, name, named, squares }
 import ./maker { choose, faults_shown, new_crater, open_ponds, paint, plot, point_to }
-import ./player { heading, link_to, map, open_game, shared_link, status }
-import ./samples { basin, ponds }
+import ./player { heading, hover, link_to, map, open_game, shared_link, status }
+import ./samples { basin, game_in, ponds }
 import ./scene { whole_map }
 
 with test_tabs
@@ -128,4 +128,19 @@ test "on the tilted map, a drag paints what was under it, and not what has risen
       .list()
       .filter(square => describe(tab, square).contains("9 m"))
     == ["E4", "E5", "E6"]
+}
+
+test "a finger that was down as the map went away doesn't block the next" {
+  tab = open_ponds()
+  for button in ["Play", "Build"] {
+    point = plot(tab, "J10")
+    tab.finger_down(map, point.x, point.y)
+    tab.press_in(button, "enter")
+    tab.finger_up()
+  }
+
+  expect tab.is_disabled("Undo") and describe(tab, "A1") == "A1: 5 m of rock."
+  tab.click("Play")
+  hover(tab, game_in(ponds), "A1")
+  expect status(tab) == "A1: solid rock, 5 m up."
 }
