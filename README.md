@@ -1,6 +1,6 @@
 # Lakes in the Crater
 
-A puzzle in a web page. A collapsed volcano is filling with rain, and before each rainfall you move one block of ash to the next square. Join and split the lakes until every boat floats at its jetty, with each shore at its marked level, and keep the village dry. There are ten craters, each with a par.
+A puzzle in a web page. A collapsed volcano is filling with rain, and before each rainfall you move one block of ash to the next square. Join and split the lakes until every boat floats at its jetty, with each shore at its marked level, and keep the village dry. There are ten craters, each with a par, and a workshop where you can build more and share them by a link.
 
 Click a pale block to lift it, point at a square beside it to preview the flood, and click to drop it. You can also drag, tap, or use the arrow keys and Enter. There are hints and Undo, and the map can be turned or seen from above. The browser keeps your best scores, the crater that you're on, and each crater's game, which its tabs share. A game that's over comes back at its start, with its moves under Redo.
 
@@ -10,6 +10,13 @@ Click a pale block to lift it, point at a square beside it to preview the flood,
     stet release        # writes the site to site/dist
 
 It's written in Stet. Stet's pages are experimental, and this one has been tried only in Chromium.
+
+## Open questions for the owner
+
+The ticket for the workshop didn't settle these. Each has today's answer.
+
+1. **Should Undo in the workshop outlast a reload?** Today it doesn't, so a par that an edit has cleared can then only be won again. Undo does last through play, and through visits to other craters.
+2. **What's a character, in a name?** Today it's a Unicode code point, so a flag or a joined emoji counts as several.
 
 ## The rules
 
@@ -32,7 +39,12 @@ A flat is a patch of squares whose tops are equally high, wet or dry. A drop is 
 
 ## The workshop
 
-From Craters, start a new crater or a copy of any other.
+From Craters, start a new crater or a copy of any other. Choose a tool, and press or drag on the map, or use the arrow keys and Enter. The workshop opens from above, where no cliff hides a square.
+
+- A new crater is empty, is called "Untitled" and has one rain of 10 cm. A copy is called "Copy of" the original, cut to 40 characters, and has no story. Spaces round a name are dropped.
+- A drag is one step of Undo. It paints the squares that can take the paint, and gives the reason for the last that can't.
+- Rock keeps the ash that's on it. A square that's made outside loses its ash and water, but a house, a boat or a jetty has to be removed first.
+- Placing a boat or a jetty again moves it. A new jetty's mark is a meter above its ground, or 9.00 m if that's lower.
 
 **Limits.** An edit that breaks one is refused, with the reason, and changes nothing.
 
@@ -43,11 +55,11 @@ From Craters, start a new crater or a copy of any other.
 
 **Playing.** A crater can't be played while it's in several pieces, has a hole, has no boat, has a boat or a jetty without its partner, starts with a house under water, or allows no first move. A hole is an outside square with no way to the map's edge through other outside squares, and corners join nothing. The workshop lists every reason that applies.
 
-**Par** is the shortest win that's known for a made crater, and the hints follow that win. Until there's one, the crater can't be shared, and Hint offers only a move that wins at once. A copy starts with the original's par. Any edit except renaming clears the par, the best score and the saved game, and undoing it brings them back.
+**Par** is the shortest win that's known for a made crater, and the hints follow that win. Until there's one, the crater can't be shared, and Hint offers only a move that wins at once. A copy starts with the original's par. Any edit except renaming clears the par, the best score and the saved game, and undoing it brings them back. An edit that changes nothing clears nothing. Another tab's edit clears this tab's Undo for that crater.
 
 **Keeping.** Made craters, playable or not, are kept under "Your craters", each with its own score and game whatever its name. Deleting one asks first. The ten can't be changed, and "of 10 solved" counts only them.
 
-**Sharing.** A link holds the crater and its shortest win. Opening it adds the crater, unsolved. If one with the same name and settings is there already, that one opens with its game and score, and takes the shorter par. A link that's unreadable, breaks a rule above or holds moves that don't win gets a message, and changes nothing.
+**Sharing.** A link holds the crater and its shortest win. Opening it adds the crater, unsolved. If one with the same name and settings is there already, that one opens with its game and score, and takes the shorter par. A link that's unreadable, breaks a rule above or holds moves that don't win gets a message, and changes nothing. The data follows the "#", is about 900 characters long and has a checksum. It leaves the address once it's been opened.
 
 These must always hold:
 
@@ -57,7 +69,7 @@ These must always hold:
 
 ## What's proved
 
-These hold for any crater that a game can start in, and any moves.
+These hold for any crater that a game can start in, and any moves. A game can start in every made crater.
 
 - **Every turn ends,** and working it out never panics.
 - **Water is counted exactly.** All that has fallen equals what's in the lakes plus what has gone over the rim. A turn adds just the forecast's rain for each square, and each square gains or loses other water only by recorded flows between neighbors.
@@ -71,19 +83,37 @@ These hold for any crater that a game can start in, and any moves.
 - **The preview agrees with the move.** Aiming at an allowed square always gives a preview, a preview is never out of date, and dropping the block leaves exactly the game that was previewed.
 - **Undo brings back the very game that a move left,** and a second Undo the one before that. Redo takes an Undo back exactly, as Undo does a Redo, and lifting or aiming a block affects neither.
 
-The proofs stop at the game and the session. They don't cover the handlers that call those, or what the page draws.
+These hold for any made crater, and any link.
+
+- **An edit to a square, a mark or the rains never panics, and is refused exactly when** it would break a limit. Painting a square sets what was asked. It changes no rain and no other square, except the one that a boat or a jetty leaves.
+- **A crater with no reasons listed has a first move,** so its game isn't over before it starts.
+- **Reading a link never panics.** Whatever it opens has no reasons listed, and its par is a run of allowed moves that wins. That holds because both are checked each time.
+- **A link to a playable crater with a win always opens,** with the very name and settings that were sent, and a par no longer than the sender's.
+- **A link replaces only a crater with the same name and settings,** and changes nothing in it but its win. It adds a crater, with no score or game, only if there's no such twin.
+- **A win that a player makes never lengthens the par,** and becomes the par only if it wins in the crater as it now is.
+- **An edit clears the par, the score and the game, and one Undo brings back just what was there.** Renaming clears nothing, and nor does undoing or redoing a new name.
+- **A crater is deleted only after a yes.**
+
+Apart from that last, the proofs stop at the game, the session, the edits and the links. They don't cover the handlers that call those, what's saved, or what the page draws.
 
 ## What's checked at run time
 
 As a game starts, its crater is checked: ash lies only on rock, nothing is above 9 m, the map's corner is open air, and all of its water can be counted. One that fails panics, and so does a chart that's badly written. The tests start all ten.
 
+A link's checksum, limits, reasons and win are checked whenever it's opened. A saved crater's limits are checked as it's read, and one that fails is left out of the list.
+
 ## What's only tested
 
 - Which way water runs where the proofs leave it a choice: the nearest drop on a flat, and the order above. A slow model that shares no code with the game has to give the same levels, leftovers and losses in ordinary rains on random ground, and the same levels and losses in random games. Another model checks a deluge.
-- That each crater can be won in par and no sooner. A test tries every shorter run of moves, from a list of the allowed moves that's proved complete.
+- That each of the ten can be won in par and no sooner. A test tries every shorter run of moves, from a list of the allowed moves that's proved complete.
 - That the hints lead to a win, from the start and from random positions.
 - How much water a crater starts with, and that a boat's way is the shortest.
-- That no crater has a hole in its floor. The proofs would count water that fell through one as over the rim.
+- That no crater in play has a hole in its floor. The proofs would count water that fell through one as over the rim.
+- Which reasons the workshop lists. Holes and pieces are compared with a slow model on random maps, and the rest have examples.
+- That a made crater's game gets its boats, water and rains from its settings, and that a copy plays as its original does. Random made craters are played against the slow model of the water.
+- A name's limits, that a new mark or rain is the one that was typed, and the workshop's Redo and further Undos.
+- That an edit or a link is saved to its own crater and no other, with two tabs too, and that older saves still open.
+- That the rest of the page doesn't panic on a made crater. Tests draw the largest, lay out random ones and press things at random.
 - That a third Undo, and each one after it, brings back the right game. Random sessions are compared with a plain list of games.
 - That no move is lost by a reload or a visit to another crater.
 - Starting over, saved scores and stars, the pointer and the keys.
@@ -98,7 +128,9 @@ It's all in site/src/.
 | The water | `water` states its rules, and `flood` works it out, using `grid` and `reach`. Its lemmas are in `proofs/`, and the slow model is `model.tests` |
 | The game | `land`, `boats`, `game`, `session`, `bookmark` and `hints` |
 | The puzzles | `craters`, which `crater` and `chart` read |
-| The picture | `scene`, `playback`, `streams`, `signs` and `camera` say what goes where, and `paint/` draws it |
+| Made craters | `design` has the limits, `edits` and `faults` the rules, `made` and `bench` the par and Undo, and `link` the links |
+| The picture | `scene`, `playback`, `streams`, `signs`, `rulers` and `camera` say what goes where, and `paint/` draws it |
 | The page | `play`, `pointer`, `keys`, `viewpoint`, `progress` and `sound` have the state, and the views start at `app` |
+| The workshop's page | `shelf` keeps the craters, `workshop`, `tools`, `strokes` and `building_keys` edit them, and `sharing` sends and opens them |
 
-The page uses Stet's look, icons, dialog, shortcuts, tooltips and extra/undo. It leaves out extra/zoomable, since the map always fits its frame and a drag on it moves ash.
+The page uses Stet's look, icons, dialog, shortcuts, toasts, tooltips and extra/undo. It leaves out extra/zoomable, since the map always fits its frame and a drag on it moves ash or paints. It leaves out tabs, since the tools choose what the map does, and not which panel shows.
