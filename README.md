@@ -90,7 +90,7 @@ These hold for any made crater, and any link.
 - **Reading a link never panics.** Whatever it opens has no reasons listed, and its par is a run of allowed moves that wins. That holds because both are checked each time.
 - **A link to a playable crater with a win always opens,** with the very name and settings that were sent, and a par no longer than the sender's.
 - **A link replaces only a crater with the same name and settings,** and changes nothing in it but its win. It adds a crater, with no score or game, only if there's no such twin.
-- **A win that a player makes never lengthens the par,** and becomes the par only if it wins in the crater as it now is.
+- **A player's win leaves a par and a best score that are no longer than it,** and never lengthens either. Moves that don't win in the crater as it now is change nothing.
 - **An edit clears the par, the score and the game, and one Undo brings back just what was there.** Renaming clears nothing, and nor does undoing or redoing a new name.
 - **A crater is deleted only after a yes.**
 

@@ -63,6 +63,11 @@ pub fn Made.record_win(edit self, moves: [Move]) {
   claim @name == old @name and @design == old @design and @bookmark == old @bookmark
   claim @win == old @win or (@win == moves and is_won_in_par(@crater()))
   claim (old @win).is_empty() or @win.size <= (old @win).size
+  claim if is_won_in_par(Made { ..old self, win: moves }.crater()) {
+    @win.size <= moves.size and @best == min(moves.size, old @best else moves.size)
+  } else {
+    self == old self
+  }
 
   if not is_won_in_par(Made { ..self, win: moves }.crater()) { return }
   if @win.is_empty() or moves.size < @win.size { @win = moves }
