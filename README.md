@@ -13,10 +13,10 @@ It's written in Stet. Stet's pages are experimental, and this one has been tried
 
 ## Open questions for the owner
 
-The ticket for the workshop didn't settle these. Each has today's answer.
+The ticket for Slide and Rotate didn't settle these. Each has today's answer.
 
-1. **Should Undo in the workshop outlast a reload?** Today it doesn't, so a par that an edit has cleared can then only be won again. Undo does last through play, and through visits to other craters.
-2. **What's a character, in a name?** Today it's a Unicode code point, so a flag or a joined emoji counts as several.
+1. **Should the water's order turn with a rotated crater?** Today it does. Ties go north first, so with an order that stayed put, the known win would fail in some rotation of five of the ten, and their par couldn't be kept. The price is that a rotated crater may settle a tie differently from one that was painted to look the same.
+2. **Should Undo of a slide or a rotation keep what was won after it?** Today it doesn't. It brings back the par, score and game from before the press, and Redo brings back the later ones.
 
 ## The rules
 
@@ -37,6 +37,8 @@ A flat is a patch of squares whose tops are equally high, wet or dry. A drop is 
 4. If the flat has drops, each square's water goes to the nearest, or the first in rank of those that are equally near. From there it falls to the lowest neighbor, or the first of north, east, south and west.
 5. If it has none, its water gathers at its deepest square, or the first in rank of those. The flat rises until it's level with its lowest shore, and what's left moves on from that square.
 
+This order turns with a crater that's rotated in the workshop. After one rotation, the directions go east, south, west and north, and reading starts at J1 and goes down each column.
+
 ## The workshop
 
 From Craters, start a new crater or a copy of any other. Choose a tool, and press or drag on the map, or use the arrow keys and Enter. The workshop opens from above, where no cliff hides a square.
@@ -45,17 +47,25 @@ From Craters, start a new crater or a copy of any other. Choose a tool, and pres
 - A drag is one step of Undo. It paints the squares that can take the paint, and gives the reason for the last that can't.
 - Rock keeps the ash that's on it. A square that's made outside loses its ash and water, but a house, a boat or a jetty has to be removed first.
 - Placing a boat or a jetty again moves it. A new jetty's mark is a meter above its ground, or 9.00 m if that's lower.
+- Undo lasts through play and through visits to other craters, but not through a reload.
+
+**Sliding and rotating.** Slide moves the whole crater one square north, east, south or west, where north is toward row 1 however the map is viewed. Rotate gives it a quarter turn clockwise about the map's middle, so A1 goes to J1. Their keys are Shift with N, E, S, W or R.
+
+- Rock, ash, starting water, houses, boats and jetties move together. The name, marks and rains stay.
+- Each press is one step of Undo. A slide that would push rock off the map is refused, and on an empty map neither does anything.
+- A moved crater plays just as it did, and keeps its par, best score and saved game, with their moves carried along.
+- A moved crater has different settings, so its link doesn't replace the unmoved one. The way that it has been rotated is a setting too, which its copies, its links and later edits all keep.
 
 **Limits.** An edit that breaks one is refused, with the reason, and changes nothing.
 
 - The map is 10 by 10. A square is outside, or has at least 1 m of rock with any ash on top, and 9 m at most in all.
 - A square holds at most one house, boat or jetty, and only on bare rock. There are up to three boats, each with a jetty and a mark from 1.20 to 9.00 m.
 - A square starts with up to 99,999 barrels. A centimeter of drizzle is added, and what overflows before the first move never counts as fallen.
-- There are 1 to 12 rains, each of 1 to 100 cm, and a name has 1 to 40 characters.
+- There are 1 to 12 rains, each of 1 to 100 cm, and a name has 1 to 40 characters, counted as Unicode code points.
 
 **Playing.** A crater can't be played while it's in several pieces, has a hole, has no boat, has a boat or a jetty without its partner, starts with a house under water, or allows no first move. A hole is an outside square with no way to the map's edge through other outside squares, and corners join nothing. The workshop lists every reason that applies.
 
-**Par** is the shortest win that's known for a made crater, and the hints follow that win. Until there's one, the crater can't be shared, and Hint offers only a move that wins at once. A copy starts with the original's par. Any edit except renaming clears the par, the best score and the saved game, and undoing it brings them back. An edit that changes nothing clears nothing. Another tab's edit clears this tab's Undo for that crater.
+**Par** is the shortest win that's known for a made crater, and the hints follow that win. Until there's one, the crater can't be shared, and Hint offers only a move that wins at once. A copy starts with the original's par. Any edit except renaming, sliding or rotating clears the par, the best score and the saved game, and undoing it brings them back. An edit that changes nothing clears nothing. Another tab's edit clears this tab's Undo for that crater.
 
 **Keeping.** Made craters, playable or not, are kept under "Your craters", each with its own score and game whatever its name. Deleting one asks first. The ten can't be changed, and "of 10 solved" counts only them.
 
@@ -66,6 +76,8 @@ These must always hold:
 - Every crater that a link opens can be won in its par, and plays exactly as it did for the sender.
 - No link and no edit can crash the page, or change another crater, its score or its game.
 - In every made crater, the water adds up, lakes spill only at their lowest outlets, and the preview agrees with the move.
+- Four rotations, or a slide and its opposite, give back the very same settings.
+- One Undo takes back a slide or a rotation, with the par, score and game just as they were.
 
 ## What's proved
 
