@@ -124,3 +124,19 @@ test "no damage under the checksum makes a link panic" (damage: [(u16, u8)]) {
   for (at, byte) in damage[..min(damage.size, 2)] { parcel[Int(at) % parcel.size] = byte }
   if unpack(seal(parcel)) is some(made) { expect made.crater().has_par() }
 }
+
+// Ponds' link, as the page gave it out before craters could be rotated.
+const older_link = """
+  goersbgbyd4wEll9AoPfMP4-rsBFUG9uZHOCVCC5VriQBHdYr3AN0VnZ4AAAAOAAAADgAAAA4AAAAOAAAADgAAAA4AAAAOAA
+  AADgAAAA4AAAAOAAAADgAAAA4AAAAOAFAADgBQAA4AUAAOAFAADgBQAA4AUAAOAAAADgAAAA4AAAAOAAAADgAAAA4AAAAOAF
+  AADgAgAYyOADAQDBTJrAPwkBAADCtwnAPwkYyAEAAOACAADgAAAA4AAAAOAAAADgAAAA4AAAAOAAAADgBQAA4AMBAOAFAADA
+  oEkDAADgBQAA4AUAAOAAAADgAAAA4AAAAOAAAADgAAAA4AAAAOAAAADgAAAA4AAAAOAAAADgAAAA4AAAAOAAAADgAAAA4AAA
+  AOAAAADgAAAA4AAAAOAAAADgAAAA4AAAAOAAAADgAAAA4AAAAOAAAADgAAAA4AAAAOAAAADgAAAA4AAAAOAAAADgAAAA4AAA
+  AOAAAADgAAAA4AAAAOAAAADgAAAA4AAAAOAAAADgAAAA4AAAAOAAAADgAAAA4AAAAOAAAADgAAAA4AAAAOAAAADgAAAA4AAA
+  AOAAAADgAAAA4AAAAOAAAADgAAAA4AAAAOAAAADgAAAA4AAAAOAAAADgAAAA4AAAAOAAAADgAAAA4AAAAOAAAADgAAAA4AAA
+  AOAAAADgAAAA4AAAAOAAAADgAAAA4AAAAOAAAADgAAAA4AAAAOAAAADgAAAA4AAAAOAAAADgAAAA4AAAAOAAAADgAAAA4AAA
+  AOAAAADgAAAA4AAAAOAAAADgAAAA4AAAAOAAAADgAAAA4AAAAOAAAADgAAAA4AAAAOAAAADgAAAAQwUFBaICYQq4FQ8YGxga
+  GCY
+  """
+
+expect unpack(older_link.replace("\n", "")) == slow
