@@ -6,7 +6,7 @@ import ./edits { Paint, stroked, with_mark, with_rains }
 import ./faults { faults_of }
 import ./fleet { Boat }
 import ./game { Game }
-import ./grid { named, squares }
+import ./grid { Direction, named, squares }
 import ./link { pack, unpack }
 import ./made { Made }
 import ./model { slowly_settled }
@@ -40,6 +40,7 @@ fn random_design(seed: u64) -> Design {
   }
 
   rains = List.filled_by(1 + rng.below(4), _ => 1 + rng.below(100))
+  design.facing = Direction.all[rng.below(4)]
   with_rains(design, rains) catch _ { panic("the rains are within the limits") }
 }
 
@@ -50,7 +51,7 @@ test "any design can be shown, and starts with the lakes that the model says" (s
   design = random_design(seed)
   ground = design.plots.map(plot => 100 * (plot.rock + plot.ash))
   poured = design.plots.map(plot => if plot.rock > 0 { plot.barrels + 1 } else { 0 })
-  model = slowly_settled(ground, poured)
+  model = slowly_settled(ground, poured, rotations: Int(design.facing))
   scene = building(design)
   expect levels(scene.game) == model.surface and scene.game.fallen == poured.sum() - model.lost
   shown = signs(scene, Camera(scene.frame(), Angle {}, 360.0, 360.0))
@@ -85,7 +86,7 @@ test "a crater with no faults has a move until it's over, and each goes as previ
         + if ground[square] > 0 { Int(rain) } else { 0 }
     })
 
-    expect levels(game) == slowly_settled(ground, poured).surface
+    expect levels(game) == slowly_settled(ground, poured, rotations: Int(design.facing)).surface
     if game.outcome() != :playing { break }
   }
 

@@ -1,7 +1,7 @@
 // A puzzle, as it stands before the first move.
 import ./chart { Chart }
 import ./fleet { Boat }
-import ./grid { Square, named }
+import ./grid { Direction, Square, named }
 import ./land { Land, Move }
 import ./water { Level }
 
@@ -22,6 +22,8 @@ pub data Crater {
   // The water that's there from the start, as barrels to pour on a square.
   lakes: List<(Square, Size)>,
   forecast: List<Rain>,
+  // The way that its water goes first in a tie. It's north unless the crater has been rotated.
+  facing: Direction,
   // One way to win, which gives the hints and sets the par. A made crater may have none yet.
   solution: List<Move>,
 }
@@ -50,6 +52,7 @@ pub fn Crater.new(
     }),
     lakes: lakes.map(((square, barrels)) => (named(square), barrels)),
     forecast,
+    facing: :north,
     solution: solution.words().list().map(written_move),
   }
 }

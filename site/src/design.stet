@@ -6,7 +6,7 @@
 import ./crater { Crater, Rain, Voyage }
 import ./fleet { Boat }
 import ./game { can_start }
-import ./grid { Square, area, is_on_map, squares }
+import ./grid { Direction, Square, area, is_on_map, squares }
 import ./land { Height, Land, Move, max_height }
 import ./water { max_level }
 
@@ -40,7 +40,9 @@ pub fn Plot.has_jetty(self, boat: Boat) -> Bool {
   @fixture is some(:jetty(owner, _)) and owner == boat
 }
 
-pub data Design { plots: [Plot; area], forecast: Forecast }
+// `facing` is where the crater's own north points. The water settles its ties from there, so that a
+// rotated crater plays as it did.
+pub data Design { plots: [Plot; area], forecast: Forecast, facing: Direction = :north }
   where squares.all(square => is_on_map(square) or plots[square].rock == 0)
     and Boat.all.all(boat => plots.count(plot => plot.has_boat(boat)) <= 1)
     and Boat.all.all(boat => plots.count(plot => plot.has_jetty(boat)) <= 1)
@@ -106,6 +108,7 @@ pub fn Design.crater(self, name: Str = "", solution: [Move] = []) -> Crater {
     }),
     lakes: squares.map(square => (square, Size(@plots[square].barrels))),
     forecast: @forecast,
+    facing: @facing,
     solution,
   }
 }
@@ -127,5 +130,5 @@ pub fn design_of(crater: Crater) -> Design {
     plots[voyage.jetty].fixture = :jetty(voyage.boat, Mark(voyage.mark))
   }
 
-  Design { plots, forecast: Forecast(crater.forecast) }
+  Design { plots, forecast: Forecast(crater.forecast), facing: crater.facing }
 }

@@ -4,7 +4,9 @@
 // or dry. If it has a way down, its water leaves by that. Otherwise it's a hollow, which fills
 // until it meets its lowest shore. That shore is then part of the flat, and that's how lakes both
 // spill and merge.
-import ./grid { Square, are_adjacent, area, neighbors, side, squares_where }
+import ./grid {
+  Direction, Square, are_adjacent, area, neighbors, reading_place, side, squares_where,
+}
 import ./reach { Reach, Step, is_rooted, spread }
 import ./water {
   Flow, Level, Water, gain, held, hoards_nothing, in_lakes, is_at_rest, is_hollow, is_in_hollow,
@@ -21,8 +23,9 @@ pub const max_barrels = 1 << 56
 pub data Settled { water: Water, lost: Int, flows: List<Flow> }
 
 // `poured` has the barrels that start on each square. There has to be at least one on every square
-// of the crater, as after any rain, so that a hollow can cover its own floor.
-pub fn settle(ground: [Level; area], poured: [Size; area]) -> Settled {
+// of the crater, as after any rain, so that a hollow can cover its own floor. Ties are settled as
+// if `facing` were north.
+pub fn settle(ground: [Level; area], poured: [Size; area], facing: Direction) -> Settled {
   // Water needs somewhere to go once the crater is full, and the margin gives it that.
   require ground[0] == 0
   require poured.sum() <= max_barrels
@@ -45,6 +48,7 @@ pub fn settle(ground: [Level; area], poured: [Size; area]) -> Settled {
   var flood = Flood {
     ground,
     poured,
+    facing,
     surface: ground,
     running: poured,
     spare: [0; area],
@@ -74,6 +78,7 @@ pub fn settle(ground: [Level; area], poured: [Size; area]) -> Settled {
 type Flood {
   ground: [Level; area],
   poured: [Size; area],
+  facing: Direction,
   surface: [Level; area],
   running: [Size; area],
   spare: [Size; area],
@@ -113,11 +118,16 @@ fn Flood.highest_running(self) -> Square? {
     }
 
     if @ground[square] == 0 or @running[square] == 0 { continue }
-    if highest is some(best) and @surface[best] >= @surface[square] { continue }
+    if highest is some(best) and @moves_before(best, square) { continue }
     highest = square
   }
 
   highest
+}
+
+fn Flood.moves_before(self, one: Square, other: Square) -> Bool {
+  if @surface[one] != @surface[other] { return @surface[one] > @surface[other] }
+  reading_place(one, @facing) < reading_place(other, @facing)
 }
 
 fn Flood.run_from(edit self, start: Square) {
@@ -128,8 +138,8 @@ fn Flood.run_from(edit self, start: Square) {
   claim has_progressed(old self, self, start)
 
   level = @surface[start]
-  flat = flat_around(@surface, start)
-  falls = flat.squares.filter_map(square => steepest_fall(@surface, square))
+  flat = flat_around(@surface, start, @facing)
+  falls = flat.squares.filter_map(square => steepest_fall(@surface, square, @facing))
   if falls.is_empty() {
     @fill(flat.has, flat.squares.min_by(square => @ground[square]) else start)
   } else {
@@ -156,7 +166,7 @@ fn Flood.drain(edit self, flat: [Bool; area], falls: [Step], level: Level) {
   claim has_cleared(old self, self, flat, level) and keeps_its_rain(self)
 
   edges = falls.map(fall => fall.from)
-  reach = spread(edges, flat)
+  reach = spread(edges, flat, facing: @facing)
   prove is_whole(@surface, reach.has) and reach.has[edges[0]]
   prove every square: Square { reach.has[square] == flat[square] }
   @gather(reach, edges)
@@ -193,7 +203,7 @@ fn Flood.fill(edit self, flat: [Bool; area], deepest: Square) {
     or (@surface == old @surface and has_cleared(old self, self, flat, @surface[deepest]))
 
   level = @surface[deepest]
-  hollow = spread([deepest], flat)
+  hollow = spread([deepest], flat, facing: @facing)
   prove is_whole(@surface, hollow.has) and hollow.has == flat
   brim = lowest_shore(@surface, hollow.has)
   proof a_hollow_is_below_the_top(@surface, flat, deepest)
@@ -420,22 +430,22 @@ fn Flood.raise(edit self, hollow: [Bool; area], level: Level, rise: Size) {
   @running = running
 }
 
-fn flat_around(surface: [Level; area], start: Square) -> Reach {
+fn flat_around(surface: [Level; area], start: Square, facing: Direction) -> Reach {
   claim result.has[start] and is_flat(surface, result.has, surface[start])
   claim is_listed(result) and is_in_one_piece(surface, result.has)
 
-  flat = spread([start], squares_where(square => surface[square] == surface[start]))
+  flat = spread([start], squares_where(square => surface[square] == surface[start]), facing: facing)
   proof a_flat_is_in_one_piece(surface, flat, start)
   flat
 }
 
-fn steepest_fall(surface: [Level; area], from: Square) -> Step? {
+fn steepest_fall(surface: [Level; area], from: Square, facing: Direction) -> Step? {
   claim (result is not none) == has_fall(surface, from)
   claim if result is some(fall) {
     fall.from == from and is_steepest(surface, fall) and surface[fall.to] < surface[from]
   }
 
-  to = try neighbors(from).min_by(next => surface[next])
+  to = try neighbors(from, facing: facing).min_by(next => surface[next])
   if surface[to] < surface[from] { Step { from, to } } else { none }
 }
 

@@ -5,7 +5,7 @@ import ./model { slowly_settled }
 import ./water { block }
 
 // Rains on a chart, and pours some more on each square that's marked with a "~".
-fn rain_on(drawing: Str, rain: Size, extra: Size = 0) -> Settled {
+fn rain_on(drawing: Str, rain: Size, extra: Size = 0, facing: Direction = :north) -> Settled {
   chart = Chart(drawing)
   land = chart.land()
   var ground: [Level; area] = [0; area], poured: [Size; area] = [0; area]
@@ -15,7 +15,7 @@ fn rain_on(drawing: Str, rain: Size, extra: Size = 0) -> Settled {
   }
 
   for square in chart.marked('~') { poured[square] += extra }
-  settle(ground, poured)
+  settle(ground, poured, facing)
 }
 
 fn levels(settled: Settled, names: Str) -> List<Int> {
@@ -63,17 +63,18 @@ test "water doesn't leak between corners" {
 }
 
 // Which of these squares get any of the 50 barrels that are poured on the "~".
-fn fed_among(drawing: Str, names: Str) -> Text {
-  before = rain_on(drawing, 1).water
-  after = rain_on(drawing, 1, extra: 50).water
+fn fed_among(drawing: Str, names: Str, facing: Direction = :north) -> Text {
+  before = rain_on(drawing, 1, facing: facing).water
+  after = rain_on(drawing, 1, extra: 50, facing: facing).water
   fed = names.words().list().filter(word => after.depth(named(word)) > before.depth(named(word)))
   fed.join(" ")
 }
 
-fn crossroads(north: Int, east: Int, south: Int, west: Int) -> Text {
+fn crossroads(north: Int, east: Int, south: Int, west: Int, facing: Direction = :north) -> Text {
   fed_among(
     "5 5 5 5 5\n5 5 {north} 5 5\n5 {west} 3~ {east} 5\n5 5 {south} 5 5\n5 5 5 5 5",
     "C2 D3 C4 B3",
+    facing: facing,
   )
 }
 
@@ -82,6 +83,12 @@ test "of equally steep sides, water takes the first of north, east, south and we
   expect crossroads(2, 1, 1, 1) == "D3"
   expect crossroads(2, 2, 1, 1) == "C4"
   expect crossroads(2, 2, 2, 1) == "B3"
+}
+
+test "in a rotated crater, that order starts from the way that it faces" {
+  expect Direction.all.map(way => crossroads(1, 1, 1, 1, facing: way)) == ["C2", "D3", "C4", "B3"]
+  expect crossroads(1, 2, 1, 1, facing: :east) == "C4"
+  expect crossroads(1, 1, 1, 2, facing: :west) == "C2"
 }
 
 test "a flat's water takes the nearer drop, and not the deeper one" {
@@ -120,7 +127,7 @@ fn rough_ground(heights: [u8; 36], variety: u8) -> [Level; area] {
 fn soak(ground: [Level; area], rain: Size) -> Settled {
   var poured: [Size; area] = [0; area]
   for square in squares.filter(square => ground[square] > 0) { poured[square] = rain }
-  settle(ground, poured)
+  settle(ground, poured, :north)
 }
 
 // A slow model of endless rain: start with everything drowned, and let it leak until it stops.
@@ -149,36 +156,45 @@ test "more rain never lowers a lake" (heights: [u8; 36], variety: u8, rain: u8) 
     poured[square] = Size(before.depth(square) + before.spare[square] + 1)
   }
 
-  after = settle(ground, poured).water
+  after = settle(ground, poured, :north).water
   expect squares.all(square => after.surface[square] >= before.surface[square])
 }
 
 test "spare barrels are too few to raise their lake" (heights: [u8; 36], variety: u8, rain: u8) {
   water = soak(rough_ground(heights, variety), Size(rain) + 1).water
   for lake in water.lakes() {
-    flat = flat_around(water.surface, lake[0]).squares
+    flat = flat_around(water.surface, lake[0], :north).squares
     expect flat.sum(square => water.spare[square]) < flat.size
   }
 }
 
-fn expect_the_model(ground: [Level; area], poured: [Size; area]) {
-  settled = settle(ground, poured)
-  model = slowly_settled(ground.map(level => Int(level)), poured.map(barrels => Int(barrels)))
+fn expect_the_model(ground: [Level; area], poured: [Size; area], facing: Direction) {
+  settled = settle(ground, poured, facing)
+  model = slowly_settled(
+    ground.map(level => Int(level)),
+    poured.map(barrels => Int(barrels)),
+    rotations: Int(facing),
+  )
   expect settled.water.surface.map(level => Int(level)) == model.surface
   expect settled.water.spare.map(barrels => Int(barrels)) == model.spare
   expect settled.lost == model.lost
 }
 
-test "an ordinary rain ends as the model says" (heights: [u8; 36], variety: u8, rain: u8) {
+test "an ordinary rain ends as the model says" (
+  heights: [u8; 36],
+  variety: u8,
+  rain: u8,
+  facing: Direction,
+) {
   ground = rough_ground(heights, variety)
   var poured: [Size; area] = [0; area]
   for square in squares.filter(square => ground[square] > 0) { poured[square] = Size(rain) + 1 }
-  expect_the_model(ground, poured)
+  expect_the_model(ground, poured, facing)
 }
 
 // A seed gives more uneven ground than generated heights do, which are mostly alike. The rim keeps
 // the water in, and the springs fill some hollows and not others.
-test "springs in a full-sized crater end as the model says" (seed: u64) {
+test "springs in a full-sized crater end as the model says" (seed: u64, facing: Direction) {
   var rng = random.new(seed)
   var ground: [Level; area] = [0; area], poured: [Size; area] = [0; area]
   (terraces, rain) = (2 + rng.below(5), 1 + rng.below(30))
@@ -191,5 +207,5 @@ test "springs in a full-sized crater end as the model says" (seed: u64) {
     }
   }
 
-  expect_the_model(ground, poured)
+  expect_the_model(ground, poured, facing)
 }

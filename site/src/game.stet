@@ -59,7 +59,7 @@ pub fn Game.new(crater: Crater) -> Game {
     poured[square] += barrels
   }
 
-  water = settle(ground_of(crater.land), poured).water
+  water = settle(ground_of(crater.land), poured, crater.facing).water
   Game {
     crater: Frozen.of(crater),
     land: crater.land,
@@ -220,7 +220,7 @@ pub fn Game.after(self, move: Move) -> Game? {
   prove @fallen + max_rain * area <= max_barrels
   prove 0 <= rain.sum() <= max_rain * area
   prove rain.sum() + in_lakes(@water) <= max_barrels
-  settled = settle(ground_of(land), with_lakes(rain, @water))
+  settled = settle(ground_of(land), with_lakes(rain, @water), @crater.facing)
   prove in_lakes(settled.water) >= 0
   Game {
     crater: @crater,

@@ -16,6 +16,10 @@ pub table Direction | columns: Int | rows: Int {
   west              | -1           | 0
 }
 
+pub fn Direction.turned(self, quarters: Int) -> Direction {
+  Direction.all[(Int(self) + quarters).floor_mod(4)]
+}
+
 pub fn column(square: Square) -> Int { square % side }
 
 pub fn row(square: Square) -> Int { square / side }
@@ -46,19 +50,30 @@ pub spec fn is_way(way: [Square]) -> Bool {
   way.size > 0 and every at in 1..way.size { are_adjacent(way[at - 1], way[at]) }
 }
 
-// The order is north, east, south, west, and it settles every tie in the water's course.
-pub fn neighbors(square: Square) -> List<Square> {
+// The order is clockwise from `facing`, and it settles ties in the water's course.
+pub fn neighbors(square: Square, facing: Direction = :north) -> List<Square> {
   claim every other in result { are_adjacent(square, other) }
   claim every other: Square {
     if are_adjacent(square, other) { result.has(other) }
   }
 
   var found = List<Square>()
-  if row(square) > 0 { found.push(square - side) }
-  if column(square) < side - 1 { found.push(square + 1) }
-  if row(square) < side - 1 { found.push(square + side) }
-  if column(square) > 0 { found.push(square - 1) }
+  for quarters in 0..4 {
+    if step(square, facing.turned(quarters)) is some(next) { found.push(next) }
+  }
+
   found
+}
+
+// The square's place in reading order, on a page whose top is toward `facing`.
+pub fn reading_place(square: Square, facing: Direction) -> Int {
+  last = side - 1
+  match facing {
+    :north => square
+    :east => (last - column(square)) * side + row(square)
+    :south => area - 1 - square
+    :west => column(square) * side + last - row(square)
+  }
 }
 
 // A name such as "C4". The first square inside the margin is A1.

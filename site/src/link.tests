@@ -1,7 +1,7 @@
 import ./bookmark { Bookmark }
 import ./craters { craters }
 import ./design { Fixture, design_of }
-import ./grid { named }
+import ./grid { Direction, named }
 import ./samples { basin, moves, ponds, with_paint }
 
 const slow = Made { name: "Ponds", design: ponds, win: moves("C2-C1 B3-B2") }
@@ -52,7 +52,7 @@ test "a link whose moves don't win is refused" {
 
 // A parcel with none of the limits, as a forger would write it.
 data LoosePlot { rock: Int, ash: Int, barrels: Int, fixture: Fixture? }
-data LooseDesign { plots: List<LoosePlot>, forecast: List<Int> }
+data LooseDesign { plots: List<LoosePlot>, forecast: List<Int>, facing: Direction }
 data LooseParcel { name: Text, design: LooseDesign, win: List<Move> }
 LooseParcel is Bytes
 

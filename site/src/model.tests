@@ -5,14 +5,21 @@
 
 const width = 12
 
-pub data Model { ground: List<Int>, surface: List<Int>, spare: List<Int>, lost: Int }
+// `rotations` counts the quarter turns that the crater has been given.
+pub data Model {
+  ground: List<Int>,
+  surface: List<Int>,
+  spare: List<Int>,
+  lost: Int,
+  rotations: Int,
+}
 
-pub fn slowly_settled(ground: [Int], poured: [Int]) -> Model {
-  var model = Model { ground, surface: ground, spare: ground.map(_ => 0), lost: 0 }
+pub fn slowly_settled(ground: [Int], poured: [Int], rotations: Int = 0) -> Model {
+  var model = Model { ground, surface: ground, spare: ground.map(_ => 0), lost: 0, rotations }
   var running: List<Int> = poured
   loop {
     waiting = List.filled_by(ground.size, at => at).filter(at => ground[at] > 0 and running[at] > 0)
-    source = waiting.min_by(at => (-model.surface[at], at)) else break
+    source = waiting.min_by(at => (-model.surface[at], model.before_rotating(at))) else break
     flat =
       model.routes_from(source).map((at, route) => (route.size, route, at)).sorted().map(it => it.2)
     drops = flat.filter(at => model.surface[model.lowest_beside(at)] < model.surface[at])
@@ -27,11 +34,21 @@ pub fn slowly_settled(ground: [Int], poured: [Int]) -> Model {
   model
 }
 
-// North, east, south and west. A crater's margin keeps these on the map.
-fn beside(at: Int) -> List<Int> { [at - width, at + 1, at + width, at - 1] }
+// The row and column that a square had at first.
+fn Model.before_rotating(self, at: Int) -> (Int, Int) {
+  var place = (at / width, at % width)
+  for _ in 0..@rotations { place = (width - 1 - place.1, place.0) }
+  place
+}
+
+// What were north, east, south and west at first. A crater's margin keeps these on the map.
+fn Model.beside(self, at: Int) -> List<Int> {
+  around: List<Int> = [at - width, at + 1, at + width, at - 1]
+  around[@rotations..] + around[..@rotations]
+}
 
 fn Model.lowest_beside(self, at: Int) -> Int {
-  beside(at).min_by(next => @surface[next]) else panic("there are always four")
+  @beside(at).min_by(next => @surface[next]) else panic("there are always four")
 }
 
 // The best route to each square of a flat, with a digit for each direction that it takes. The
@@ -42,7 +59,7 @@ fn Model.routes_from(self, source: Int) -> Map<Int, Text> {
   loop {
     before = copy routes
     for at, route in before {
-      for direction, next in beside(at) {
+      for direction, next in @beside(at) {
         if @surface[next] != @surface[source] { continue }
         longer = "{route}{direction}"
         if routes.get(next) is some(best) and (best.size, best) <= (longer.size, longer) {
@@ -73,7 +90,7 @@ fn Model.fill(edit self, flat: [Int], edit running: List<Int>) {
   }
 
   deepest = flat.min_by(at => @ground[at]) else panic("a flat has a square")
-  shore = flat.flat_map(beside).filter(at => not flat.has(at))
+  shore = flat.flat_map(at => @beside(at)).filter(at => not flat.has(at))
   while pool >= flat.size {
     pool -= flat.size
     for at in flat { @surface[at] += 1 }

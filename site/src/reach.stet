@@ -1,5 +1,5 @@
 // A breadth-first search, which finds flats, lakes and the ways across them.
-import ./grid { Square, are_adjacent, area, is_way, neighbors }
+import ./grid { Direction, Square, are_adjacent, area, is_way, neighbors }
 
 pub data Step { from: Square, to: Square }
 
@@ -8,7 +8,7 @@ pub data Step { from: Square, to: Square }
 pub data Reach { has: [Bool; area], squares: List<Square>, steps: List<Step> }
 
 // Finds all that can be reached from the starts by walking over open squares.
-pub fn spread(starts: [Square], is_open: [Bool; area]) -> Reach {
+pub fn spread(starts: [Square], is_open: [Bool; area], facing: Direction = :north) -> Reach {
   claim terminates
   claim every start in starts { result.has[start] }
   claim is_sound(result, starts, is_open) and is_rooted(result, starts)
@@ -31,7 +31,7 @@ pub fn spread(starts: [Square], is_open: [Bool; area]) -> Reach {
     decreases reach.squares.size - explored + area - reach.has.count(has => has)
 
     square = reach.squares[explored]
-    around = neighbors(square)
+    around = neighbors(square, facing: facing)
     spec unlisted = reach.squares.size - reach.has.count(has => has)
     for at, next in around {
       invariant reach.squares.size - reach.has.count(has => has) == unlisted

@@ -206,7 +206,9 @@ spec fn is_running(flood: Flood, square: Square) -> Bool {
 }
 
 // Higher water moves first, and then the first in reading order.
-spec fn rank(flood: Flood, square: Square) -> Int { flood.surface[square] * area + area - square }
+spec fn rank(flood: Flood, square: Square) -> Int {
+  flood.surface[square] * area + area - reading_place(square, flood.facing)
+}
 
 spec fn top_rank(flood: Flood) -> Int {
   if flood.highest_running() is some(square) { rank(flood, square) } else { 0 }
