@@ -13,6 +13,7 @@ import ./model { slowly_settled }
 import ./playback { Playback }
 import ./scene { building, choosing }
 import ./session { Session }
+import ./shifts { Shift, expect_the_same_play, shifted }
 import ./signs { signs }
 
 // Rough ground of any size, with a few more edits on it that may or may not be allowed.
@@ -115,4 +116,33 @@ test "a crater that has been won plays the same for whoever gets its link" {
   }
 
   expect sent >= 10
+}
+
+test "any design plays the same after a slide or a rotation, and can be moved back" (
+  seed: u64,
+  shift: Shift,
+) {
+  set_time_limit(120s)
+  var made = Made { name: "Rough", design: random_design(seed) }
+  for way in [Direction.east, Direction.south] {
+    made = shifted(made, :slide(way)) catch _ { continue }
+  }
+
+  var rng = random.new(seed), game = Game(made.crater())
+  while game.outcome() == :playing {
+    moves = game.allowed_moves()
+    if moves.is_empty() { break }
+    game = game.after(moves[rng.below(moves.size)]) else panic("not allowed")
+  }
+
+  made.bookmark.moves = game.moves
+  var moved = shifted(made, shift) catch _ { return }
+  expect_the_same_play(made, shift, game.moves)
+  expect faults_of(moved.design).size == faults_of(made.design).size
+  match shift {
+    :slide(way) => moved = shifted(moved, :slide(way.turned(2)))
+    :rotate => for _ in 0..3 { moved = shifted(moved, :rotate) }
+  }
+
+  expect moved == made
 }

@@ -2,6 +2,7 @@
 import extra/undo
 import ./design { Design }
 import ./made { Made, Name }
+import ./shifts { Shift, shifted }
 
 // Each step keeps the par, the score and the game that its design had.
 pub type Bench { pub readonly made: Made, history: undo.History<Made> }
@@ -24,6 +25,11 @@ pub fn Bench.rename(edit self, name: Name) {
   claim @made == Made { ..old @made, name }
 
   if name != @made.name { @step_to(Made { ..@made, name }) }
+}
+
+pub fn Bench.shift(edit self, shift: Shift) {
+  moved = shifted(@made, shift)
+  if moved != @made { @step_to(moved) }
 }
 
 fn Bench.step_to(edit self, take made: Made) { @history.record(replace(edit @made, made)) }

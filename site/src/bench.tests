@@ -53,3 +53,21 @@ test "Undo can't erase another tab's edit" {
   bench.catch_up(each(Made { name: "Theirs", design: raised }, solved))
   expect not bench.can_undo()
 }
+
+test "Undo of a slide or a rotation brings back what was there, and Redo what was won since" {
+  var bench = Bench(Made { ..solved, best: none })
+  before = copy bench.made
+  bench.shift(each(Shift.slide(:south), Shift.rotate))
+  won = Made { ..bench.made, best: 1 }
+  bench.catch_up(won)
+  bench.undo()
+  expect bench.made == before and not bench.can_undo()
+  bench.redo()
+  expect bench.made == won
+}
+
+test "a slide that's refused isn't a step" {
+  var bench = Bench(solved)
+  expect bench.shift(:slide(:north)) fails _
+  expect bench.made == solved and not bench.can_undo()
+}

@@ -19,6 +19,7 @@ pub type Paint =
 
 pub type Refusal =
   | off_the_map
+  | no_room(Square)
   | bad_height(Square)
   | outside(Square)
   | not_bare(Square)
@@ -31,6 +32,7 @@ pub type Refusal =
 
 pub table reason(refusal: Refusal) -> Text {
   :off_the_map            => "The map is 10 by 10."
+  :no_room(square)        => "That would push the rock at {name(square)} off the map."
   :bad_height(square)     => "{name(square)} needs at least 1 m of rock, and 9 m at most in all."
   :outside(square)        => "{name(square)} is outside the crater. Lay some rock there first."
   :not_bare(square)       => "{name(square)} has ash. A house, a boat or a jetty needs bare rock."
