@@ -111,6 +111,19 @@ main:has(.actions) { grid-template-areas: "stage intro" "stage actions" "stage p
   .row { --gap: 0.25rem; flex-wrap: nowrap }
 }
 
+.shifts {
+  grid-column: 1 / -1;
+  display: flex;
+  align-items: center;
+  padding: 0.2rem 0.3rem 0.2rem 1rem;
+  border-radius: 14px;
+  background: var(--panel);
+
+  small { margin-inline-end: 0.3rem; color: var(--quiet) }
+  .way { text-transform: capitalize }
+  .rotate { margin-inline-start: auto }
+}
+
 /* A mouse drops a block by a click, and would lose its preview on the way to this button.
    It keeps its place, or the others would shift under the pointer. */
 @media (hover: hover) {
@@ -124,6 +137,9 @@ main:has(.actions) { grid-template-areas: "stage intro" "stage actions" "stage p
   .controls .row { --gap: 0 }
   .workshop .controls { flex-direction: row; height: 4.4rem; padding: 0.2rem 0.3rem 0.2rem 0.8rem; text-align: start }
   .controls button:not(.icon) { padding-inline: 0.55rem }
+  .shifts { padding-inline-start: 0.8rem }
+  .shifts button { flex: auto; flex-direction: column; gap: 0; min-width: 2.75rem; height: 2.75rem; padding: 0 }
+  .shifts .rotate { margin-inline-start: 0.3rem; padding-inline-start: 0.3rem; border-inline-start: 1px solid var(--line); border-radius: 0 10px 10px 0 }
 }
 
 @media (width < 52rem) {

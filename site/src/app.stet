@@ -6,7 +6,7 @@ import widgets/tooltips
 import ./atlas { Atlas }
 import ./board { Board, DrawingBoard }
 import ./building_keys
-import ./controls { Controls, IconButton, ViewButtons, WorkshopControls }
+import ./controls { Controls, IconButton, ShiftButtons, ViewButtons, WorkshopControls }
 import ./craters { craters }
 import ./ending { Ending }
 import ./help { Help }
@@ -121,6 +121,7 @@ view Building(made: Made) {
       <DrawingBoard/>
       <ViewButtons/>
       <WorkshopControls/>
+      <ShiftButtons/>
     </section>
     <Settings/>
   </main>

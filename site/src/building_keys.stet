@@ -1,6 +1,7 @@
 // Building by keyboard.
 import widgets/shortcuts { Command, Keys }
 import ./grid { Direction, Square, is_on_map, named, step }
+import ./shifts { Shift }
 import ./tools { Tool }
 import ./viewpoint
 import ./workshop
@@ -10,6 +11,7 @@ pub type Key =
   | drag(Direction)
   | tool(Tool)
   | amount(Int)
+  | shift(Shift)
   | undo
   | redo
   | turn
@@ -21,6 +23,11 @@ pub const commands: List<Command<Key>> = Tool.all.map(tool => Command {
   keys: Keys(tool.shortcut),
 })
   + [
+    Command { id: Key.shift(:slide(:north)), label: "Slide north", keys: "shift+n" },
+    Command { id: Key.shift(:slide(:east)), label: "Slide east", keys: "shift+e" },
+    Command { id: Key.shift(:slide(:south)), label: "Slide south", keys: "shift+s" },
+    Command { id: Key.shift(:slide(:west)), label: "Slide west", keys: "shift+w" },
+    Command { id: Key.shift(:rotate), label: "Rotate the crater", keys: "shift+r" },
     Command { id: Key.undo, label: "Undo", keys: "z" },
     Command { id: Key.redo, label: "Redo", keys: "y" },
   ]
@@ -58,6 +65,7 @@ pub fn press(event: KeyEvent) {
     }
     :tool(tool) => tools.choose(tool)
     :amount(digit) => tools.choose_amount(digit)
+    :shift(how) => workshop.shift(how)
     :undo => workshop.undo()
     :redo => workshop.redo()
     :turn => viewpoint.turn()

@@ -1,6 +1,7 @@
 // The strip under the map, which says what's happening and has the buttons for a move.
 import icons { Icon }
 import ./edits { reason }
+import ./grid { Direction }
 import ./play
 import ./viewpoint
 import ./words { advice, describe_plot }
@@ -57,6 +58,33 @@ pub view WorkshopControls() {
       </IconButton>
     </div>
   </div>
+}
+
+// Each arrow points the way that the crater will go on the screen, however the map is turned.
+pub view ShiftButtons() {
+  <div class="shifts" role="group" aria-label="Slide or rotate the crater">
+    <small>"Slide"</small>
+    for way in Direction.all {
+      <button
+        class="ghost way"
+        aria-label="Slide {way.name}"
+        on.click={workshop.shift(:slide(way))}
+      >
+        <Icon name={arrow(viewpoint.on_screen(way))}/>{way.name}
+      </button>
+    }
+    <button class="ghost rotate" aria-label="Rotate the crater" on.click={workshop.shift(:rotate)}>
+      <Icon name={icons.rotate_cw_square}/>
+      <span>"Rotate" <span class="wide-only">" the crater"</span></span>
+    </button>
+  </div>
+}
+
+table arrow(direction: Direction) -> icons.Drawing {
+  :north => icons.arrow_up
+  :east  => icons.arrow_right
+  :south => icons.arrow_down
+  :west  => icons.arrow_left
 }
 
 pub view ViewButtons() {

@@ -39,6 +39,11 @@ pub view Help(on.close) {
           "From Craters, start a new crater or a copy. Choose a tool, and press or drag on the map. "
           "Win your crater once to set its par, and then Share gives you a link to send."
         </p>
+        <p>
+          "Slide moves the whole crater one square, and north is always toward row 1. Rotate gives it "
+          "a quarter turn clockwise, while “Turn the map” changes only your view. A moved crater "
+          "plays as it did, and keeps its par, your score and your game."
+        </p>
       </div>
       <div>
         <h3>"The preview"</h3>

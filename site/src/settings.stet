@@ -28,8 +28,8 @@ view Faults() {
     // These words never change, or leaving a field could shift the button that's being pressed.
     if play.faults.is_empty() {
       <p>
-        "A win sets the par, and lets you share. Any edit but a new name clears the par, your score "
-        "and your game, and Undo brings them back."
+        "A win sets the par, and lets you share. Any edit but a new name, a slide or a rotation "
+        "clears the par, your score and your game, and Undo brings them back."
       </p>
     }
   </section>

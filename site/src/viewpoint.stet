@@ -33,9 +33,9 @@ pub fn toggle_flat() {
 }
 
 // The direction on the map for one on the screen, where north is up.
-pub fn on_map(on_screen: Direction) -> Direction {
-  Direction.all[(Int(on_screen) - @turns).floor_mod(4)]
-}
+pub fn on_map(direction: Direction) -> Direction { direction.turned(-@turns) }
+
+pub fn on_screen(direction: Direction) -> Direction { direction.turned(@turns) }
 
 action glide() {
   restart if running

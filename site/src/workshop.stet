@@ -8,6 +8,7 @@ import ./made { name_from }
 import ./play
 import ./scene { building }
 import ./shelf
+import ./shifts { Shift }
 import ./tools
 import ./words { centimeters, whole_number }
 
@@ -33,7 +34,7 @@ pub live scene = if @stroke.is_empty() { @saved_scene } else { building(@draft.d
 
 pub var cursor: Square? = none
 
-// Why some of the latest stroke wasn't painted. It shows until the maker moves on.
+// Why a slide, or some of the latest stroke, was refused. It shows until the maker moves on.
 pub var refusal: Refusal? = none
 
 task follow_the_shelf {
@@ -107,6 +108,11 @@ pub fn remove_rain() { redesign(with_rains(@design, rains()[..rains().size - 1])
 fn rains() -> List<Int> { @design.forecast.map(rain => Int(rain)) }
 
 fn redesign(latest: Design) { work(bench => bench.redesign(latest)) }
+
+pub fn shift(how: Shift) {
+  cancel_stroke()
+  work(bench => bench.shift(how) catch refused { @refusal = refused })
+}
 
 pub fn undo() {
   cancel_stroke()
