@@ -28,6 +28,14 @@ pub fn Bench.rename(edit self, name: Name) {
 }
 
 pub fn Bench.shift(edit self, shift: Shift) {
+  claim never panics
+  claim succeeds == (shifted(old @made, shift) succeeds)
+  claim if fails or (old @made).design.is_empty() {
+    self == old self
+  } else {
+    @made == shifted(old @made, shift) and @can_undo() and undone(self).made == old @made
+  }
+
   moved = shifted(@made, shift)
   if moved != @made { @step_to(moved) }
 }

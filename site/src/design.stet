@@ -49,6 +49,8 @@ pub data Design { plots: [Plot; area], forecast: Forecast, facing: Direction = :
 
 pub const blank = Design { plots: [Plot {}; area], forecast: [10] }
 
+pub fn Design.is_empty(self) -> Bool { @plots.all(plot => plot.rock == 0) }
+
 pub fn Design.land(self) -> Land {
   claim every square: Square {
     result.rock[square] == @plots[square].rock and result.ash[square] == @plots[square].ash

@@ -49,7 +49,9 @@ pub fn painted(design: Design, square: Square, paint: Paint) -> Design {
   claim never panics
   claim succeeds == (is_on_map(square) and may_paint(design.plots[square], paint))
   claim if succeeds {
-    result.forecast == design.forecast and shows(result.plots[square], paint)
+    result.forecast == design.forecast
+      and result.facing == design.facing
+      and shows(result.plots[square], paint)
   }
 
   // Nothing happens to any other square, except that a boat or a jetty may leave it.

@@ -134,7 +134,7 @@ fn Flood.run_from(edit self, start: Square) {
   proved require @ground[start] > 0 and @ground[0] == 0 and keeps_its_rain(self)
   claim never panics
   claim keeps_its_rain(self)
-  claim @ground == old @ground and @poured == old @poured
+  claim @ground == old @ground and @poured == old @poured and @facing == old @facing
   claim has_progressed(old self, self, start)
 
   level = @surface[start]
@@ -196,7 +196,7 @@ fn Flood.fill(edit self, flat: [Bool; area], deepest: Square) {
     if flat[square] { not has_fall(@surface, square) }
   }
 
-  claim @ground == old @ground and @poured == old @poured
+  claim @ground == old @ground and @poured == old @poured and @facing == old @facing
   claim never panics
   claim keeps_its_rain(self)
   claim @surface.sum() > (old @surface).sum()
@@ -403,7 +403,10 @@ fn Flood.raise(edit self, hollow: [Bool; area], level: Level, rise: Size) {
   }
 
   claim never panics
-  claim @ground == old @ground and @poured == old @poured and @spare == old @spare
+  claim @ground == old @ground
+    and @poured == old @poured
+    and @facing == old @facing
+    and @spare == old @spare
   claim every square: Square {
     @surface[square] == if hollow[square] { level + rise } else { (old @surface)[square] }
   }
@@ -520,5 +523,5 @@ spec fn is_listed(reach: Reach) -> Bool {
 }
 
 spec fn has_same_levels(a: Flood, b: Flood) -> Bool {
-  a.ground == b.ground and a.poured == b.poured and a.surface == b.surface
+  a.ground == b.ground and a.poured == b.poured and a.facing == b.facing and a.surface == b.surface
 }

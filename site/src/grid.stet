@@ -66,7 +66,7 @@ pub fn neighbors(square: Square, facing: Direction = :north) -> List<Square> {
 }
 
 // The square's place in reading order, on a page whose top is toward `facing`.
-pub fn reading_place(square: Square, facing: Direction) -> Int {
+pub fn reading_place(square: Square, facing: Direction) -> Square {
   last = side - 1
   match facing {
     :north => square

@@ -2,15 +2,28 @@
 import ./bookmark { Bookmark }
 import ./design { Design, Plot }
 import ./edits { Refusal }
+import ./fleet { Boat }
 import ./grid { Direction, Square, area, column, is_on_map, row, side, squares }
 import ./land { Move }
 import ./made { Made }
+
+part proofs/shifts
 
 pub type Shift = slide(Direction) | rotate
 
 // Where a square goes. In a slide, the empty margin that's pushed out comes in on the other side,
 // so every square has a place of its own.
 pub fn Shift.carry(self, square: Square) -> Square {
+  claim if is_on_map(square) {
+    result == match self {
+      :slide(:north) => square - side
+      :slide(:east) => square + 1
+      :slide(:south) => square + side
+      :slide(:west) => square - 1
+      :rotate => column(square) * side + 11 - row(square)
+    }
+  }
+
   (x, y) = match self {
     :slide(way) =>
       ((column(square) + way.columns).floor_mod(side), (row(square) + way.rows).floor_mod(side))
@@ -24,9 +37,67 @@ fn Shift.carry_moves(self, moves: [Move]) -> List<Move> {
   moves.map(move => Move { from: @carry(move.from), to: @carry(move.to) })
 }
 
+fn Shift.carry_plots(self, plots: [Plot; area]) -> [Plot; area] {
+  claim never panics
+  claim every square: Square { result[@carry(square)] == plots[square] }
+  claim every boat: Boat {
+    result.count(plot => plot.has_boat(boat)) == plots.count(plot => plot.has_boat(boat))
+      and result.count(plot => plot.has_jetty(boat)) == plots.count(plot => plot.has_jetty(boat))
+  }
+
+  var carried = [Plot {}; area]
+  for square in 0..area {
+    invariant every other: Square {
+      carried[@carry(other)] == if other < square { plots[other] } else { Plot {} }
+    }
+
+    invariant every boat: Boat {
+      carried.count(plot => plot.has_boat(boat))
+          == plots[..square].count(plot => plot.has_boat(boat))
+        and carried.count(plot => plot.has_jetty(boat))
+          == plots[..square].count(plot => plot.has_jetty(boat))
+    }
+
+    prove every other: Square { other == square or @carry(other) != @carry(square) } by {
+      carry_has_an_inverse(self, other)
+      carry_has_an_inverse(self, square)
+    }
+
+    carried[@carry(square)] = plots[square]
+  }
+
+  carried
+}
+
 // The crater plays just as it did, so its par, score and game still hold.
 pub fn shifted(made: Made, shift: Shift) -> Made {
-  if made.design.plots.all(plot => plot.rock == 0) { return made }
+  claim never panics
+  claim fails
+    == (shift is :slide(way) and any square: Square {
+      made.design.plots[square].rock > 0 and is_on_edge(square, way)
+    })
+
+  claim if succeeds { (result == made) == made.design.is_empty() }
+  claim if succeeds { (result.design == made.design) == made.design.is_empty() }
+
+  // Nothing is lost: each square and each move is carried along, and the rest stays.
+  claim if succeeds and not made.design.is_empty() {
+    result.name == made.name
+      and result.best == made.best
+      and result.design.forecast == made.design.forecast
+      and result.bookmark.made == made.bookmark.made
+      and (every square: Square {
+        result.design.plots[shift.carry(square)] == made.design.plots[square]
+      })
+      and are_carried(shift, made.win, result.win)
+      and are_carried(shift, made.bookmark.moves, result.bookmark.moves)
+  }
+
+  claim if succeeds and not made.design.is_empty() {
+    result.design.facing == facing_after(shift, made.design.facing)
+  }
+
+  if made.design.is_empty() { return made }
   Made {
     ..made,
     design: shifted_design(made.design, shift),
@@ -36,15 +107,126 @@ pub fn shifted(made: Made, shift: Shift) -> Made {
 }
 
 fn shifted_design(design: Design, shift: Shift) -> Design {
+  claim never panics
+  claim fails
+    == (shift is :slide(way)
+      and any square: Square { design.plots[square].rock > 0 and is_on_edge(square, way) })
+  claim if succeeds {
+    result.forecast == design.forecast
+      and result.facing == facing_after(shift, design.facing)
+      and every square: Square { result.plots[shift.carry(square)] == design.plots[square] }
+  }
+
+  claim if succeeds and not design.is_empty() { result != design }
+
   overboard = squares.first_where(
     square => design.plots[square].rock > 0 and not is_on_map(shift.carry(square))
   )
   if overboard is some(square) { fail Refusal.no_room(square) }
-  var plots = [Plot {}; area]
-  for square in 0..area { plots[shift.carry(square)] = design.plots[square] }
+  prove every square: Square {
+    design.plots[square].rock == 0 or is_on_map(shift.carry(square))
+  }
+
+  plots = shift.carry_plots(design.plots)
+  prove every square: Square {
+    plots[square] == design.plots[source(shift, square)]
+      and shift.carry(source(shift, square)) == square
+  } by {
+    carry_has_an_inverse(shift, square)
+  }
+
+  prove every square: Square {
+    if shift != :rotate and plots == design.plots { design.plots[square].rock == 0 }
+  } by {
+    if shift is :slide(way) and plots == design.plots {
+      only_nothing_slides_onto_itself(design, way, square)
+    }
+  }
+
+  prove every square: Square { is_on_map(square) or plots[square].rock == 0 }
+  prove squares.all(square => is_on_map(square) or plots[square].rock == 0)
   Design {
     ..design,
     plots,
     facing: if shift == :rotate { design.facing.turned(1) } else { design.facing },
   }
+}
+
+spec fn is_on_edge(square: Square, way: Direction) -> Bool {
+  match way {
+    :north => row(square) == 1
+    :east => column(square) == 10
+    :south => row(square) == 10
+    :west => column(square) == 1
+  }
+}
+
+spec fn facing_after(shift: Shift, facing: Direction) -> Direction {
+  if shift == :rotate { facing.turned(1) } else { facing }
+}
+
+spec fn are_carried(shift: Shift, before: [Move], after: [Move]) -> Bool {
+  after.size == before.size and every at, move in before {
+    after[at].from == shift.carry(move.from) and after[at].to == shift.carry(move.to)
+  }
+}
+
+pub proof fn four_rotations_change_nothing(made: Made) {
+  claim shifted(shifted(shifted(shifted(made, :rotate), :rotate), :rotate), :rotate) == made
+
+  if made.design.is_empty() { return }
+  spec once = shifted(made, :rotate)
+  spec twice = shifted(once, :rotate)
+  spec thrice = shifted(twice, :rotate)
+  spec back = shifted(thrice, :rotate)
+  prove not once.design.is_empty()
+  prove not twice.design.is_empty()
+  prove not thrice.design.is_empty()
+  prove every square: Square {
+    Shift.rotate.carry(Shift.rotate.carry(Shift.rotate.carry(Shift.rotate.carry(square)))) == square
+  } by {
+    four_rotations_of_a_square(square)
+  }
+
+  prove every square: Square { back.design.plots[square] == made.design.plots[square] } by {
+    four_rotations_of_a_square(square)
+  }
+
+  prove back.design.facing == made.design.facing
+  prove back.win == made.win
+  prove back.bookmark.moves == made.bookmark.moves
+}
+
+pub proof fn a_slide_and_its_opposite_change_nothing(made: Made, way: Direction) {
+  require shifted(made, :slide(way)) succeeds
+  claim shifted(shifted(made, :slide(way)), :slide(way.turned(2))) == made
+
+  if made.design.is_empty() { return }
+  spec there = shifted(made, :slide(way))
+  spec opposite = Shift.slide(way.turned(2))
+  prove not there.design.is_empty()
+  prove every square: Square { opposite.carry(Shift.slide(way).carry(square)) == square } by {
+    carry_has_an_inverse(:slide(way), square)
+  }
+
+  prove every square: Square {
+    there.design.plots[square] == made.design.plots[opposite.carry(square)]
+  } by {
+    carry_has_an_inverse(:slide(way), square)
+  }
+
+  prove every square: Square {
+    if is_on_edge(square, way.turned(2)) { not is_on_map(opposite.carry(square)) }
+  }
+
+  prove every square: Square { is_on_map(square) or made.design.plots[square].rock == 0 }
+  prove every square: Square {
+    if is_on_edge(square, way.turned(2)) { there.design.plots[square].rock == 0 }
+  }
+
+  prove shifted(there, opposite) succeeds
+  spec back = shifted(there, opposite)
+  prove every square: Square { back.design.plots[square] == made.design.plots[square] }
+  prove back.win == made.win
+  prove back.bookmark.moves == made.bookmark.moves
 }

@@ -234,10 +234,17 @@ spec fn has_progressed(before: Flood, after: Flood, start: Square) -> Bool {
 
 proof fn progress_runs_out(before: Flood, after: Flood, start: Square) {
   require before.highest_running() == start and before.ground == after.ground
+  require before.facing == after.facing
   require has_progressed(before, after, start)
   claim after.surface.sum() <= area * max_level and top_rank(after) >= 0
   claim after.surface.sum() > before.surface.sum()
     or (after.surface.sum() == before.surface.sum() and top_rank(after) < top_rank(before))
+
+  if after.highest_running() is some(next) { no_two_share_a_place(start, next, before.facing) }
+}
+
+proof fn no_two_share_a_place(a: Square, b: Square, facing: Direction) {
+  claim a == b or reading_place(a, facing) != reading_place(b, facing)
 }
 
 // A hollow at the greatest height could have no shore, so it would reach the corner of the map.

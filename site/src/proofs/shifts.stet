@@ -1,0 +1,34 @@
+// The lemmas behind shifts.stet's claims.
+part of shifts
+
+// The square that's carried to this one.
+spec fn source(shift: Shift, square: Square) -> Square {
+  match shift {
+    :slide(way) => Shift.slide(way.turned(2)).carry(square)
+    :rotate => Square((side - 1 - column(square)) * side + row(square))
+  }
+}
+
+proof fn carry_has_an_inverse(shift: Shift, square: Square) {
+  claim source(shift, shift.carry(square)) == square
+    and shift.carry(source(shift, square)) == square
+}
+
+proof fn four_rotations_of_a_square(square: Square) {
+  claim Shift.rotate.carry(Shift.rotate.carry(Shift.rotate.carry(Shift.rotate.carry(square))))
+    == square
+}
+
+// Any rock would have more beyond it, all the way into the margin.
+proof fn only_nothing_slides_onto_itself(design: Design, way: Direction, square: Square) {
+  require every other: Square {
+    design.plots[Shift.slide(way).carry(other)] == design.plots[other]
+  }
+
+  claim design.plots[square].rock == 0
+  decreases if way is :north | :west { square } else { area - square }
+
+  if is_on_map(square) {
+    only_nothing_slides_onto_itself(design, way, Shift.slide(way).carry(square))
+  }
+}
