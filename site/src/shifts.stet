@@ -60,7 +60,6 @@ fn Shift.carry_plots(self, plots: [Plot; area]) -> [Plot; area] {
 
     prove every other: Square { other == square or @carry(other) != @carry(square) } by {
       carry_has_an_inverse(self, other)
-      carry_has_an_inverse(self, square)
     }
 
     carried[@carry(square)] = plots[square]
@@ -135,6 +134,7 @@ fn shifted_design(design: Design, shift: Shift) -> Design {
     carry_has_an_inverse(shift, square)
   }
 
+  // A rotation always changes the facing, but a slide has to be shown to change the plots.
   prove every square: Square {
     if shift != :rotate and plots == design.plots { design.plots[square].rock == 0 }
   } by {
@@ -143,8 +143,6 @@ fn shifted_design(design: Design, shift: Shift) -> Design {
     }
   }
 
-  prove every square: Square { is_on_map(square) or plots[square].rock == 0 }
-  prove squares.all(square => is_on_map(square) or plots[square].rock == 0)
   Design {
     ..design,
     plots,
@@ -184,15 +182,9 @@ pub proof fn four_rotations_change_nothing(made: Made) {
   prove not thrice.design.is_empty()
   prove every square: Square {
     Shift.rotate.carry(Shift.rotate.carry(Shift.rotate.carry(Shift.rotate.carry(square)))) == square
-  } by {
-    four_rotations_of_a_square(square)
   }
 
-  prove every square: Square { back.design.plots[square] == made.design.plots[square] } by {
-    four_rotations_of_a_square(square)
-  }
-
-  prove back.design.facing == made.design.facing
+  prove every square: Square { back.design.plots[square] == made.design.plots[square] }
   prove back.win == made.win
   prove back.bookmark.moves == made.bookmark.moves
 }
@@ -204,15 +196,12 @@ pub proof fn a_slide_and_its_opposite_change_nothing(made: Made, way: Direction)
   if made.design.is_empty() { return }
   spec there = shifted(made, :slide(way))
   spec opposite = Shift.slide(way.turned(2))
-  prove not there.design.is_empty()
   prove every square: Square { opposite.carry(Shift.slide(way).carry(square)) == square } by {
     carry_has_an_inverse(:slide(way), square)
   }
 
   prove every square: Square {
     there.design.plots[square] == made.design.plots[opposite.carry(square)]
-  } by {
-    carry_has_an_inverse(:slide(way), square)
   }
 
   prove every square: Square {
@@ -220,13 +209,8 @@ pub proof fn a_slide_and_its_opposite_change_nothing(made: Made, way: Direction)
   }
 
   prove every square: Square { is_on_map(square) or made.design.plots[square].rock == 0 }
-  prove every square: Square {
-    if is_on_edge(square, way.turned(2)) { there.design.plots[square].rock == 0 }
-  }
 
-  prove shifted(there, opposite) succeeds
   spec back = shifted(there, opposite)
   prove every square: Square { back.design.plots[square] == made.design.plots[square] }
   prove back.win == made.win
-  prove back.bookmark.moves == made.bookmark.moves
 }

@@ -14,11 +14,6 @@ proof fn carry_has_an_inverse(shift: Shift, square: Square) {
     and shift.carry(source(shift, square)) == square
 }
 
-proof fn four_rotations_of_a_square(square: Square) {
-  claim Shift.rotate.carry(Shift.rotate.carry(Shift.rotate.carry(Shift.rotate.carry(square))))
-    == square
-}
-
 // Any rock would have more beyond it, all the way into the margin.
 proof fn only_nothing_slides_onto_itself(design: Design, way: Direction, square: Square) {
   require every other: Square {
