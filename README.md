@@ -103,7 +103,10 @@ These hold for any made crater, and any link.
 - **A link to a playable crater with a win always opens,** with the very name and settings that were sent, and a par no longer than the sender's.
 - **A link replaces only a crater with the same name and settings,** and changes nothing in it but its win. It adds a crater, with no score or game, only if there's no such twin.
 - **A player's win leaves a par and a best score that are no longer than it,** and never lengthens either. Moves that don't win in the crater as it now is change nothing.
-- **An edit clears the par, the score and the game, and one Undo brings back just what was there.** Renaming clears nothing, and nor does undoing or redoing a new name.
+- **An edit to a square, a mark or the rains clears the par, the score and the game, and one Undo brings back just what was there.** It keeps the way that the crater has been rotated. Renaming clears nothing, and nor does undoing or redoing a new name.
+- **A slide or a rotation never panics, and is refused exactly when** it's a slide toward an edge that has rock on it. One that's refused, or made on an empty map, changes nothing and adds no step of Undo.
+- **Any other slide or rotation carries everything along:** all that's on each square, and each move of the par and the saved game. The name, marks, rains and best score stay, and the settings are different from before. That those moves still play the same is only tested.
+- **Four rotations, or a slide and its opposite, give back the very same crater,** with its par, score and game. So does one Undo.
 - **A crater is deleted only after a yes.**
 
 Apart from that last, the proofs stop at the game, the session, the edits and the links. They don't cover the handlers that call those, what's saved, or what the page draws.
@@ -117,6 +120,7 @@ A link's checksum, limits, reasons and win are checked whenever it's opened. A s
 ## What's only tested
 
 - Which way water runs where the proofs leave it a choice: the nearest drop on a flat, and the order above. A slow model that shares no code with the game has to give the same levels, leftovers and losses in ordinary rains on random ground, and the same levels and losses in random games. Another model checks a deluge.
+- That a slide or a rotation leaves a crater playing as it did, so that its par still wins. Tests compare the water on every square after every move, for copies of the ten in each rotation, and for random games in random craters. The slow model is run in all four rotations too.
 - That each of the ten can be won in par and no sooner. A test tries every shorter run of moves, from a list of the allowed moves that's proved complete.
 - That the hints lead to a win, from the start and from random positions.
 - How much water a crater starts with, and that a boat's way is the shortest.
@@ -124,7 +128,7 @@ A link's checksum, limits, reasons and win are checked whenever it's opened. A s
 - Which reasons the workshop lists. Holes and pieces are compared with a slow model on random maps, and the rest have examples.
 - That a made crater's game gets its boats, water and rains from its settings, and that a copy plays as its original does. Random made craters are played against the slow model of the water.
 - A name's limits, that a new mark or rain is the one that was typed, and the workshop's Redo and further Undos.
-- That an edit or a link is saved to its own crater and no other, with two tabs too, and that older saves still open.
+- That an edit or a link is saved to its own crater and no other, with two tabs too, and that older saves and links still open.
 - That the rest of the page doesn't panic on a made crater. Tests draw the largest, lay out random ones and press things at random.
 - That a third Undo, and each one after it, brings back the right game. Random sessions are compared with a plain list of games.
 - That no move is lost by a reload or a visit to another crater.
@@ -140,7 +144,7 @@ It's all in site/src/.
 | The water | `water` states its rules, and `flood` works it out, using `grid` and `reach`. Its lemmas are in `proofs/`, and the slow model is `model.tests` |
 | The game | `land`, `boats`, `game`, `session`, `bookmark` and `hints` |
 | The puzzles | `craters`, which `crater` and `chart` read |
-| Made craters | `design` has the limits, `edits` and `faults` the rules, `made` and `bench` the par and Undo, and `link` the links |
+| Made craters | `design` has the limits, `edits` and `faults` the rules, `made` and `bench` the par and Undo, `shifts` the slides and rotations, and `link` the links |
 | The picture | `scene`, `playback`, `streams`, `signs`, `rulers` and `camera` say what goes where, and `paint/` draws it |
 | The page | `play`, `pointer`, `keys`, `viewpoint`, `progress` and `sound` have the state, and the views start at `app` |
 | The workshop's page | `shelf` keeps the craters, `workshop`, `tools`, `strokes` and `building_keys` edit them, and `sharing` sends and opens them |

@@ -179,6 +179,7 @@ fn with_fixture(design: Design, square: Square, fixture: Fixture) -> Design {
 pub fn with_mark(design: Design, boat: Boat, level: Int) -> Design {
   claim never panics
   claim succeeds == (120 <= level <= 900)
+  claim if succeeds { result.facing == design.facing }
 
   mark = Mark.of(level) else fail Refusal.bad_mark
   (square, _) = design.jetty_of(boat) else return design
@@ -188,6 +189,7 @@ pub fn with_mark(design: Design, boat: Boat, level: Int) -> Design {
 pub fn with_rains(design: Design, amounts: [Int]) -> Design {
   claim never panics
   claim succeeds == (1 <= amounts.size <= 12 and every amount in amounts { 1 <= amount <= 100 })
+  claim if succeeds { result.facing == design.facing }
 
   var rains = List<Rain>()
   for amount in amounts { rains.push(Rain.of(amount) else fail Refusal.bad_rain) }
