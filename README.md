@@ -87,7 +87,7 @@ These hold for any crater that a game can start in, and any moves. A game can st
 - **Water is counted exactly.** All that has fallen equals what's in the lakes plus what has gone over the rim. A turn adds just the forecast's rain for each square, and each square gains or loses other water only by recorded flows between neighbors.
 - **Every lake is level,** and nothing on its shore is lower than its surface.
 - **No lake hoards its rain.** Leftover barrels lie only in a lake that has no outlet at its level, and are always too few to raise it a centimeter.
-- **A lake spills only at its lowest outlet.** At the moment that water runs onto a square, every place that it could have reached over lower ground is inside the crater, and already full to that square's height. That covers a lake that drains dry, and one that spills and then merges. If the lake is still there after the turn, and the spot is still dry, the lake is full to that spot and none on its shore is lower.
+- **A lake spills only at its lowest outlet.** Water never runs onto a square while it has a lower way out, or a lower place left to fill. That holds at every moment of a turn, even for a lake that then drains dry or merges.
 - **A boat sails to its jetty exactly when** the turn leaves it a way with 20 cm of water from end to end. Otherwise it stays where it was.
 - **A move is allowed exactly when** the game is still on and the first rule above allows it. It shifts one block of ash and no other ground, and never onto a house, a boat or a jetty. The marks, the jetties, the village and the forecast never change.
 - **The game is won exactly when** the rule above says so. It counts as flooded exactly when a house is under water, and otherwise goes on until the forecast runs out.
@@ -97,19 +97,20 @@ These hold for any crater that a game can start in, and any moves. A game can st
 
 These hold for any made crater, and any link.
 
-- **An edit to a square, a mark or the rains never panics, and is refused exactly when** it would break a limit. Painting a square sets what was asked. It changes no rain and no other square, except the one that a boat or a jetty leaves.
+- **An edit to one square, a mark or the rains never panics, and is refused exactly when** it would break a limit. It keeps the way that the crater has been rotated. Painting a square sets what was asked, and changes no rain and no other square, except the one that a boat or a jetty leaves.
 - **A crater with no reasons listed has a first move,** so its game isn't over before it starts.
 - **Reading a link never panics.** Whatever it opens has no reasons listed, and its par is a run of allowed moves that wins. That holds because both are checked each time.
-- **A link to a playable crater with a win always opens,** with the very name and settings that were sent, and a par no longer than the sender's.
-- **A link replaces only a crater with the same name and settings,** and changes nothing in it but its win. It adds a crater, with no score or game, only if there's no such twin.
-- **A player's win leaves a par and a best score that are no longer than it,** and never lengthens either. Moves that don't win in the crater as it now is change nothing.
-- **An edit to a square, a mark or the rains clears the par, the score and the game, and one Undo brings back just what was there.** It keeps the way that the crater has been rotated. Renaming clears nothing, and nor does undoing or redoing a new name.
+- **A link always opens if its crater is playable and its par's moves win.** It gives the very name and settings that were sent, and a par no longer than the sender's.
+- **A link changes only a crater with the same name and settings,** and only its par and hints. If there's no such crater, it adds one with no score or game. That it never lengthens a par is only tested.
+- **A win is kept as the best score unless there's a better one,** and never lengthens a par. A shorter win lowers the par. That a crater's first win gives it a par is only tested. Moves that don't win in the crater as it now is change nothing.
+- **A change to a square, a mark or the rains clears the par, the score and the game, and one Undo brings them all back.** Renaming clears nothing, and nor does an Undo or a Redo that changes only the name. That a new name is a step of Undo is only tested.
 - **A slide or a rotation never panics, and is refused exactly when** it's a slide toward an edge that has rock on it. One that's refused, or made on an empty map, changes nothing and adds no step of Undo.
 - **Any other slide or rotation carries everything along:** all that's on each square, and each move of the par and the saved game. The name, marks, rains and best score stay, and the settings are different from before. That those moves still play the same is only tested.
-- **Four rotations, or a slide and its opposite, give back the very same crater,** with its par, score and game. So does one Undo.
+- **Four rotations, or a slide and its opposite, give back the very same crater,** with its par, score and game.
+- **One Undo takes back a slide or a rotation,** with the par, score and game as they were before it.
 - **A crater is deleted only after a yes.**
 
-Apart from that last, the proofs stop at the game, the session, the edits and the links. They don't cover the handlers that call those, what's saved, or what the page draws.
+Apart from asking before a delete, the proofs cover only the rules. They don't cover how a press, a drag or a key becomes a move or an edit, what's saved, or what the page draws. Nor do they say that the workshop's Undo and Redo keep a win that came after the step, and today those can drop it (see REVIEWS.md).
 
 ## What's checked at run time
 
