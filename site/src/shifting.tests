@@ -178,10 +178,11 @@ test "all five controls can be tapped on a narrow phone" {
     ("Slide west", "B2"),
     (rotate, "I2"),
   ] {
-    tab.tap(control)
-    expect tab.texts(css(".lakes li"))[0] == "{lake} at 4.00 m"
+    // Measured before the tap, since a button is drawn a little smaller for a moment after one.
     box = tab.bounding_box(control)
     expect box.width >= 44.0 and box.height >= 44.0
+    tab.tap(control)
+    expect tab.texts(css(".lakes li"))[0] == "{lake} at 4.00 m"
   }
 
   expect not tab.overflows_horizontally(css("html, .shifts, .shifts button"))
