@@ -120,6 +120,59 @@ test "a game goes on after a rotation, and four give the crater as it began" {
   expect shared_link(tab) == at_first
 }
 
+// A copy of The Leak that has no par, and has been slid east.
+fn open_slid_leak() -> BrowserTab {
+  tab = open_copy("The Leak")
+  enter(tab, "Rain 4", "11")
+  tab.click("Slide east")
+  tab
+}
+
+fn play_and_return(tab: BrowserTab, written: Str) {
+  tab.click("Play")
+  play_by_keys(tab, written)
+  tab.click("Build")
+}
+
+test "Redo of a slide carries along a win that came after its Undo" {
+  set_time_limit(120s)
+  maker = open_slid_leak()
+  maker.click("Undo")
+  play_and_return(maker, "E6-E7 E7-D7")
+  maker.click("Redo")
+  for _ in 0..2 {
+    expect has_boat_at(maker, "D3") and heading(maker) == "Workshop · Par 2 · Your best 2"
+    maker.reload()
+  }
+
+  friend = open_game(address: shared_link(maker), browser: "friend")
+  for move in ["F6-F7", "F7-E7"] { follow_hint(friend, move) }
+  expect status(friend) == "Every boat is home." and ledger_of(friend) == "1,964 = 1,180 + 784"
+}
+
+test "Undo of a slide carries a later win back, and Undo of a new rain doesn't" {
+  set_time_limit(120s)
+  tab = open_slid_leak()
+  play_and_return(tab, "F6-F7 F7-E7")
+  tab.click("Undo")
+  expect has_boat_at(tab, "C3") and heading(tab) == "Workshop · Par 2 · Your best 2"
+  tab.click("Undo")
+  expect tab.value("Rain 4") == "10" and heading(tab) == "Workshop · Par 2"
+  for _ in 0..2 { tab.click("Redo") }
+  expect has_boat_at(tab, "D3") and tab.value("Rain 4") == "11"
+  expect heading(tab) == "Workshop · Par 2 · Your best 2"
+}
+
+test "Redo of a rotation carries along a game in progress" {
+  set_time_limit(120s)
+  tab = open_copy("The Lock")
+  for button in [rotate, "Undo"] { tab.click(button) }
+  play_and_return(tab, "G8-F8")
+  for button in ["Redo", "Play"] { tab.click(button) }
+  expect tab.count(css(".forecast .past")) == 1 and ledger_of(tab) == "1,775 = 1,660 + 115"
+  follow_hint(tab, "C6-C5")
+}
+
 test "a slide goes by the map and not the view, and a later edit still clears the par" {
   set_time_limit(120s)
   tab = open_copy("The Canal")
