@@ -1,5 +1,7 @@
 import ./bookmark { Bookmark }
-import ./grid { named }
+import ./crater { Rain }
+import ./grid { named, squares }
+import ./land { Move }
 import ./samples { game_in, moves, ponds, with_paint }
 
 const solved = Made {
@@ -70,4 +72,76 @@ test "a slide that's refused isn't a step" {
   var bench = Bench(solved)
   expect bench.shift(:slide(:north)) fails _
   expect bench.made == solved and not bench.can_undo()
+}
+
+type Deed = repaint | rename | shift(Shift) | play(best: u8) | undo | redo
+
+// A slow model of Undo. Each repainting starts a new crater, which has one par, score and game. A
+// stage is one of those craters, under some name and after some slides and rotations.
+data Stage { crater: Int, name: Name, shifts: List<Shift> = [] }
+
+fn Stage.made(self, craters: [Made]) -> Made {
+  var made = Made { ..craters[@crater], name: @name }
+  for shift in @shifts { made = shifted(made, shift) }
+  made
+}
+
+test "only a repainting parts a crater from its par, score and game, however Undo and Redo go" (
+  deeds: List<Deed>,
+) {
+  set_time_limit(120s)
+  var bench = Bench(solved), craters: List<Made> = [solved]
+  var stages: List<Stage> = [Stage { crater: 0, name: "Ponds" }], at = 0
+  for count, deed in deeds {
+    var next = copy stages[at]
+    match deed {
+      :repaint => {
+        design = Design {
+          ..bench.made.design,
+          forecast: [Rain(bench.made.design.forecast[0] % 100 + 1)],
+        }
+
+        bench.redesign(design)
+        craters.push(Made { name: next.name, design })
+        next = Stage { crater: craters.size - 1, name: next.name }
+      }
+      :rename => {
+        next.name = Name("Ponds {count}")
+        bench.rename(next.name)
+      }
+      :shift(shift) => {
+        bench.shift(shift) catch _ { continue }
+        next.shifts.push(shift)
+      }
+      :play(best) => {
+        // The bench never plays these moves, so any will do.
+        game: List<Move> = [Move { from: squares[best % 100], to: squares[best % 100 + 1] }]
+        edit crater = craters[next.crater]
+        crater = Made {
+          ..crater,
+          win: game + game,
+          best: Size(best),
+          bookmark: Bookmark { moves: game, made: 1 },
+        }
+
+        bench.catch_up(next.made(craters))
+      }
+      :undo => {
+        bench.undo()
+        at = max(at - 1, 0)
+      }
+      :redo => {
+        bench.redo()
+        at = min(at + 1, stages.size - 1)
+      }
+    }
+
+    if deed is :repaint | :rename | :shift(_) {
+      at += 1
+      stages.truncate(at)
+      stages.push(next)
+    }
+
+    expect bench.made == stages[at].made(craters)
+  }
 }
