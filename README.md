@@ -11,13 +11,6 @@ Click a pale block to lift it, point at a square beside it to preview the flood,
 
 It's written in Stet. Stet's pages are experimental, and this one has been tried only in Chromium.
 
-## Open questions for the owner
-
-The ticket for Slide and Rotate didn't settle these. Each has today's answer.
-
-1. **Should the water's order turn with a rotated crater?** Today it does. Ties go north first, so with an order that stayed put, the known win would fail in some rotation of five of the ten, and their par couldn't be kept. The price is that a rotated crater may settle a tie differently from one that was painted to look the same.
-2. **Should Undo of a slide or a rotation keep what was won after it?** Today it doesn't. It brings back the par, score and game from before the press, and Redo brings back the later ones.
-
 ## The rules
 
 - A block is a meter high. Only ash moves, even from under water. It can't go diagonally, out of the crater, above 9 m, or onto a house, a boat or a jetty. There's no passing a turn.
@@ -37,7 +30,7 @@ A flat is a patch of squares whose tops are equally high, wet or dry. A drop is 
 4. If the flat has drops, each square's water goes to the nearest, or the first in rank of those that are equally near. From there it falls to the lowest neighbor, or the first of north, east, south and west.
 5. If it has none, its water gathers at its deepest square, or the first in rank of those. The flat rises until it's level with its lowest shore, and what's left moves on from that square.
 
-This order turns with a crater that's rotated in the workshop. After one rotation, the directions go east, south, west and north, and reading starts at J1 and goes down each column.
+This order turns with a crater that's rotated in the workshop. After one rotation, the directions go east, south, west and north, and reading starts at J1 and goes down each column. So a rotated crater may settle a tie differently from one that was painted to look the same.
 
 ## The workshop
 
@@ -53,7 +46,7 @@ From Craters, start a new crater or a copy of any other. Choose a tool, and pres
 
 - Rock, ash, starting water, houses, boats and jetties move together. The name, marks and rains stay.
 - Each press is one step of Undo. A slide that would push rock off the map is refused, and on an empty map neither does anything.
-- A moved crater plays just as it did, and keeps its par, best score and saved game, with their moves carried along.
+- A moved crater plays just as it did, and keeps its par, best score and saved game, with their moves carried along. Undo and Redo of a slide or a rotation carry them along too, as they now stand.
 - A moved crater has different settings, so its link doesn't replace the unmoved one. The way that it has been rotated is a setting too, which its copies, its links and later edits all keep.
 
 **Limits.** An edit that breaks one is refused, with the reason, and changes nothing.
@@ -77,7 +70,7 @@ These must always hold:
 - No link and no edit can crash the page, or change another crater, its score or its game.
 - In every made crater, the water adds up, lakes spill only at their lowest outlets, and the preview agrees with the move.
 - Four rotations, or a slide and its opposite, give back the very same settings.
-- One Undo takes back a slide or a rotation, with the par, score and game just as they were.
+- No slide or rotation, and no Undo or Redo of one, loses a par, a best score or a saved game. With no play in between, one Undo leaves them just as they were.
 
 ## What's proved
 
@@ -107,10 +100,10 @@ These hold for any made crater, and any link.
 - **A slide or a rotation never panics, and is refused exactly when** it's a slide toward an edge that has rock on it. One that's refused, or made on an empty map, changes nothing and adds no step of Undo.
 - **Any other slide or rotation carries everything along:** all that's on each square, and each move of the par and the saved game. The name, marks, rains and best score stay, and the settings are different from before. That those moves still play the same is only tested.
 - **Four rotations, or a slide and its opposite, give back the very same crater,** with its par, score and game.
-- **One Undo takes back a slide or a rotation,** with the par, score and game as they were before it.
+- **One Undo takes back a slide or a rotation,** with the par, score and game as they were before it. If there has been play in between, it carries back all that the play left. A Redo after that Undo does just what the slide or rotation would, whatever has been played since. Longer runs of Undo and Redo are only tested.
 - **A crater is deleted only after a yes.**
 
-Apart from asking before a delete, the proofs cover only the rules. They don't cover how a press, a drag or a key becomes a move or an edit, what's saved, or what the page draws. Nor do they say that the workshop's Undo and Redo keep a win that came after the step, and today those can drop it (see REVIEWS.md).
+Apart from asking before a delete, the proofs cover only the rules. They don't cover how a press, a drag or a key becomes a move or an edit, what's saved, or what the page draws.
 
 ## What's checked at run time
 
@@ -128,7 +121,7 @@ A link's checksum, limits, reasons and win are checked whenever it's opened. A s
 - That no crater in play has a hole in its floor. The proofs would count water that fell through one as over the rim.
 - Which reasons the workshop lists. Holes and pieces are compared with a slow model on random maps, and the rest have examples.
 - That a made crater's game gets its boats, water and rains from its settings, and that a copy plays as its original does. Random made craters are played against the slow model of the water.
-- A name's limits, that a new mark or rain is the one that was typed, and the workshop's Redo and further Undos.
+- A name's limits, that a new mark or rain is the one that was typed, and the workshop's other Redos and further Undos. Random runs of edits, play, Undo and Redo are compared with a slow model.
 - That an edit or a link is saved to its own crater and no other, with two tabs too, and that older saves and links still open.
 - That the rest of the page doesn't panic on a made crater. Tests draw the largest, lay out random ones and press things at random.
 - That a third Undo, and each one after it, brings back the right game. Random sessions are compared with a plain list of games.

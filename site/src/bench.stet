@@ -2,13 +2,16 @@
 import extra/undo
 import ./design { Design }
 import ./made { Made, Name }
-import ./shifts { Shift, shifted }
+import ./shifts { Shift, carried_back, carried_on, carrying_back_undoes_a_shift, shifted }
 
-// Each step keeps the par, the score and the game that its design had.
-pub type Bench { pub readonly made: Made, history: undo.History<Made> }
+// `came_by` is the slide or rotation that led to `made`, if that's what its step was. Each step
+// keeps the par, the score and the game that its design had.
+pub type Bench { pub readonly made: Made, came_by: Shift? = none, history: undo.History<Step> }
   claim @history.max_steps == 1000
 
-pub fn Bench.new(made: Made) -> Bench { Bench { made, history: undo.History<Made>.new() } }
+data Step { made: Made, came_by: Shift? }
+
+pub fn Bench.new(made: Made) -> Bench { Bench { made, history: undo.History<Step>.new() } }
 
 // What was known of the old design doesn't hold for the new one.
 pub fn Bench.redesign(edit self, design: Design) {
@@ -37,10 +40,17 @@ pub fn Bench.shift(edit self, shift: Shift) {
   }
 
   moved = shifted(@made, shift)
-  if moved != @made { @step_to(moved) }
+  prove if not @made.design.is_empty() { carried_back(moved, shift, @made.design) == @made } by {
+    carrying_back_undoes_a_shift(@made, shift)
+  }
+
+  if moved != @made { @step_to(moved, came_by: shift) }
 }
 
-fn Bench.step_to(edit self, take made: Made) { @history.record(replace(edit @made, made)) }
+fn Bench.step_to(edit self, take made: Made, came_by: Shift? = none) {
+  @history.record(Step { made: replace(edit @made, made), came_by: @came_by })
+  @came_by = came_by
+}
 
 // Takes in what has happened away from the bench, such as a win. After another tab's edit, the
 // steps are forgotten, or Undo would erase that tab's work.
@@ -56,22 +66,30 @@ pub fn Bench.can_redo(self) -> Bool { @history.can_redo() }
 pub fn Bench.undo(edit self) {
   claim @made.design != old @made.design or @made == Made { ..old @made, name: @made.name }
 
-  left = copy @made
-  @history.undo(edit @made)
-  @keep_progress_of(left)
+  var step = Step { made: @made, came_by: @came_by }
+  if not @history.undo(edit step) { return }
+  if @came_by is some(shift) { step.made = carried_back(@made, shift, step.made.design) }
+  @return_to(step)
 }
 
 pub fn Bench.redo(edit self) {
   claim @made.design != old @made.design or @made == Made { ..old @made, name: @made.name }
 
-  left = copy @made
-  @history.redo(edit @made)
-  @keep_progress_of(left)
+  var step = Step { made: @made, came_by: @came_by }
+  if not @history.redo(edit step) { return }
+  if step.came_by is some(shift) { step.made = carried_on(@made, shift, step.made.design) }
+  @return_to(step)
 }
 
 // A step that changed only the name mustn't take back what has been played since.
-fn Bench.keep_progress_of(edit self, left: Made) {
-  if left.design == @made.design { @made = Made { ..left, name: @made.name } }
+fn Bench.return_to(edit self, step: Step) {
+  @made = if step.made.design == @made.design {
+    Made { ..@made, name: step.made.name }
+  } else {
+    step.made
+  }
+
+  @came_by = step.came_by
 }
 
 // Whatever has been won or played since a slide or a rotation, its Undo carries all of that back.

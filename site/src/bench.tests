@@ -56,14 +56,14 @@ test "Undo can't erase another tab's edit" {
   expect not bench.can_undo()
 }
 
-test "Undo of a slide or a rotation brings back what was there, and Redo what was won since" {
+test "Undo and Redo of a slide or a rotation keep what was won since" {
   var bench = Bench(Made { ..solved, best: none })
   before = copy bench.made
   bench.shift(each(Shift.slide(:south), Shift.rotate))
   won = Made { ..bench.made, best: 1 }
   bench.catch_up(won)
   bench.undo()
-  expect bench.made == before and not bench.can_undo()
+  expect bench.made == Made { ..before, best: 1 } and not bench.can_undo()
   bench.redo()
   expect bench.made == won
 }

@@ -285,7 +285,13 @@ test "a tab that's playing follows another tab's rotation, and its Undo" {
   expect heading(maker) == "Workshop · Par 2 · Your best 2"
   maker.click("Undo")
   wait(1s)
-  expect heading(maker) == "Workshop · Par 2" and ledger_of(player) == "294 = 224 + 70"
+  expect heading(maker) == "Workshop · Par 2 · Your best 2" and has_boat_at(maker, "D2")
+
+  // The game was over, so it comes back at its start, with its moves under Redo.
+  player.click("Redo")
+  expect ledger_of(player) == "294 = 224 + 70"
+  player.click("Redo")
+  expect ledger_of(player) == "384 = 200 + 184"
 }
 
 test "the largest crater can be rotated and won, and has no room to slide" {

@@ -33,8 +33,20 @@ pub fn Shift.carry(self, square: Square) -> Square {
   Square(y * side + x)
 }
 
+// The square that's carried to this one.
+fn Shift.source(self, square: Square) -> Square {
+  match self {
+    :slide(way) => Shift.slide(way.turned(2)).carry(square)
+    :rotate => Square((side - 1 - column(square)) * side + row(square))
+  }
+}
+
 fn Shift.carry_moves(self, moves: [Move]) -> List<Move> {
   moves.map(move => Move { from: @carry(move.from), to: @carry(move.to) })
+}
+
+fn Shift.carry_moves_back(self, moves: [Move]) -> List<Move> {
+  moves.map(move => Move { from: @source(move.from), to: @source(move.to) })
 }
 
 fn Shift.carry_plots(self, plots: [Plot; area]) -> [Plot; area] {
@@ -97,11 +109,32 @@ pub fn shifted(made: Made, shift: Shift) -> Made {
   }
 
   if made.design.is_empty() { return made }
+  carried_on(made, shift, shifted_design(made.design, shift))
+}
+
+// Carries the par, the score and the game to the design that the shift leads to.
+pub fn carried_on(made: Made, shift: Shift, take design: Design) -> Made {
   Made {
     ..made,
-    design: shifted_design(made.design, shift),
+    design,
     win: shift.carry_moves(made.win),
     bookmark: Bookmark { ..made.bookmark, moves: shift.carry_moves(made.bookmark.moves) },
+  }
+}
+
+// Carries them to the design that the shift started from.
+pub fn carried_back(made: Made, shift: Shift, take design: Design) -> Made {
+  claim carried_on(result, shift, made.design) == made
+
+  prove every square: Square { shift.carry(shift.source(square)) == square } by {
+    carry_has_an_inverse(shift, square)
+  }
+
+  Made {
+    ..made,
+    design,
+    win: shift.carry_moves_back(made.win),
+    bookmark: Bookmark { ..made.bookmark, moves: shift.carry_moves_back(made.bookmark.moves) },
   }
 }
 
@@ -128,8 +161,8 @@ fn shifted_design(design: Design, shift: Shift) -> Design {
 
   plots = shift.carry_plots(design.plots)
   prove every square: Square {
-    plots[square] == design.plots[source(shift, square)]
-      and shift.carry(source(shift, square)) == square
+    plots[square] == design.plots[shift.source(square)]
+      and shift.carry(shift.source(square)) == square
   } by {
     carry_has_an_inverse(shift, square)
   }
@@ -166,6 +199,16 @@ spec fn facing_after(shift: Shift, facing: Direction) -> Direction {
 spec fn are_carried(shift: Shift, before: [Move], after: [Move]) -> Bool {
   after.size == before.size and every at, move in before {
     after[at].from == shift.carry(move.from) and after[at].to == shift.carry(move.to)
+  }
+}
+
+pub proof fn carrying_back_undoes_a_shift(made: Made, shift: Shift) {
+  claim if not made.design.is_empty() and shifted(made, shift) succeeds {
+    carried_back(shifted(made, shift), shift, made.design) == made
+  }
+
+  prove every square: Square { shift.source(shift.carry(square)) == square } by {
+    carry_has_an_inverse(shift, square)
   }
 }
 

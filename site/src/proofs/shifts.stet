@@ -1,17 +1,8 @@
 // The lemmas behind shifts.stet's claims.
 part of shifts
 
-// The square that's carried to this one.
-spec fn source(shift: Shift, square: Square) -> Square {
-  match shift {
-    :slide(way) => Shift.slide(way.turned(2)).carry(square)
-    :rotate => Square((side - 1 - column(square)) * side + row(square))
-  }
-}
-
 proof fn carry_has_an_inverse(shift: Shift, square: Square) {
-  claim source(shift, shift.carry(square)) == square
-    and shift.carry(source(shift, square)) == square
+  claim shift.source(shift.carry(square)) == square and shift.carry(shift.source(square)) == square
 }
 
 // Any rock would have more beyond it, all the way into the margin.
