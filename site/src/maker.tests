@@ -2,13 +2,20 @@
 import test_tabs { BrowserTab, css }
 import ./camera { Angle, Camera, Point, middle }
 import ./grid { named }
-import ./player { link_to, map, open_game }
+import ./player { link_to, map, open_game, status }
 import ./samples { ponds }
 import ./scene { whole_map }
 
 pub fn new_crater(tab: BrowserTab) {
   tab.click("Craters")
   tab.click("New crater")
+}
+
+pub fn open_copy(name: Str) -> BrowserTab {
+  tab = open_game()
+  tab.click("Craters")
+  tab.click("Copy {name}")
+  tab
 }
 
 // Ponds in the workshop, with a par of 1.
@@ -27,6 +34,12 @@ pub fn plot(tab: BrowserTab, name: Str) -> Point {
 pub fn point_to(tab: BrowserTab, name: Str) {
   point = plot(tab, name)
   tab.point_at(map, point.x, point.y)
+}
+
+// What the strip says about a square of the workshop's map.
+pub fn shown_at(tab: BrowserTab, square: Str) -> Text {
+  point_to(tab, square)
+  status(tab)
 }
 
 // Chooses a tool, such as "Rock 5" or "House".

@@ -1,7 +1,7 @@
 // Sliding and rotating a crater, through the page.
 import test_tabs { BrowserTab, css, open_blank_tab, wait }
 import ./link { unpack }
-import ./maker { enter, faults_shown, new_crater, open_ponds, paint, point_to }
+import ./maker { enter, faults_shown, new_crater, open_copy, open_ponds, paint, shown_at }
 import ./player {
   heading, ledger_of, link_to, open_game, play_by_keys, shared_link, status, visit, your_craters,
 }
@@ -10,19 +10,6 @@ import ./samples { basin, moves, ponds }
 with test_tabs
 
 const rotate = "Rotate the crater"
-
-fn open_copy(name: Str) -> BrowserTab {
-  tab = open_game()
-  tab.click("Craters")
-  tab.click("Copy {name}")
-  tab
-}
-
-// What the strip says about a square of the workshop's map.
-fn shown_at(tab: BrowserTab, square: Str) -> Text {
-  point_to(tab, square)
-  status(tab)
-}
 
 fn has_boat_at(tab: BrowserTab, square: Str) -> Bool {
   words = shown_at(tab, square)
