@@ -4,6 +4,8 @@ A puzzle in a web page. A collapsed volcano is filling with rain, and before eac
 
 Click a pale block to lift it, point at a square beside it to preview the flood, and click to drop it. You can also drag, tap, or use the arrow keys and Enter. There are hints and Undo, and the map can be turned or seen from above. The browser keeps your best scores, the crater that you're on, and each crater's game, which its tabs share. A game that's over comes back at its start, with its moves under Redo.
 
+For half a second after a click or a tap closes a dialog, a press within 40 pixels of it does nothing, since it's taken for the second half of a double click. So a slower or a wider double click still reaches what's behind, and a deliberate press that's as quick and as near has to be made again.
+
     stet run --watch    # serves the page, and prints its address (needs Node 22.15 or later)
     stet prove          # proves the claims
     stet test           # runs the tests (the page tests need Chromium)
@@ -126,7 +128,7 @@ A link's checksum, limits, reasons and win are checked whenever it's opened. A s
 - That the rest of the page doesn't panic on a made crater. Tests draw the largest, lay out random ones and press things at random.
 - That a third Undo, and each one after it, brings back the right game. Random sessions are compared with a plain list of games.
 - That no move is lost by a reload or a visit to another crater.
-- Starting over, saved scores and stars, the pointer and the keys.
+- Starting over, saved scores and stars, the pointer and the keys, and that a double press stops at the dialog that it closes.
 - What's shown, including the drawing of the preview. Tests read back the panel's figures and warnings, sample the canvas's pixels, and check the layout at widths from 320 pixels up. Nothing tests how the sounds sound.
 
 ## The code
@@ -140,7 +142,7 @@ It's all in site/src/.
 | The puzzles | `craters`, which `crater` and `chart` read |
 | Made craters | `design` has the limits, `edits` and `faults` the rules, `made` and `bench` the par and Undo, `shifts` the slides and rotations, and `link` the links |
 | The picture | `scene`, `playback`, `streams`, `signs`, `rulers` and `camera` say what goes where, and `paint/` draws it |
-| The page | `play`, `pointer`, `keys`, `viewpoint`, `progress` and `sound` have the state, and the views start at `app` |
+| The page | `play`, `pointer`, `double_presses`, `keys`, `viewpoint`, `progress` and `sound` have the state, and the views start at `app` |
 | The workshop's page | `shelf` keeps the craters, `workshop`, `tools`, `strokes` and `building_keys` edit them, and `sharing` sends and opens them |
 
 The page uses Stet's look, icons, dialog, shortcuts, toasts, tooltips and extra/undo. It leaves out extra/zoomable, since the map always fits its frame and a drag on it moves ash or paints. It leaves out tabs, since the tools choose what the map does, and not which panel shows.

@@ -8,6 +8,7 @@ import ./board { Board, DrawingBoard }
 import ./building_keys
 import ./controls { Controls, IconButton, ShiftButtons, ViewButtons, WorkshopControls }
 import ./craters { craters }
+import ./double_presses
 import ./ending { Ending }
 import ./help { Help }
 import ./keys
@@ -36,6 +37,7 @@ task follow_links {
 view Page() {
   <div
     class="app dark"
+    on.mount={double_presses.watch()}
     on.keydown={if play.is_building { building_keys.press(event) } else { keys.press(event) }}
   >
     <header class="top">

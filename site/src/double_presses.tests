@@ -1,6 +1,5 @@
 // A double click or a double tap whose first press closes a dialog.
 import test_tabs { BrowserTab, css, role, wait }
-import ./camera { Point }
 import ./maker { open_copy, shown_at }
 import ./player { heading, link_to, map, open_game, play_by_keys, your_craters }
 import ./samples { ponds }
