@@ -1,6 +1,6 @@
 import test_tabs { BrowserTab, css }
-import ./maker { enter, faults_shown, new_crater, open_ponds }
-import ./player { open_game, status }
+import ./maker { enter, faults_shown, new_crater, open_copy, open_ponds, paint, shown_at }
+import ./player { heading, open_game, status }
 
 with test_tabs
 
@@ -46,4 +46,23 @@ test "typing in a field presses no shortcut" {
   enter(tab, "Name", "zo 3 hazy")
   expect tab.value("Name") == "zo 3 hazy"
   expect tab.texts(css(".tools [aria-pressed=true]")) == ["Rock", "5"]
+}
+
+test "Ctrl+Z takes back the latest edit, and Ctrl+Y and Ctrl+Shift+Z bring it back" {
+  set_time_limit(120s)
+  mod = each("ctrl", "meta")
+  tab = open_copy("The Leak")
+  tab.type("Rain 1", "33")
+  paint(tab, "Rock 9", "C1")
+  for (key, rock, rain, par) in [
+    ("z", 5, "33", "No par yet"),
+    ("z", 5, "10", "Par 2"),
+    ("z", 5, "10", "Par 2"),
+    ("y", 5, "33", "No par yet"),
+    ("shift+z", 9, "33", "No par yet"),
+  ] {
+    tab.press("{mod}+{key}")
+    expect shown_at(tab, "C1") == "C1: {rock} m of rock." and tab.value("Rain 1") == rain
+    expect heading(tab) == "Workshop · {par}"
+  }
 }
