@@ -1,6 +1,6 @@
 import test_tabs { BrowserTab, css }
-import ./maker { enter, faults_shown, new_crater, open_copy, open_ponds, paint, shown_at }
-import ./player { heading, open_game, status }
+import ./maker { choose, enter, faults_shown, new_crater, open_copy, open_ponds, paint, shown_at }
+import ./player { heading, map, open_game, status }
 
 with test_tabs
 
@@ -65,4 +65,91 @@ test "Ctrl+Z takes back the latest edit, and Ctrl+Y and Ctrl+Shift+Z bring it ba
     expect shown_at(tab, "C1") == "C1: {rock} m of rock." and tab.value("Rain 1") == rain
     expect heading(tab) == "Workshop · {par}"
   }
+}
+
+const fields: List<Text> = ["Name", "Poppy’s mark", "Rain 1", "Rain 2", "Barrels to start with"]
+
+// Ponds, after some typing in every field but Rain 2, and then a stroke.
+fn open_edited_ponds() -> BrowserTab {
+  tab = open_ponds()
+  for (field, text) in [("Name", "Pools"), ("Poppy’s mark", "2.50"), ("Rain 1", "33")] {
+    enter(tab, field, text)
+  }
+
+  paint(tab, "Water 7", "B2")
+  tab
+}
+
+fn settings_shown(tab: BrowserTab) -> List<Text> {
+  fields.map(field => tab.value(field)) + tab.texts(css(".lakes li, .intro small"))
+}
+
+test "wherever the focus rests, the keys with Ctrl do just what Undo and Redo do" {
+  set_time_limit(180s)
+  tab = open_edited_ponds()
+  var steps: List<List<Text>> = [settings_shown(tab)]
+  for _ in 0..4 {
+    tab.click("Undo")
+    steps.push(settings_shown(tab))
+  }
+
+  for target in [Text(map), "Play", "Name", "Rain 2", "Barrels to start with"] {
+    tab.focus(target)
+    for (key, step) in [
+      ("y", 3), ("shift+z", 2), ("y", 1), ("z", 2), ("z", 3), ("z", 4), ("z", 4),
+    ] {
+      tab.press("ctrl+{key}")
+      expect settings_shown(tab) == steps[step]
+    }
+  }
+}
+
+test "while a field is being typed in, the keys with Ctrl act on its text and nothing else" {
+  set_time_limit(180s)
+  at = each(0, 3, 4)
+  tab = open_edited_ponds()
+  before = settings_shown(tab)
+  tab.type(fields[at], "8")
+  typed = settings_shown(tab)
+  for (key, expected) in [("z", before), ("y", typed), ("z", before), ("shift+z", typed)] {
+    for _ in 0..4 { tab.press("ctrl+{key}") }
+    expect settings_shown(tab) == expected and tab.is_focused(fields[at])
+  }
+}
+
+test "once a field is entered, Ctrl+Z is Undo again" {
+  tab = open_ponds()
+  enter(tab, "Rain 1", "33")
+  tab.press("ctrl+z")
+  expect tab.value("Rain 1") == "5" and heading(tab) == "Workshop · Par 1"
+  tab.focus(map)
+  expect heading(tab) == "Workshop · Par 1" and tab.is_disabled("Undo")
+}
+
+test "behind a dialog, the keys for Undo and Redo change nothing" {
+  set_time_limit(180s)
+  tab = open_ponds()
+  for name in ["Pools", "Tarns", "Meres"] { enter(tab, "Name", name) }
+  choose(tab, "Water 7")
+  tab.click("Undo")
+  before = settings_shown(tab)
+  for (button, inside) in [
+    ("Share", Text("Link")), ("How to play", css("dialog h2")), ("Craters", css("dialog h2")),
+  ] {
+    for key in ["ctrl+z", "ctrl+y", "ctrl+shift+z", "z"] {
+      tab.click(button)
+      tab.press(key)
+      tab.click(inside)
+      tab.press(key)
+      tab.press("escape")
+      expect settings_shown(tab) == before
+    }
+  }
+}
+
+test "the help lists the keys with Ctrl" {
+  tab = open_ponds()
+  tab.click("How to play")
+  keys = tab.texts(css(".help dd"))
+  expect keys[keys.size - 5..] == ["Z", "Ctrl Z", "Y", "Ctrl Y", "Ctrl Shift Z"]
 }
