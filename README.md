@@ -42,6 +42,7 @@ From Craters, start a new crater or a copy of any other. Choose a tool, and pres
 - A drag is one step of Undo. It paints the squares that can take the paint, and gives the reason for the last that can't.
 - Rock keeps the ash that's on it. A square that's made outside loses its ash and water, but a house, a boat or a jetty has to be removed first.
 - Placing a boat or a jetty again moves it. A new jetty's mark is a meter above its ground, or 9.00 m if that's lower.
+- Z and Ctrl+Z are Undo, and Y, Ctrl+Y and Ctrl+Shift+Z are Redo, with Cmd for Ctrl on a Mac. From the first letter typed in a field until it's entered or left, the ones with Ctrl act only on that field's text. Behind a dialog, none does anything.
 - Undo lasts through play and through visits to other craters, but not through a reload.
 
 **Sliding and rotating.** Slide moves the whole crater one square north, east, south or west, where north is toward row 1 however the map is viewed. Rotate gives it a quarter turn clockwise about the map's middle, so A1 goes to J1. Their keys are Shift with N, E, S, W or R.
@@ -143,6 +144,6 @@ It's all in site/src/.
 | Made craters | `design` has the limits, `edits` and `faults` the rules, `made` and `bench` the par and Undo, `shifts` the slides and rotations, and `link` the links |
 | The picture | `scene`, `playback`, `streams`, `signs`, `rulers` and `camera` say what goes where, and `paint/` draws it |
 | The page | `play`, `pointer`, `double_presses`, `keys`, `viewpoint`, `progress` and `sound` have the state, and the views start at `app` |
-| The workshop's page | `shelf` keeps the craters, `workshop`, `tools`, `strokes` and `building_keys` edit them, and `sharing` sends and opens them |
+| The workshop's page | `shelf` keeps the craters, `workshop`, `tools`, `strokes`, `building_keys` and `typing` edit them, and `sharing` sends and opens them |
 
 The page uses Stet's look, icons, dialog, shortcuts, toasts, tooltips and extra/undo. It leaves out extra/zoomable, since the map always fits its frame and a drag on it moves ash or paints. It leaves out tabs, since the tools choose what the map does, and not which panel shows.

@@ -19,6 +19,7 @@ import ./settings { NameField, Settings }
 import ./sharing { BadLink, ShareButton }
 import ./shelf
 import ./sound
+import ./typing
 import ./words { par_label }
 
 claim before shelf.remove(_) { dialog.confirm returned true }
@@ -37,7 +38,10 @@ task follow_links {
 view Page() {
   <div
     class="app dark"
-    on.mount={double_presses.watch()}
+    on.mount={
+      double_presses.watch()
+      typing.watch()
+    }
     on.keydown={if play.is_building { building_keys.press(event) } else { keys.press(event) }}
   >
     <header class="top">

@@ -3,6 +3,7 @@ import widgets/shortcuts { Command, Keys }
 import ./grid { Direction, Square, is_on_map, named, step }
 import ./shifts { Shift }
 import ./tools { Tool }
+import ./typing
 import ./viewpoint
 import ./workshop
 
@@ -29,7 +30,10 @@ pub const commands: List<Command<Key>> = Tool.all.map(tool => Command {
     Command { id: Key.shift(:slide(:west)), label: "Slide west", keys: "shift+w" },
     Command { id: Key.shift(:rotate), label: "Rotate the crater", keys: "shift+r" },
     Command { id: Key.undo, label: "Undo", keys: "z" },
+    Command { id: Key.undo, label: "Undo", keys: "mod+z" },
     Command { id: Key.redo, label: "Redo", keys: "y" },
+    Command { id: Key.redo, label: "Redo", keys: "mod+y" },
+    Command { id: Key.redo, label: "Redo", keys: "mod+shift+z" },
   ]
 
 // The help has these in a sentence, or among the keys for playing.
@@ -55,7 +59,9 @@ fn arrows_for(direction: Direction) -> List<Command<Key>> {
 var listener = shortcuts.Listener()
 
 pub fn press(event: KeyEvent) {
-  key = @listener.press(event, commands + unlisted) else return
+  // A field keeps Ctrl+Z and its like only while it's being typed in.
+  in_text_field = event.in_text_field and (typing.is_under_way or not (event.ctrl or event.meta))
+  key = @listener.press(KeyEvent { ..event, in_text_field }, commands + unlisted) else return
   match key {
     :arrow(direction) => workshop.point_at(next(direction))
     :drag(direction) => {

@@ -106,9 +106,10 @@ test "wherever the focus rests, the keys with Ctrl do just what Undo and Redo do
 
 test "while a field is being typed in, the keys with Ctrl act on its text and nothing else" {
   set_time_limit(180s)
-  at = each(0, 3, 4)
+  (at, oldest) = each((0, "Pools"), (3, "5"), (4, "100"))
   tab = open_edited_ponds()
-  before = settings_shown(tab)
+  var before = settings_shown(tab)
+  before[at] = oldest
   tab.type(fields[at], "8")
   typed = settings_shown(tab)
   for (key, expected) in [("z", before), ("y", typed), ("z", before), ("shift+z", typed)] {
@@ -145,6 +146,19 @@ test "behind a dialog, the keys for Undo and Redo change nothing" {
       expect settings_shown(tab) == before
     }
   }
+}
+
+test "the keys stay behind a dialog whose focused button has gone" {
+  set_time_limit(120s)
+  tab = open_copy("The Leak")
+  tab.click("Craters")
+  tab.click("Copy The Lock")
+  enter(tab, "Rain 1", "33")
+  tab.click("Craters")
+  tab.click("Delete Copy of The Leak")
+  tab.click(css(".confirm-buttons button", text: "Delete"))
+  for key in ["ctrl+z", "z", "escape"] { tab.press(key) }
+  expect tab.value("Rain 1") == "33" and tab.is_enabled("Undo")
 }
 
 test "the help lists the keys with Ctrl" {
