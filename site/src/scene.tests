@@ -1,9 +1,10 @@
 import random
 import ./camera { Angle }
 import ./craters { craters }
+import ./crater { written_move }
 import ./grid { name, named, neighbors }
 import ./helpers { played }
-import ./samples { ponds, with_paint }
+import ./samples { ledger, ponds, with_paint }
 
 test "the streams run through the notch, and out over the rim" {
   shown = Scene(played(0, moves: "C4-D4")).streams.filter(stream => stream.barrels > 20)
@@ -18,6 +19,35 @@ test "a preview shows the streams that the move then makes" {
   session.lift(named("C4"))
   session.aim(named("D4"))
   expect choosing(session, none).streams == Scene(played(0, moves: "C4-D4")).streams
+}
+
+// The preview of the last of these moves.
+fn preview_of(crater: Int, moves: Str) -> Scene {
+  var session = Session(craters[crater])
+  for move in moves.words().list().map(written_move) {
+    session.drop()
+    session.lift(move.from)
+    session.aim(move.to)
+  }
+
+  choosing(session, none)
+}
+
+// The streams that run to or from these squares.
+fn streams_by(scene: Scene, names: Str) -> List<Text> {
+  near = names.words().list().map(named)
+  found = scene.streams.filter(stream => near.has(stream.from) or near.has(stream.to))
+  found.map(stream => "{name(stream.from)}-{name(stream.to)}: {stream.barrels}").sorted()
+}
+
+test "a small spill is drawn, by the outlet that it takes" {
+  moat = preview_of(8, "G4-G5 G5-G4")
+  expect streams_by(moat, "G4 C5 C6") == ["G3-G4: 12", "G4-G5: 12"]
+  coming = moat.coming else panic("there's no preview")
+  expect ["G3", "G5"].map(it => coming.water.surface[named(it)]) == [300, 224]
+  expect ledger(coming) == "2375 = 1895 + 480"
+  expect streams_by(preview_of(8, "C6-B6 B6-C6"), "G4 C5 C6") == ["G3-G4: 2", "G4-G5: 2"]
+  expect streams_by(preview_of(5, "D5-C5 E6-E5 G9-H9"), "D6") == ["D5-D6: 15", "D6-C6: 15"]
 }
 
 test "a preview shows each boat where the move then leaves it" {
