@@ -17,7 +17,7 @@ import ./shifts { Shift, expect_the_same_play, shifted }
 import ./signs { signs }
 
 // Rough ground of any size, with a few more edits on it that may or may not be allowed.
-fn random_design(seed: u64) -> Design {
+pub fn random_design(seed: u64) -> Design {
   var rng = random.new(seed)
   (width, depth) = (2 + rng.below(9), 2 + rng.below(9))
   patch = squares.filter(it => 1 <= grid.column(it) <= width and 1 <= grid.row(it) <= depth)

@@ -63,6 +63,32 @@ test "a preview that would flood the village paints its ground red" {
   expect color.r > color.g + 50
 }
 
+// Whether a stream's dark edges and bright middle lie across this point of a square of The Moat.
+fn has_spill(tab: BrowserTab, angle: Angle, name: Str, south: F64) -> Bool {
+  point = place(tab, played(8, moves: "G4-G5"), name, angle: angle, east: 0.0, south: south)
+  blues = List.filled_by(9, at => tab.color_at(map, point.x - 4.0 + F64(at), point.y).b)
+  blues[4] > 220 and blues[..4].any(blue => blue < 140) and blues[5..].any(blue => blue < 140)
+}
+
+test "a preview's spill shows over today's water and under the block in hand" {
+  set_time_limit(120s)
+  tab = open_game()
+  tab.set_reduced_motion(true)
+  visit(tab, 8)
+  make_moves(tab, 8, "G4-G5")
+  click(tab, played(8, moves: "G4-G5"), "G5")
+  angle = Angle { tilt: each(0.0, 1.0) }
+  tab.hover("Craters")
+  if angle.tilt == 0.0 { tab.press("f") }
+  for is_aimed in [false, true] {
+    if is_aimed { tab.press("up") }
+    wait(1s)
+    for (name, south) in [("G3", 0.35), ("G4", -0.1), ("G4", 0.15)] {
+      expect has_spill(tab, angle, name, south) == is_aimed
+    }
+  }
+}
+
 // The cursor is a white line just inside a square's edge, and no rock is that pale.
 fn has_cursor(tab: BrowserTab, crater: Int, name: Str) -> Bool {
   [-0.3, 0.0, 0.3].all(east => {

@@ -12,7 +12,11 @@ pub data Model {
   spare: List<Int>,
   lost: Int,
   rotations: Int,
+  spills: List<Spill> = [],
 }
+
+// A lake's water left its flat at `drop`, and fell to `foot`.
+pub data Spill { drop: Int, foot: Int }
 
 pub fn slowly_settled(ground: [Int], poured: [Int], rotations: Int = 0) -> Model {
   var model = Model { ground, surface: ground, spare: ground.map(_ => 0), lost: 0, rotations }
@@ -74,12 +78,14 @@ fn Model.routes_from(self, source: Int) -> Map<Int, Text> {
   }
 }
 
-fn Model.drain(self, flat: [Int], drops: [Int], edit running: List<Int>) {
+fn Model.drain(edit self, flat: [Int], drops: [Int], edit running: List<Int>) {
   for at in flat {
     if running[at] == 0 { continue }
     routes = @routes_from(at)
     nearest = drops.min_by(drop => routes[drop].size) else panic("there's a drop")
-    running[@lowest_beside(nearest)] += replace(edit running[at], 0)
+    foot = @lowest_beside(nearest)
+    running[foot] += replace(edit running[at], 0)
+    if @surface[at] > @ground[at] { @spills.push(Spill { drop: nearest, foot }) }
   }
 }
 
