@@ -17,7 +17,7 @@ It's written in Stet. Stet's pages are experimental, and this one has been tried
 
 - A block is a meter high. Only ash moves, even from under water. It can't go diagonally, out of the crater, above 9 m, or onto a house, a boat or a jetty. There's no passing a turn.
 - Water is counted in whole barrels. A barrel is one centimeter on one square. A lake rises by whole centimeters, and keeps the barrels that are left over until they make up another. That centimeter has to cover any dry ground that's level with the lake too. The water that a crater starts with counts as fallen.
-- Rain takes the steepest way down the bare ground, so it heads for the lowest bed and not the lowest surface. It crosses a flat to its nearest drop. If two ways or two outlets are equally good, the fixed order below decides. The preview draws where a lake spills, and any other stream that carries more than two squares' rain.
+- Rain takes the steepest way down the bare ground, so it heads for the lowest bed and not the lowest surface. It crosses a flat to its nearest drop. If two ways or two outlets are equally good, the fixed order below decides. The preview draws every spill, however small, from the lake's shore until it falls to lower ground, and any other stream that carries more than two squares' rain. A lake that's let out spills too, even if it drains dry. Lakes that a move joins show as one, with no stream inside it.
 - After a rain, a boat sails to its jetty if it has 20 cm of water all the way, and then it stays there.
 - You win when every boat is afloat at its jetty and each of those lakes is within 5 cm of its mark, all at once. You lose if a lake covers a house, or the forecast runs out. A stream that passes through the village does no harm.
 - The map shows its column letters and row numbers however it's turned, and each square's height however deep its water. The preview shows each boat where the move will leave it.
@@ -72,6 +72,7 @@ These must always hold:
 - Every crater that a link opens can be won in its par, and plays exactly as it did for the sender.
 - No link and no edit can crash the page, or change another crater, its score or its game.
 - In every made crater, the water adds up, lakes spill only at their lowest outlets, and the preview agrees with the move.
+- Wherever a move makes a lake spill, its preview draws that spill.
 - Four rotations, or a slide and its opposite, give back the very same settings.
 - No slide or rotation, and no Undo or Redo of one, loses a par, a best score or a saved game. With no play in between, one Undo leaves them just as they were.
 
@@ -119,6 +120,7 @@ A link's checksum, limits, reasons and win are checked whenever it's opened. A s
 - Which way water runs where the proofs leave it a choice: the nearest drop on a flat, and the order above. A slow model that shares no code with the game has to give the same levels, leftovers and losses in ordinary rains on random ground, and the same levels and losses in random games. Another model checks a deluge.
 - That a slide or a rotation leaves a crater playing as it did, so that its par still wins. Tests compare the water on every square after every move, for copies of the ten in each rotation, and for random games in random craters. The slow model is run in all four rotations too.
 - That each of the ten can be won in par and no sooner. A test tries every shorter run of moves, from a list of the allowed moves that's proved complete.
+- That a preview draws every spill. In random games, in the ten and in made craters, each spill that the slow model finds has to have a stream from its lake to its fall.
 - That the hints lead to a win, from the start and from random positions.
 - How much water a crater starts with, and that a boat's way is the shortest.
 - That no crater in play has a hole in its floor. The proofs would count water that fell through one as over the rim.

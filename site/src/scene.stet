@@ -6,8 +6,8 @@ import ./game { Game }
 import ./grid { Square, area, is_on_map, squares }
 import ./land { Height, Land, max_height }
 import ./session { Session }
-import ./streams { streams }
-import ./water { Flow, Level }
+import ./streams { Stream, streams }
+import ./water { Level }
 
 pub data Jetty { boat: Boat, square: Square, mark: Level }
 
@@ -16,7 +16,7 @@ pub data Scene {
   land: Land,
   // The top of each square's water, in blocks. The square is dry unless this is above its ground.
   levels: List<F64>,
-  streams: List<Flow>,
+  streams: List<Stream>,
   // Each boat's waterline. In a preview, that's where the move will leave it.
   boats: List<Spot>,
   // Which boat each of those is.
@@ -115,10 +115,9 @@ pub fn Scene.take_block(edit self, square: Square) {
   @land.ash[square] -= 1
 }
 
-// A stream has to carry more than the rain of two squares.
-fn streams_of(game: Game) -> List<Flow> {
+fn streams_of(game: Game) -> List<Stream> {
   if game.moves.is_empty() { return [] }
-  streams(game.flows, game.water, 2 * game.crater.forecast[game.moves.size - 1])
+  streams(game.flows, game.water, game.crater.forecast[game.moves.size - 1])
 }
 
 pub fn Scene.depth(self, square: Square) -> F64 {

@@ -3,7 +3,7 @@ import ./any_design { random_design }
 import ./crater { Crater, written_move }
 import ./craters { craters }
 import ./game { Game }
-import ./grid { name, squares }
+import ./grid { name }
 import ./model { slowly_settled }
 import ./scene { Scene, choosing }
 import ./session { Session }

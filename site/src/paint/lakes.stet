@@ -3,7 +3,8 @@ import browser
 import ../camera { Spot }
 import ../grid { Direction, Square, step }
 import ../scene { Scene }
-import ./brush { Brush, rgb, scatter, shaded, white }
+import ../streams { Stream }
+import ./brush { Brush, night, rgb, scatter, shaded, white }
 import ./terraces { ground_color }
 
 const shallows = rgb(0x55cde6)
@@ -55,9 +56,7 @@ pub fn paint_streams(brush: Brush, scene: Scene, square: Square) {
   var courses = List<(List<Spot>, F64)>()
   for stream in scene.streams {
     if stream.from != square and stream.to != square { continue }
-    (from, to) = (scene.top(stream.from), scene.top(stream.to))
-    brink = from.toward(to, 0.5).at_height(from.z)
-    foot = brink.at_height(to.z)
+    (from, brink, foot, to) = bends(scene, stream)
     width = min(0.03 + F64(stream.barrels).sqrt() * 0.016, 0.34)
     if scene.depth(square) == 0.0 {
       courses.push((if stream.from == square { [from, brink] } else { [foot, to] }, width))
@@ -70,4 +69,31 @@ pub fn paint_streams(brush: Brush, scene: Scene, square: Square) {
 
   for (course, width) in courses { brush.line(course, shallows, width) }
   for (course, width) in courses { brush.dashes(course, white.faded(0.75), width * 0.28, 0.6) }
+}
+
+// A preview's spills go over all else on the island, since the block in hand, a cliff or the water
+// that's there now could hide one.
+pub fn paint_coming_spills(brush: Brush, scene: Scene) {
+  water = scene.coming?.water else return
+  var courses = List<List<Spot>>()
+  for stream in scene.streams.filter(stream => stream.is_spill) {
+    // It reaches only a little way into a lake, and a fall that faces away stays out of sight.
+    (from, brink, foot, to) = bends(scene, stream)
+    start = if water.is_wet(stream.from) { from.toward(brink, 0.5) } else { from }
+    end = if water.is_wet(stream.to) { to.toward(foot, 0.5) } else { to }
+    is_behind = brush.camera.tilt > 0.0 and from.z > to.z and not brush.camera.is_nearer(to, from)
+    courses.push(if is_behind { [start, brink] } else { [start, brink, foot, end] })
+  }
+
+  width = max(0.06, 2.5 / brush.camera.scale)
+  for course in courses { brush.line(course, night.faded(0.75), width * 1.8) }
+  for course in courses { brush.line(course, shallows, width) }
+  for course in courses { brush.dashes(course, white, width * 0.45, 0.6) }
+}
+
+// A stream runs from the middle of one square to its brink, falls, and goes on to the next.
+fn bends(scene: Scene, stream: Stream) -> (Spot, Spot, Spot, Spot) {
+  (from, to) = (scene.top(stream.from), scene.top(stream.to))
+  brink = from.toward(to, 0.5).at_height(from.z)
+  (from, brink, brink.at_height(to.z), to)
 }

@@ -7,7 +7,7 @@ import ../scene { Scene }
 import ./brush { Brush, rgb }
 import ./guides { paint_guides }
 import ./labels { paint_labels }
-import ./lakes { paint_streams, paint_water }
+import ./lakes { paint_coming_spills, paint_streams, paint_water }
 import ./props { paint_boat, paint_houses, paint_jetty }
 import ./terraces { paint_column, paint_height, paint_lifted_block }
 import ./weather { paint_rain, paint_sea }
@@ -38,6 +38,7 @@ pub fn paint_island(brush: Brush, scene: Scene) {
   }
 
   if scene.lifted is some(block) { paint_lifted_block(brush, block, scene.top(block.square())) }
+  paint_coming_spills(brush, scene)
 }
 
 fn paint_ground(brush: Brush, scene: Scene, square: Square) {
