@@ -5,7 +5,8 @@ import ./craters { craters }
 import ./fleet { Boat }
 import ./grid { name, named, squares }
 import ./land { Land }
-import ./player { map, open_game, visit }
+import ./player { link_to, map, open_game, visit }
+import ./samples { ponds }
 import ./scene { whole_map }
 
 with test_tabs
@@ -53,4 +54,22 @@ test "on a narrow phone, nothing is on a height in The Caldera, or in a copy of 
   tab.click("Craters")
   tab.click("Copy The Caldera")
   expect covered(tab, whole_map, everywhere) == []
+}
+
+test "however the map is turned, no house, boat or jetty is on a height" {
+  set_time_limit(180s)
+  (width, height) = each((320, 640), (1280, 720))
+  tab = open_game(address: link_to("Ponds", ponds, "C2-B2"))
+  tab.resize(width, height)
+  tab.click("Look from above")
+  around = "C1 D1 E1 F1 C2 D2 E2 F2 C3 D3 E3 F3"
+  for turns in 0..4 {
+    // The hint's preview has the boat at its jetty.
+    expect covered(tab, ponds.land(), around, turns: turns) == []
+    tab.press("h")
+    expect covered(tab, ponds.land(), around, turns: turns) == []
+    tab.click("Build")
+    expect covered(tab, whole_map, around, turns: turns) == []
+    for button in ["Play", "Turn the map"] { tab.click(button) }
+  }
 }

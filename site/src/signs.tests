@@ -1,9 +1,13 @@
-import ./camera { Angle }
+import random
+import ./any_design { random_design }
+import ./camera { Angle, middle }
 import ./crater { Crater }
 import ./craters { craters }
+import ./design { Plot, blank }
 import ./game { Game }
-import ./grid { named }
-import ./scene { choosing }
+import ./grid { is_on_map, named }
+import ./rulers { ticks }
+import ./scene { building, choosing }
 import ./session { Session }
 
 fn signs_for(session: Session, width: F64) -> List<Sign> {
@@ -38,4 +42,83 @@ test "a flag stays on the canvas, wherever its jetty is and however high its mar
   flag = signs(Scene(Game(crater)), camera)[0]
   expect flag.width() / 2.0 <= flag.center.x <= 320.0 - flag.width() / 2.0
   expect flag.height() / 2.0 <= flag.center.y <= 320.0 - flag.height() / 2.0
+}
+
+// The canvas on two phones, on two that are on their sides, and on two larger screens.
+const canvases: List<(F64, F64)> = [
+  (320.0, 320.0), (390.0, 390.0), (568.0, 240.0), (380.0, 180.0), (818.0, 530.0), (1450.0, 950.0),
+]
+
+fn is_over(sign: Sign, point: Point, across: F64, down: F64) -> Bool {
+  (sign.center.x - point.x).abs() < (sign.width() + across) / 2.0
+    and (sign.center.y - point.y).abs() < (sign.height() + down) / 2.0
+}
+
+fn expect_all_to_be_readable(scene: Scene, canvas: (F64, F64), turns: Int) {
+  camera = Camera(scene.frame(), Angle { turns: F64(turns), tilt: 0.0 }, canvas.0, canvas.1)
+  font = max(0.18 * camera.scale, 9.0)
+  heights =
+    squares.filter(it => scene.land.is_inside(it)).map(it => camera.corner_of(middle(it, 0.0)))
+  props = (scene.boats + scene.game.crater.village.map(it => middle(it, 0.0))).map(
+    it => camera.project(it)
+  )
+  rulers = ticks(scene.frame(), scene.land, turns).map(tick => camera.project(tick.spot))
+  shown = signs(scene, camera)
+  expect shown.size == scene.jetties.size + (scene.coming else scene.game).water.lakes().size
+  for sign in shown {
+    expect not heights.any(point => is_over(sign, point, 0.7 * font + 2.0, 0.8 * font + 2.0))
+    expect not props.any(
+      point => is_over(
+        sign,
+        Point { ..point, x: point.x + 0.14 * camera.scale },
+        0.55 * camera.scale,
+        0.6 * camera.scale,
+      )
+    )
+    expect not rulers.any(point => is_over(sign, point, 10.0, 10.0))
+    expect shown.count(other => other.overlaps(sign)) == 1
+    expect sign.width() / 2.0 <= sign.center.x <= canvas.0 - sign.width() / 2.0
+    expect sign.height() / 2.0 <= sign.center.y <= canvas.1 - sign.height() / 2.0
+  }
+}
+
+test "from above, no sign covers anything in the ten, in play or in a preview" {
+  set_time_limit(120s)
+  var session = Session(craters[each(0..craters.size)])
+  var scenes: List<Scene> = [Scene(session.game)]
+  for move in copy session.game.crater.solution {
+    session.lift(move.from)
+    session.aim(move.to)
+    scenes.push(choosing(session, none))
+    session.drop()
+    scenes.push(Scene(session.game))
+  }
+
+  for scene in scenes {
+    for canvas in canvases {
+      for turns in 0..4 { expect_all_to_be_readable(scene, canvas, turns) }
+    }
+  }
+}
+
+test "from above, no sign covers anything in a made crater, or in the workshop" (seed: u64) {
+  set_time_limit(120s)
+  var rng = random.new(seed)
+  design = random_design(seed)
+  for scene in [building(design), Scene(Game(design.crater()))] {
+    expect_all_to_be_readable(scene, canvases[rng.below(canvases.size)], rng.below(4))
+  }
+}
+
+test "from above, there's room for as many lakes as there can be, with a house between each two" {
+  set_time_limit(120s)
+  var design = blank
+  for square in squares.filter(is_on_map) {
+    is_low = (column(square) + row(square)) % 2 == 0
+    design.plots[square] = if is_low { Plot { rock: 1 } } else { Plot { rock: 9, fixture: :house } }
+  }
+
+  scene = building(design)
+  expect scene.game.water.lakes().size == 32
+  expect_all_to_be_readable(scene, canvases[each(0..canvases.size)], each(0..4))
 }
