@@ -21,6 +21,7 @@ It's written in Stet. Stet's pages are experimental, and this one has been tried
 - After a rain, a boat sails to its jetty if it has 20 cm of water all the way, and then it stays there.
 - You win when every boat is afloat at its jetty and each of those lakes is within 5 cm of its mark, all at once. You lose if a lake covers a house, or the forecast runs out. A stream that passes through the village does no harm.
 - The map shows its column letters and row numbers however it's turned, and each square's height however deep its water. The preview shows each boat where the move will leave it.
+- From above, no flag, boat, house or lake's level covers a height. A flag or a level sits below its square's height, or in the nearest free place, with a line back to its square if it has had to leave it. If a window is so small that no place is free, it stays on its square, and the heights are written over it.
 
 ### The order that water moves in
 
@@ -132,7 +133,7 @@ A link's checksum, limits, reasons and win are checked whenever it's opened. A s
 - That a third Undo, and each one after it, brings back the right game. Random sessions are compared with a plain list of games.
 - That no move is lost by a reload or a visit to another crater.
 - Starting over, saved scores and stars, the pointer and the keys, and that a double press stops at the dialog that it closes.
-- What's shown, including the drawing of the preview. Tests read back the panel's figures and warnings, sample the canvas's pixels, and check the layout at widths from 320 pixels up. Nothing tests how the sounds sound.
+- What's shown, including the drawing of the preview. Tests read back the panel's figures and warnings, sample the canvas's pixels, compare each sign from above with all that it could cover, and check the layout at widths from 320 pixels up. Nothing tests how the sounds sound.
 
 ## The code
 
@@ -144,7 +145,7 @@ It's all in site/src/.
 | The game | `land`, `boats`, `game`, `session`, `bookmark` and `hints` |
 | The puzzles | `craters`, which `crater` and `chart` read |
 | Made craters | `design` has the limits, `edits` and `faults` the rules, `made` and `bench` the par and Undo, `shifts` the slides and rotations, and `link` the links |
-| The picture | `scene`, `playback`, `streams`, `signs`, `rulers` and `camera` say what goes where, and `paint/` draws it |
+| The picture | `scene`, `playback`, `streams`, `signs`, `room`, `rulers` and `camera` say what goes where, and `paint/` draws it |
 | The page | `play`, `pointer`, `double_presses`, `keys`, `viewpoint`, `progress` and `sound` have the state, and the views start at `app` |
 | The workshop's page | `shelf` keeps the craters, `workshop`, `tools`, `strokes`, `building_keys` and `typing` edit them, and `sharing` sends and opens them |
 

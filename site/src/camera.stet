@@ -76,6 +76,8 @@ const headroom = 1.5
 pub type Camera {
   sine: F64,
   cosine: F64,
+  // The angle that takes back the map's turns from above, and is 0 when it's tilted.
+  unturn: F64,
   pub readonly tilt: F64,
   // The nearest whole number of quarter turns.
   pub readonly turns: Int,
@@ -90,7 +92,8 @@ pub type Camera {
 pub fn Camera.new(land: Land, angle: Angle, width: F64, height: F64) -> Camera {
   bearing = skew * angle.tilt + angle.turns * tau / 4.0
   turns = angle.turns.round().to_int() else panic("an angle isn't a number")
-  unscaled = Camera { sine: bearing.sin(), cosine: bearing.cos(), tilt: angle.tilt, turns }
+  unturn = (4.0 * (angle.turns / 4.0).round() - angle.turns) * tau / 4.0 * (1.0 - angle.tilt)
+  unscaled = Camera { sine: bearing.sin(), cosine: bearing.cos(), unturn, tilt: angle.tilt, turns }
   ground = squares
     .filter(square => land.is_inside(square))
     .flat_map(
@@ -131,6 +134,19 @@ pub fn Camera.project(self, spot: Spot) -> Point {
 pub fn Camera.corner_of(self, top: Spot) -> Point {
   point = @project(top)
   Point { x: point.x - mix(0.32, 0.2, @tilt) * @scale, y: point.y - 0.28 * @scale }
+}
+
+pub fn Camera.height_font_size(self) -> F64 { max(@scale * 0.18, 9.0) }
+
+pub fn Camera.ruler_font_size(self) -> F64 { (@scale * 0.26).clamp(10.0, 15.0) }
+
+pub fn Camera.is_above(self) -> Bool { @tilt < 0.5 }
+
+// A spot that's east and south of another when the map is tilted. From above it's to the right and
+// below, however the map is turned, so that what stands there never comes round to a height.
+pub fn Camera.beside(self, spot: Spot, x: F64, y: F64) -> Spot {
+  (sine, cosine) = (@unturn.sin(), @unturn.cos())
+  spot.plus(x * cosine - y * sine, x * sine + y * cosine, 0.0)
 }
 
 // How squarely a wall faces the viewer, from 1 down to 0 or less if it can't be seen.

@@ -2,52 +2,81 @@
 import ./camera { Camera, Point, Spot, in_blocks }
 import ./fleet { Boat }
 import ./grid { Square, column, neighbors, row, squares }
+import ./room { Rect, around, nearest_room, taken }
 import ./scene { Scene }
 import ./words { meters }
 
-// `boat` is the one whose mark this is. Sizes are in pixels.
-pub data Sign { text: Text, center: Point, font_size: F64, boat: Boat? = none }
+// `boat` is the one whose mark this is. A sign that had to leave its square is tied to it at
+// `anchor`. Sizes are in pixels.
+pub data Sign {
+  text: Text,
+  center: Point,
+  font_size: F64,
+  boat: Boat? = none,
+  anchor: Point? = none,
+}
 
 pub fn Sign.width(self) -> F64 { @font_size * (0.62 * F64(@text.char_count()) + 0.8) }
 
 pub fn Sign.height(self) -> F64 { @font_size * 1.5 }
 
-fn Sign.overlaps(self, other: Sign) -> Bool {
-  (@center.x - other.center.x).abs() < (@width() + other.width()) / 2.0
-    and (@center.y - other.center.y).abs() < @height()
-}
+fn Sign.rect(self) -> Rect { Rect { center: @center, width: @width(), height: @height() } }
+
+fn Sign.overlaps(self, other: Sign) -> Bool { @rect().overlaps(other.rect()) }
 
 pub fn signs(scene: Scene, camera: Camera) -> List<Sign> {
   font_size = (camera.scale * 0.21).clamp(9.0, 14.0).round()
-  var placed = List<Sign>()
+  var wanted = List<(Sign, Spot)>()
   for jetty in scene.jetties {
-    center = camera.project(signpost_top(scene.top(jetty.square), in_blocks(jetty.mark)))
+    top = scene.top(jetty.square)
+    center = camera.project(signpost_top(camera, top, in_blocks(jetty.mark)))
     var flag = Sign { text: meters(jetty.mark), center, font_size, boat: jetty.boat }
     flag.center.x += flag.width() / 2.0 - 2.0
 
     // A made crater may have a jetty at its very edge, or a mark far above its ground.
     flag.center.x = min(flag.center.x, camera.limit.x - flag.width() / 2.0)
     flag.center.y = max(flag.center.y, flag.height() / 2.0)
-    place(edit placed, flag)
+    wanted.push((flag, top))
   }
 
-  if not scene.is_settled { return placed }
-  for lake in (scene.coming else scene.game).water.lakes() {
-    square = clearest(scene, lake)
-    text = level_text(scene, square, has_room: camera.scale > 45.0 and lake.size > 2)
-    place(edit placed, Sign { text, center: camera.project(scene.top(square)), font_size })
+  if scene.is_settled {
+    for lake in (scene.coming else scene.game).water.lakes() {
+      square = clearest(scene, lake)
+      text = level_text(scene, square, has_room: camera.scale > 45.0 and lake.size > 2)
+      top = scene.top(square)
+      wanted.push((Sign { text, center: camera.project(top), font_size }, top))
+    }
   }
 
+  if camera.is_above() { return placed_from_above(wanted, scene, camera) }
+  var placed = List<Sign>()
+  for (sign, _) in wanted { place(edit placed, sign) }
   placed
 }
 
-pub fn signpost_top(surface: Spot, mark: F64) -> Spot {
-  surface.plus(0.33, -0.4, 0.0).at_height(max(mark, surface.z) + 1.3)
+pub fn signpost_top(camera: Camera, surface: Spot, mark: F64) -> Spot {
+  camera.beside(surface, 0.33, -0.4).at_height(max(mark, surface.z) + 1.3)
 }
 
 fn place(edit placed: List<Sign>, take sign: Sign) {
   while placed.any(other => other.overlaps(sign)) { sign.center.y += 2.0 }
   placed.push(sign)
+}
+
+// Each sign goes on its square, halfway between two rows of heights, or else as near as there's
+// room.
+fn placed_from_above(wanted: [(Sign, Spot)], scene: Scene, camera: Camera) -> List<Sign> {
+  var obstacles = taken(scene, camera), placed = List<Sign>()
+  for (sign, top) in wanted {
+    home = camera.project(camera.beside(top, if sign.boat is none { 0.0 } else { 0.15 }, 0.22))
+    var moved = Sign { ..sign, center: home }
+    moved.center = nearest_room(moved.rect(), obstacles, camera) else home
+    if not moved.rect().overlaps(around(camera, top, 0.0, 0.0, 1.1)) { moved.anchor = home }
+    obstacles.push(moved.rect())
+    placed.push(moved)
+  }
+
+  placed
 }
 
 // In a preview, a sign also gives the level that's there now.

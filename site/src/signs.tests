@@ -122,3 +122,24 @@ test "from above, there's room for as many lakes as there can be, with a house b
   expect scene.game.water.lakes().size == 32
   expect_all_to_be_readable(scene, canvases[each(0..canvases.size)], each(0..4))
 }
+
+test "from above, a flag is on its jetty's square if there's room, and else tied to it" {
+  scene = Scene(Game(craters[9]))
+  (canvas, is_cramped) = each((canvases[0], false), (canvases[4], false), (canvases[3], true))
+  camera = Camera(scene.land, Angle { turns: F64(each(0..4)), tilt: 0.0 }, canvas.0, canvas.1)
+  shown = signs(scene, camera)
+  expect shown.any(sign => sign.anchor is not none) == is_cramped
+  for at, jetty in scene.jetties {
+    expect shown[at].text == ["2.50", "2.00", "5.00"][at]
+    if shown[at].anchor is some(anchor) {
+      expect scene.square_at(camera, anchor) == jetty.square
+    } else {
+      expect is_over(
+        shown[at],
+        camera.project(middle(jetty.square, 0.0)),
+        camera.scale,
+        camera.scale,
+      )
+    }
+  }
+}

@@ -32,7 +32,7 @@ pub fn paint_guides(brush: Brush, scene: Scene, square: Square) {
 fn paint_plot(brush: Brush, plot: Plot, top: Spot) {
   if plot.rock == 0 { brush.outline(top.tile(size: 0.9), white.faded(0.2), 0.02) }
   if plot.barrels == 0 { return }
-  spring = top.plus(-0.3, 0.3, 0.0)
+  spring = brush.camera.beside(top, -0.3, 0.3)
   brush.dots([spring], 0.13, night)
   brush.dots([spring], 0.09, flood)
 }

@@ -1,18 +1,21 @@
 // Paints the rulers and the signs, on top of everything else.
 import browser
+import math { tau }
 import ../rulers { ticks }
 import ../scene { Scene }
-import ../signs { signs }
+import ../signs { Sign, signs }
 import ./brush { Brush, night, rgb, white }
 
 pub fn paint_labels(brush: Brush, scene: Scene) {
-  brush.set_font((brush.camera.scale * 0.26).clamp(10.0, 15.0))
+  brush.set_font(brush.camera.ruler_font_size())
   for tick in ticks(scene.frame(), scene.game.crater.land, brush.camera.turns) {
     brush.write_edged(tick.text, brush.camera.project(tick.spot))
   }
 
   pen = brush.pen
-  for sign in signs(scene, brush.camera) {
+  shown = signs(scene, brush.camera)
+  for sign in shown { paint_tether(brush, sign) }
+  for sign in shown {
     (paper, ink) = if sign.boat is some(boat) {
       (rgb(boat.color), night)
     } else {
@@ -28,4 +31,16 @@ pub fn paint_labels(brush: Brush, scene: Scene) {
     pen.fill_style = ink.css()
     pen.fill_text(sign.text, sign.center.x, sign.center.y + 1.0)
   }
+}
+
+fn paint_tether(brush: Brush, sign: Sign) {
+  anchor = sign.anchor else return
+  pen = brush.pen
+  pen.begin_path()
+  pen.arc(anchor.x, anchor.y, 1.0, 0, tau)
+  pen.line_to(sign.center.x, sign.center.y)
+  pen.stroke_style =
+    (if sign.boat is some(boat) { rgb(boat.color) } else { white.faded(0.7) }).css()
+  pen.line_width = 1.5
+  pen.stroke()
 }

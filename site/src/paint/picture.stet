@@ -2,7 +2,7 @@
 import browser
 import ../boats { draft }
 import ../camera { in_blocks }
-import ../grid { Square }
+import ../grid { Square, squares }
 import ../scene { Scene }
 import ./brush { Brush, rgb }
 import ./guides { paint_guides }
@@ -16,18 +16,23 @@ pub fn paint(brush: Brush, scene: Scene) {
   paint_island(brush, scene)
   paint_rain(brush, scene)
   paint_labels(brush, scene)
+
+  // From above, no cliff can hide a height, so they go over everything.
+  if not brush.camera.is_above() { return }
+  brush.set_font(brush.camera.height_font_size())
+  for square in squares { paint_height(brush, scene, square) }
 }
 
 pub fn paint_island(brush: Brush, scene: Scene) {
   brush.pen.line_join = :round
   brush.pen.line_cap = :round
-  brush.set_font(max(brush.camera.scale * 0.18, 9.0))
+  brush.set_font(brush.camera.height_font_size())
   paint_sea(brush, scene.land)
   for square in brush.camera.back_to_front() {
     if scene.land.is_inside(square) { paint_ground(brush, scene, square) }
     paint_streams(brush, scene, square)
     paint_guides(brush, scene, square)
-    if scene.land.is_inside(square) { paint_height(brush, scene.land, square, scene.top(square)) }
+    if not brush.camera.is_above() { paint_height(brush, scene, square) }
     paint_buildings(brush, scene, square)
   }
 

@@ -1,6 +1,6 @@
 // Houses, jetties and boats.
 import browser
-import ../camera { Spot }
+import ../camera { Spot, mix }
 import ../grid { Direction }
 import ../signs { signpost_top }
 import ./brush { Brush, Color, night, rgb, white }
@@ -12,8 +12,8 @@ const timber = rgb(0xc8935a)
 const tar = rgb(0x4a2f22)
 
 pub fn paint_houses(brush: Brush, ground: Spot) {
-  large = ground.plus(0.2, -0.14, 0.0)
-  small = ground.plus(-0.2, 0.2, 0.0)
+  large = brush.camera.beside(ground, 0.2, -0.14)
+  small = brush.camera.beside(ground, -0.2, 0.2)
   var houses = [(large, 0.38), (small, 0.28)]
   if brush.camera.is_nearer(large, small) { houses.reverse() }
   for (spot, size) in houses { paint_house(brush, spot, size) }
@@ -39,8 +39,9 @@ fn paint_house(brush: Brush, ground: Spot, size: F64) {
 // The deck is built at the marked level, so the water meets it when the lake is right.
 pub fn paint_jetty(brush: Brush, surface: Spot, mark: F64, color: Color) {
   deck = surface.at_height(mark + 0.08)
-  corners =
-    [(0.18, -0.46), (0.48, -0.46), (0.48, 0.3), (0.18, 0.3)].map(((x, y)) => deck.plus(x, y, 0.0))
+  corners = [(0.18, -0.46), (0.48, -0.46), (0.48, 0.3), (0.18, 0.3)].map(
+    ((x, y)) => brush.camera.beside(deck, x, y)
+  )
   if deck.z < surface.z {
     brush.fill(corners.map(corner => corner.at_height(surface.z)), timber.faded(0.5))
   } else {
@@ -59,15 +60,21 @@ pub fn paint_jetty(brush: Brush, surface: Spot, mark: F64, color: Color) {
     }
   }
 
-  top = signpost_top(surface, mark)
+  top = signpost_top(brush.camera, surface, mark)
   brush.line([top.at_height(max(deck.z, surface.z)), top], color, 0.035)
 }
 
 // A boat always shows its side. It bobs if it's afloat, and lies over if it's aground.
 pub fn paint_boat(brush: Brush, spot: Spot, is_afloat: Bool, color: Color) {
-  keel = spot.plus(-0.12, -0.1, 0.0)
+  // From above, it keeps to the right of its square's height, with its sail inside the square.
+  tilt = brush.camera.tilt
+  keel = brush.camera.beside(spot, mix(0.15, -0.12, tilt), mix(0.33, -0.1, tilt))
   point = brush.camera.project(keel)
-  brush.dots([keel], 0.27, if is_afloat { white.faded(0.22) } else { night.faded(0.22) })
+  brush.dots(
+    [keel],
+    mix(0.17, 0.27, tilt),
+    if is_afloat { white.faded(0.22) } else { night.faded(0.22) },
+  )
   pen = brush.pen
   pen.save()
   pen.translate(point.x, point.y)

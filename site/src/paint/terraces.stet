@@ -2,6 +2,7 @@
 import ../camera { Spot, middle }
 import ../grid { Direction, Square, step }
 import ../land { Land, max_height }
+import ../scene { Scene }
 import ./brush { Brush, Color, night, rgb, scatter, shaded, white }
 
 // As on a relief map, each height has its own tint.
@@ -95,11 +96,15 @@ fn paint_grit(brush: Brush, top: Spot, size: F64) {
   }
 }
 
-// The height of a lake's bed is written on its surface, which may be any shade of blue.
-pub fn paint_height(brush: Brush, land: Land, square: Square, surface: Spot) {
+// The height of a lake's bed is written on its surface, which may be any shade of blue, and so may
+// a preview's flood.
+pub fn paint_height(brush: Brush, scene: Scene, square: Square) {
+  land = scene.land
+  if not land.is_inside(square) { return }
   height = land.height(square)
-  corner = brush.camera.corner_of(surface)
-  if surface.z > F64(height) { return brush.write_edged("{height}", corner) }
+  corner = brush.camera.corner_of(scene.top(square))
+  is_wet = scene.depth(square) > 0.0 or scene.coming?.water.is_wet(square) == true
+  if is_wet { return brush.write_edged("{height}", corner) }
   is_dark = land.ash[square] == 0 and (height <= 2 or height == max_height)
   brush.write("{height}", corner, if is_dark { white.faded(0.7) } else { night.faded(0.65) })
 }
