@@ -126,9 +126,7 @@ pub fn carried_on(made: Made, shift: Shift, take design: Design) -> Made {
 pub fn carried_back(made: Made, shift: Shift, take design: Design) -> Made {
   claim carried_on(result, shift, made.design) == made
 
-  prove every square: Square { shift.carry(shift.source(square)) == square } by {
-    carry_has_an_inverse(shift, square)
-  }
+  prove every square: Square { shift.carry(shift.source(square)) == square }
 
   Made {
     ..made,
@@ -207,9 +205,7 @@ pub proof fn carrying_back_undoes_a_shift(made: Made, shift: Shift) {
     carried_back(shifted(made, shift), shift, made.design) == made
   }
 
-  prove every square: Square { shift.source(shift.carry(square)) == square } by {
-    carry_has_an_inverse(shift, square)
-  }
+  prove every square: Square { shift.source(shift.carry(square)) == square }
 }
 
 pub proof fn four_rotations_change_nothing(made: Made) {
