@@ -4,7 +4,7 @@ A puzzle in a web page. A collapsed volcano is filling with rain, and before eac
 
 Click a pale block to lift it, point at a square beside it to preview the flood, and click to drop it. You can also drag, tap, or use the arrow keys and Enter. There are hints and Undo, and the map can be turned or seen from above. The browser keeps your best scores, the crater that you're on, and each crater's game, which its tabs share. A game that's over comes back at its start, with its moves under Redo.
 
-For half a second after a click or a tap closes a dialog, a press within 40 pixels of it does nothing, since it's taken for the second half of a double click. So a slower or a wider double click still reaches what's behind, and a deliberate press that's as quick and as near has to be made again.
+For half a second after a click or a tap closes a dialog, a click within 10 pixels of it does nothing, and nor does a tap within 40, since each is taken for the second half of a double click. So a slower or a wider double click still reaches what's behind, and a deliberate press that's as quick and as near has to be made again.
 
     stet run --watch    # serves the page, and prints its address (needs Node 22.15 or later)
     stet prove          # proves the claims

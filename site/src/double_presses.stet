@@ -5,7 +5,8 @@ import ./camera { Point }
 
 // How soon, and within how many pixels, a press has to come to count as the second.
 const soon = 500ms
-const near = 40.0
+const mouse_reach = 10.0
+const finger_reach = 40.0
 
 // `dialogs` counts those that were open when it came.
 data Press { point: Point, dialogs: Int }
@@ -21,11 +22,12 @@ pub fn watch() {
   document.on_click(event => finish(event), capture: true)
 }
 
-fn begin(event: MouseEvent) {
+fn begin(event: browser.PointerEvent) {
   press = press_of(event)
+  reach = if event.pointer_type == "mouse" { mouse_reach } else { finger_reach }
   @is_ignoring = @recent_click is some(first)
     and press.dialogs < first.dialogs
-    and press.point.distance(first.point) <= near
+    and press.point.distance(first.point) <= reach
   ignore_if_second(event)
 }
 

@@ -133,18 +133,20 @@ test "the second press on an answer doesn't reach the list of craters behind the
 
 test "a press that's later or farther off is deliberate, and so is a key" {
   set_time_limit(120s)
-  (pause, away) = each((600ms, 0.0), (0ms, 50.0))
+  (pause, away, hand) =
+    each((600ms, 0.0, Hand.mouse), (0ms, 15.0, Hand.mouse), (0ms, 50.0, Hand.finger))
   tab = open_game()
   tab.resize(1280, 720)
   tab.click("Craters")
   point = middle_of(tab, "Copy The Leak")
   press_at(tab, "Copy The Leak", point, :mouse)
   press_at(tab, page, point, :mouse)
+  press_at(tab, page, Point { ..point, x: point.x - 30.0 }, :finger)
   tab.press_in("Add a rain", "enter")
   expect tab.count(css(".rains input")) == 5
   tab.press("z")
   expect heading(tab) == "Workshop · Par 2"
   wait(pause)
-  press_at(tab, page, Point { ..point, x: point.x - away }, :mouse)
+  press_at(tab, page, Point { ..point, x: point.x - away }, hand)
   expect heading(tab) == "Workshop · No par yet"
 }
