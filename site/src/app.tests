@@ -1,7 +1,23 @@
-import test_tabs { css }
-import ./player { make_moves, open_game, status, visit }
+import test_tabs { css, wait }
+import ./helpers { played }
+import ./maker { open_copy }
+import ./player { click, ledger_of, make_moves, open_game, play_by_keys, status, visit }
 
 with test_tabs
+
+test "README.md's example wins The Leak" {
+  set_time_limit(120s)
+  tab = open_game()
+  visit(tab, 1)
+  expect ledger_of(tab) == "674 = 674 + 0"
+  make_moves(tab, 1, "E6-E7")
+  expect ledger_of(tab) == "1,104 = 700 + 404"
+  expect tab.texts(css(".report")) == ["Aground · jetty is dry"]
+  for name in ["E7", "D7"] { click(tab, played(1, moves: "E6-E7"), name) }
+  wait(4s)
+  expect tab.texts(css(".reading")) == ["2.32 m"] and ledger_of(tab) == "1,964 = 1,180 + 784"
+  expect tab.is_visible("★ Solved in 2 moves, which makes par.")
+}
 
 test "a win leads on to the next crater, and both are remembered" {
   set_time_limit(120s)
@@ -17,6 +33,19 @@ test "a win leads on to the next crater, and both are remembered" {
   tab.click("Craters")
   expect tab.is_visible("1 of 10 solved")
   expect tab.texts(css(".islands small"))[..2] == ["★ 1 move, par 1", "Par 2"]
+}
+
+test "a win in a copy leads to the list, counts only for the copy, and comes back under Redo" {
+  set_time_limit(120s)
+  tab = open_copy("The Leak")
+  tab.click("Play")
+  play_by_keys(tab, "E6-E7 E7-D7")
+  tab.click("See all the craters")
+  expect tab.is_visible("0 of 10 solved") and tab.texts(css(".yours small")) == ["★ 2 moves, par 2"]
+  tab.reload()
+  expect ledger_of(tab) == "674 = 674 + 0" and tab.is_disabled("Undo")
+  for _ in 0..2 { tab.click("Redo") }
+  expect tab.is_visible("★ Solved in 2 moves, which makes par.")
 }
 
 test "a slower win doesn't replace a quicker one" {

@@ -29,6 +29,25 @@ test "a crater can be built by keyboard" {
   expect tab.texts(css(".shores strong")) == ["Heather"]
 }
 
+test "a digit picks only what the tool offers, and the cursor stops at the map's edge" {
+  set_time_limit(120s)
+  tab = open_game()
+  new_crater(tab)
+  for (keys, words) in [
+    ("down r 3 0 enter a 2 9 enter", "A1: 3 m of rock, 2 blocks of ash."),
+    ("r 7 enter", "A1: 7 m of rock, 2 blocks of ash."),
+    ("8 enter", "A1 needs at least 1 m of rock, and 9 m at most in all."),
+    ("right 9 enter j 2 4 enter", "B1: 9 m of rock, Saffron’s jetty."),
+    ("right down ".repeat(12), "J10 is outside the crater."),
+  ] {
+    press_all(tab, keys)
+    expect status(tab) == words
+  }
+
+  expect tab.value("Saffron’s mark") == "9.00"
+  expect shown_at(tab, "A1") == "A1: 7 m of rock, 2 blocks of ash."
+}
+
 test "the keys undo and redo, and the arrows follow the map when it's turned" {
   tab = open_ponds()
   press_all(tab, "t down down")

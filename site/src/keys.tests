@@ -1,6 +1,7 @@
 import test_tabs { BrowserTab, css, wait }
 import ./camera { Angle }
 import ./helpers { played }
+import ./maker { open_copy }
 import ./player { make_moves, map, open_game, place, status, visit }
 
 with test_tabs
@@ -39,6 +40,26 @@ test "the arrows and the pointer follow the map when it's turned and flattened" 
   point = place(tab, played(0), "E6", angle: Angle { turns: 1.0, tilt: 0.0 })
   tab.point_at(map, point.x, point.y)
   expect status(tab) == "E6: Poppy’s jetty, 1 m up, under 3 cm of water."
+}
+
+fn is_seen_from_above(tab: BrowserTab) -> Bool {
+  tab.attribute("Look from above", "aria-pressed") == "true"
+}
+
+test "play and the workshop each keep their own tilt, and share the map's turn" {
+  set_time_limit(120s)
+  tab = open_copy("The Leak")
+  tab.click("Play")
+  tab.press("f")
+  tab.click("Build")
+  press_all(tab, "f t")
+  expect not is_seen_from_above(tab)
+  tab.click("Play")
+  expect is_seen_from_above(tab)
+  for (key, square) in [("a", "E6"), ("down", "F6")] {
+    tab.press(key)
+    expect status(tab).starts_with("{square}:")
+  }
 }
 
 test "starting over takes back every move, and Redo brings them all back" {

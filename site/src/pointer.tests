@@ -1,7 +1,7 @@
 import test_tabs { wait }
 import ./helpers { played }
 import ./player {
-  blue_among, click, hover, make_moves, map, open_game, place, status, touch, visit,
+  blue_among, click, hover, ledger_of, make_moves, map, open_game, place, status, touch, visit,
 }
 
 with test_tabs
@@ -65,6 +65,17 @@ test "a second finger doesn't drop the block that the first is holding" {
   tab.finger_up(finger: 2)
   tab.finger_up()
   expect status(tab) == "Choose a square next to it, and see what the rain will do."
+}
+
+test "a touch that the browser cancels puts the block back" {
+  tab = open_game()
+  touch(tab, played(0), "C4")
+  expect status(tab) == "Choose a square next to it, and see what the rain will do."
+  tab.cancel_touch()
+  touch(tab, played(0), "D4")
+  tab.finger_up()
+  expect status(tab) == "D4: solid rock, 4 m up."
+  expect tab.is_disabled("Undo") and ledger_of(tab) == "944 = 944 + 0"
 }
 
 test "a press that slides off its square doesn't drop the block on another" {

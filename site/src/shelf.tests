@@ -1,6 +1,8 @@
 import test_tabs { css, wait }
 import ./maker { enter, new_crater, open_ponds, paint }
-import ./player { heading, ledger_of, link_to, open_game, play_by_keys, shared_link, your_craters }
+import ./player {
+  heading, ledger_of, link_to, open_game, play_by_keys, shared_link, visit, your_craters,
+}
 import ./samples { ponds }
 
 with test_tabs
@@ -52,6 +54,23 @@ test "two tabs build two craters at once, and both are kept" {
   first.click("Undo")
   first.reload()
   expect your_craters(first) == ["First 1: Can’t be played yet", "Second 2: Can’t be played yet"]
+}
+
+test "deleting the open crater goes back to the latest of the ten, and to its game" {
+  set_time_limit(120s)
+  tab = open_game()
+  visit(tab, 4)
+  play_by_keys(tab, "D4-D3")
+  for button in ["Craters", "Copy The Leak"] { tab.click(button) }
+  tab.reload()
+  for button in ["Craters", "Delete Copy of The Leak"] { tab.click(button) }
+  tab.click(css(".confirm-buttons button", text: "Delete"))
+  tab.click("Close")
+  for _ in 0..2 {
+    expect tab.texts(css("h2")) == ["The Canal"] and tab.count(css(".forecast .past")) == 1
+    expect ledger_of(tab) == "940 = 730 + 210"
+    tab.reload()
+  }
 }
 
 test "a crater that can't be read doesn't cost the others" {

@@ -150,6 +150,26 @@ test "Undo of a slide carries a later win back, and Undo of a new rain doesn't" 
   expect heading(tab) == "Workshop · Par 2 · Your best 2"
 }
 
+test "a win goes back and forth through a slide, a new name and a rotation" {
+  set_time_limit(120s)
+  tab = open_slid_leak()
+  enter(tab, "Name", "Drip")
+  for button in [rotate, "Undo"] { tab.click(button) }
+  play_and_return(tab, "F6-F7 F7-E7")
+  for (button, presses, name, boat) in [
+    ("Undo", 2, "Copy of The Leak", "C3"),
+    ("Redo", 3, "Drip", "H4"),
+  ] {
+    for _ in 0..presses { tab.click(button) }
+    expect tab.value("Name") == name and has_boat_at(tab, boat)
+    expect heading(tab) == "Workshop · Par 2 · Your best 2"
+  }
+
+  tab.click("Play")
+  for move in ["E6-D6", "D6-D5"] { follow_hint(tab, move) }
+  expect status(tab) == "Every boat is home." and ledger_of(tab) == "1,964 = 1,180 + 784"
+}
+
 test "Redo of a rotation carries along a game in progress" {
   set_time_limit(120s)
   tab = open_copy("The Lock")
@@ -256,6 +276,19 @@ test "a win that hangs on a tie still wins after a rotation, in a copy and for a
   friend = open_game(address: shared_link(maker), browser: "friend")
   for move in ["G5-F5", "E5-F5"] { follow_hint(friend, move) }
   expect status(friend) == "Every boat is home." and ledger_of(friend) == "2,958 = 1,500 + 1,458"
+}
+
+test "a rotated crater that's painted and painted back wins as it did, and has the same link" {
+  set_time_limit(120s)
+  tab = open_copy("Two Harbors")
+  tab.click(rotate)
+  rotated = shared_link(tab)
+  for tool in ["Rock 6", "Rock 5"] { paint(tab, tool, "J3") }
+  expect heading(tab) == "Workshop · No par yet"
+  tab.click("Play")
+  play_by_keys(tab, "G5-F5 E5-F5")
+  expect status(tab) == "Every boat is home." and ledger_of(tab) == "2,958 = 1,500 + 1,458"
+  expect tab.texts(css(".reading")) == ["2.37 m", "2.00 m"] and shared_link(tab) == rotated
 }
 
 test "a tab that's playing follows another tab's rotation, and its Undo" {
