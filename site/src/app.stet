@@ -13,6 +13,7 @@ import ./ending { Ending }
 import ./help { Help }
 import ./keys
 import ./made { Made }
+import ./motion
 import ./panel { Panel }
 import ./play
 import ./settings { NameField, Settings }
@@ -97,7 +98,7 @@ view Playing() {
       <ViewButtons/>
       <Controls/>
     </section>
-    if play.game.outcome() != :playing and play.playback is none {
+    if play.game.outcome() != :playing and motion.playback is none {
       <Ending on.choose_crater={@shows_atlas = true}/>
     }
     <Panel/>

@@ -2,6 +2,7 @@
 import browser
 import ./building_keys
 import ./camera { Camera, Point }
+import ./motion
 import ./paint/brush { Brush }
 import ./paint/picture { paint }
 import ./play
@@ -14,7 +15,7 @@ import ./workshop
 
 live shown = if play.is_building {
   Scene { ..workshop.scene, cursor: workshop.cursor }
-} else if play.playback is some(playback) {
+} else if motion.playback is some(playback) {
   Scene { ..playback.scene(), cursor: play.cursor }
 } else {
   choosing(play.session, play.cursor)
@@ -77,7 +78,7 @@ fn keep_painting(canvas: HTMLCanvasElement) {
   pen = canvas.get_context("2d") else return
   loop {
     now = await Window.next_frame()
-    time = if play.prefers_stillness() { 0.0 } else { now / 1000.0 }
+    time = if motion.prefers_stillness() { 0.0 } else { now / 1000.0 }
     box = canvas.get_bounding_client_rect()
     clear(pen, box.width, box.height)
     paint(Brush { pen, camera: camera_for(box.width, box.height), time }, @shown)

@@ -4,7 +4,7 @@ import ./craters { craters }
 import ./faults { Fault, faults_of }
 import ./grid { Square }
 import ./hints { hint }
-import ./playback { Playback }
+import ./motion
 import ./progress
 import ./shelf
 import ./sound
@@ -38,21 +38,6 @@ pub var cursor: Square? = none
 // What a hint said, if it had no move to offer. It shows until the player does anything else.
 pub var remark: Text? = none
 
-// A move is made at once. This only shows it, and lifting a block, a hint or Undo cuts it short.
-pub var playback: Playback? = none
-
-task play_back {
-  run while @playback is not none
-
-  var last_frame = await Window.next_frame()
-  loop {
-    now = await Window.next_frame()
-    if edit @playback is some(playback) { playback.seconds += (now - last_frame) / 1000.0 }
-    if @playback is some(playback) and playback.is_over() { @playback = none }
-    last_frame = now
-  }
-}
-
 // Tabs on one crater share its game, or a move in one would overwrite those made in another.
 task follow_other_tabs {
   restart on @saved, @crater
@@ -75,8 +60,6 @@ task resume {
 
   @is_resuming = false
 }
-
-pub fn prefers_stillness() -> Bool { Window.matches_media("(prefers-reduced-motion: reduce)") }
 
 pub fn visit(destination: Place, to_build: Bool = false) {
   @place = destination
@@ -141,7 +124,7 @@ pub fn drop() {
   save()
   if @game.outcome() == :won { record_win() }
   sound.play_move(@game.outcome())
-  if not prefers_stillness() { @playback = Playback { before, after: @session.game } }
+  motion.show_move(before, @session.game)
 }
 
 pub fn show_hint() {
@@ -163,8 +146,9 @@ fn say(words: Text) {
   @remark = words
 }
 
+// Lifting a block, a hint or Undo doesn't wait for the last move to play out.
 fn move_on() {
-  @playback = none
+  motion.cut_short()
   @remark = none
 }
 

@@ -1,6 +1,7 @@
 // Which way the player is looking at the crater.
 import ./camera { Angle, mix }
 import ./grid { Direction }
+import ./motion
 import ./play
 
 var turns = 0
@@ -43,7 +44,7 @@ action glide() {
   from = @angle
   to = @goal
   start = await Window.next_frame()
-  while not play.prefers_stillness() {
+  while not motion.prefers_stillness() {
     part = (await Window.next_frame() - start) / 500.0
     if part >= 1.0 { break }
     eased = part * (2.0 - part)
