@@ -11,7 +11,8 @@ import ./game { Game }
 import ./made { Made, copy_of }
 import ./paint/brush { Brush }
 import ./paint/picture { paint_island }
-import ./play { Place }
+import ./place { Place }
+import ./play
 import ./progress
 import ./scene { Scene }
 import ./shelf

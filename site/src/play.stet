@@ -1,16 +1,14 @@
 // The game that's being played, and what the player can do to it.
 import ./bookmark { Bookmark, bookmark_of }
-import ./craters { craters }
 import ./faults { Fault, faults_of }
 import ./grid { Square }
 import ./hints { hint }
+import ./land { Move }
 import ./motion
+import ./place { Place }
 import ./progress
 import ./shelf
 import ./sound
-
-// One of the ten craters, by its number, or a made one, by its id.
-pub type Place = built_in(Int) | made(Text)
 
 pub var place = Place.built_in(progress.last_visited())
 pub live made = if @place is :made(id) { shelf.all.get(id) } else { none }
@@ -21,15 +19,9 @@ live design = @made?.design
 pub live faults = if @design is some(design) { faults_of(design) } else { List<Fault>() }
 
 // This is none for a moment when the crater is deleted.
-live crater = if @place is :built_in(number) { some(craters[number]) } else { @made?.crater() }
+live saved = @place.saved()
 
-live saved = if @place is :built_in(number) {
-  progress.bookmark(craters[number])
-} else {
-  @made?.bookmark else Bookmark {}
-}
-
-pub var session = @saved.open(craters[progress.last_visited()])
+pub var session = (@saved else panic("the page starts in one of the ten")).open()
 pub live game = @session.game
 
 // The square that the player is pointing at.
@@ -40,12 +32,12 @@ pub var remark: Text? = none
 
 // Tabs on one crater share its game, or a move in one would overwrite those made in another.
 task follow_other_tabs {
-  restart on @saved, @crater
+  restart on @saved
 
-  if @crater is none { return visit(:built_in(progress.last_visited())) }
+  latest = @saved else return visit(:built_in(progress.last_visited()))
   if not @faults.is_empty() { @is_building = true }
   if @is_building { return }
-  if @saved != bookmark_of(@session) { reopen() } else { refresh() }
+  if latest.bookmark != bookmark_of(@session) { load_saved_game() } else { replay_in_latest_crater() }
 }
 
 // Made craters take a moment to load, so a page that was left on one has to wait for it.
@@ -64,45 +56,26 @@ task resume {
 pub fn visit(destination: Place, to_build: Bool = false) {
   @place = destination
   @is_building = to_build or not @faults.is_empty()
-  reopen()
-  match destination {
-    :built_in(number) => progress.record_visit(craters[number])
-    :made(id) => progress.record_visit_to_made(id, @is_building)
-  }
+  load_saved_game()
+  destination.record_visit(@is_building)
 }
 
 pub fn toggle_building() { visit(@place, to_build: not @is_building) }
 
-fn reopen() {
-  @session = @saved.open(@crater else return)
+fn load_saved_game() {
+  @session = (@saved else return).open()
   @cursor = none
   move_on()
 }
 
 // The game stays where it is when its crater gets a new par or a new name.
-fn refresh() {
-  latest = @crater else return
+fn replay_in_latest_crater() {
+  latest = @saved?.crater else return
   if Frozen.of(latest) == @game.crater { return }
   @session = Bookmark { ..bookmark_of(@session), made: @game.moves.size }.open(latest)
 }
 
-fn save() {
-  bookmark = bookmark_of(@session)
-  match @place {
-    :built_in(number) => progress.record_bookmark(craters[number].name, bookmark)
-    :made(id) => shelf.change(id, it => it.bookmark = bookmark)
-  }
-}
-
-fn record_win() {
-  moves = @game.moves
-  match @place {
-    :built_in(number) => progress.record_win(craters[number].name, moves.size)
-    :made(id) => shelf.change(id, it => it.record_win(moves))
-  }
-
-  refresh()
-}
+fn save(win: List<Move>? = none) { @place.save(bookmark_of(@session), win: win) }
 
 pub fn point_at(square: Square?) {
   if square != @cursor { @remark = none }
@@ -121,8 +94,13 @@ pub fn drop() {
   if @session.preview is none { return }
   before = @session.game
   @session.drop()
-  save()
-  if @game.outcome() == :won { record_win() }
+  if @game.outcome() == :won {
+    save(win: @game.moves)
+    replay_in_latest_crater()
+  } else {
+    save()
+  }
+
   sound.play_move(@game.outcome())
   motion.show_move(before, @session.game)
 }
