@@ -8,6 +8,7 @@ import ./board { Board, DrawingBoard }
 import ./building_keys
 import ./controls { Controls, IconButton, ShiftButtons, ViewButtons, WorkshopControls }
 import ./craters { craters }
+import ./current
 import ./double_presses
 import ./ending { Ending }
 import ./help { Help }
@@ -21,6 +22,7 @@ import ./sharing { BadLink, ShareButton }
 import ./shelf
 import ./sound
 import ./typing
+import ./visits
 import ./words { par_label }
 
 claim before shelf.remove(_) { dialog.confirm returned true }
@@ -43,7 +45,7 @@ view Page() {
       double_presses.watch()
       typing.watch()
     }
-    on.keydown={if play.is_building { building_keys.press(event) } else { keys.press(event) }}
+    on.keydown={if current.is_building { building_keys.press(event) } else { keys.press(event) }}
   >
     <header class="top">
       <h1>"Lakes in the Crater"</h1>
@@ -60,9 +62,9 @@ view Page() {
         <Icon name={icons.circle_question_mark}/>
       </IconButton>
     </header>
-    if play.is_building and play.made is some(made) {
+    if current.is_building and current.made is some(made) {
       <Building made={made}/>
-    } else if not play.is_resuming {
+    } else if not visits.is_resuming {
       <Playing/>
     }
     if @shows_atlas { <Atlas on.close={@shows_atlas = false}/> }
@@ -75,7 +77,7 @@ view Page() {
 }
 
 view Playing() {
-  live origin = if play.place is :built_in(number) {
+  live origin = if current.place is :built_in(number) {
     "Crater {number + 1} of {craters.size}"
   } else {
     "Your crater"
@@ -87,9 +89,9 @@ view Playing() {
       <h2>{play.game.crater.name}</h2>
       <p>{play.game.crater.story}</p>
     </section>
-    if play.made is not none {
+    if current.made is not none {
       <div class="actions row">
-        <button on.click={play.toggle_building()}><Icon name={icons.hammer}/>"Build"</button>
+        <button on.click={visits.toggle_building()}><Icon name={icons.hammer}/>"Build"</button>
         <ShareButton/>
       </div>
     }
@@ -117,8 +119,8 @@ view Building(made: Made) {
     <div class="actions row">
       <button
         class="primary"
-        disabled={not play.faults.is_empty()}
-        on.click={play.toggle_building()}
+        disabled={not current.faults.is_empty()}
+        on.click={visits.toggle_building()}
       >
         <Icon name={icons.play}/>"Play"
       </button>

@@ -5,6 +5,7 @@ import widgets/dialog
 import ./camera { Angle, Camera }
 import ./crater { Crater }
 import ./craters { craters }
+import ./current
 import ./design { blank, design_of }
 import ./faults { faults_of }
 import ./game { Game }
@@ -12,15 +13,15 @@ import ./made { Made, copy_of }
 import ./paint/brush { Brush }
 import ./paint/picture { paint_island }
 import ./place { Place }
-import ./play
 import ./progress
 import ./scene { Scene }
 import ./shelf
+import ./visits
 import ./words { par_label }
 
 pub view Atlas(on.close) {
   fn start(made: Made) {
-    play.visit(:made(shelf.add(made)), to_build: true)
+    visits.visit(:made(shelf.add(made)), to_build: true)
     on.close()
   }
 
@@ -77,9 +78,9 @@ view Island(
   <div class="island">
     <button
       class="plain"
-      aria-current={place == play.place}
+      aria-current={place == current.place}
       on.click={
-        play.visit(place)
+        visits.visit(place)
         on.leave()
       }
     >

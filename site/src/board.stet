@@ -2,18 +2,19 @@
 import browser
 import ./building_keys
 import ./camera { Camera, Point }
+import ./current
+import ./keys
 import ./motion
 import ./paint/brush { Brush }
 import ./paint/picture { paint }
 import ./play
-import ./keys
 import ./pointer { Pointing }
+import ./scene { Scene, choosing }
 import ./strokes
 import ./viewpoint
-import ./scene { Scene, choosing }
 import ./workshop
 
-live shown = if play.is_building {
+live shown = if current.is_building {
   Scene { ..workshop.scene, cursor: workshop.cursor }
 } else if motion.playback is some(playback) {
   Scene { ..playback.scene(), cursor: play.cursor }

@@ -1,7 +1,9 @@
 // The card that shows when a game is won or lost.
 import ./craters { craters }
+import ./current
 import ./play
 import ./progress
+import ./visits
 import ./words { epilogue }
 
 pub view Ending(on.choose_crater) {
@@ -12,7 +14,7 @@ pub view Ending(on.choose_crater) {
       <h2>
         if not @is_won {
           "Not this time"
-        } else if play.place is :built_in(_) and progress.solved_count == craters.size {
+        } else if current.place is :built_in(_) and progress.solved_count == craters.size {
           "Every crater is solved"
         } else {
           "Safe harbor"
@@ -22,8 +24,8 @@ pub view Ending(on.choose_crater) {
     </div>
     if not @is_won {
       <button class="primary" autofocus on.click={play.start_over()}>"Try again"</button>
-    } else if play.place is :built_in(number) and number + 1 < craters.size {
-      <button class="primary" autofocus on.click={play.visit(:built_in(number + 1))}>
+    } else if current.place is :built_in(number) and number + 1 < craters.size {
+      <button class="primary" autofocus on.click={visits.visit(:built_in(number + 1))}>
         "Next crater"
       </button>
     } else {

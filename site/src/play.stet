@@ -1,27 +1,13 @@
 // The game that's being played, and what the player can do to it.
 import ./bookmark { Bookmark, bookmark_of }
-import ./faults { Fault, faults_of }
+import ./current
 import ./grid { Square }
 import ./hints { hint }
 import ./land { Move }
 import ./motion
-import ./place { Place }
-import ./progress
-import ./shelf
 import ./sound
 
-pub var place = Place.built_in(progress.last_visited())
-pub live made = if @place is :made(id) { shelf.all.get(id) } else { none }
-
-// Whether the made crater is in the workshop, where it has to stay while it has any faults.
-pub var is_building = false
-live design = @made?.design
-pub live faults = if @design is some(design) { faults_of(design) } else { List<Fault>() }
-
-// This is none for a moment when the crater is deleted.
-live saved = @place.saved()
-
-pub var session = (@saved else panic("the page starts in one of the ten")).open()
+pub var session = (current.saved else panic("the page starts in one of the ten")).open()
 pub live game = @session.game
 
 // The square that the player is pointing at.
@@ -30,52 +16,21 @@ pub var cursor: Square? = none
 // What a hint said, if it had no move to offer. It shows until the player does anything else.
 pub var remark: Text? = none
 
-// Tabs on one crater share its game, or a move in one would overwrite those made in another.
-task follow_other_tabs {
-  restart on @saved
-
-  latest = @saved else return visit(:built_in(progress.last_visited()))
-  if not @faults.is_empty() { @is_building = true }
-  if @is_building { return }
-  if latest.bookmark != bookmark_of(@session) { load_saved_game() } else { replay_in_latest_crater() }
-}
-
-// Made craters take a moment to load, so a page that was left on one has to wait for it.
-pub var is_resuming = progress.last_visited_made() is not none
-
-task resume {
-  run while @is_resuming and not shelf.is_loading
-
-  if progress.last_visited_made() is some(id) and shelf.all.has(id) {
-    visit(:made(id), to_build: progress.was_building())
-  }
-
-  @is_resuming = false
-}
-
-pub fn visit(destination: Place, to_build: Bool = false) {
-  @place = destination
-  @is_building = to_build or not @faults.is_empty()
-  load_saved_game()
-  destination.record_visit(@is_building)
-}
-
-pub fn toggle_building() { visit(@place, to_build: not @is_building) }
-
-fn load_saved_game() {
-  @session = (@saved else return).open()
+// Drops the game in hand for the one that was saved.
+pub fn load_saved_game() {
+  @session = (current.saved else return).open()
   @cursor = none
   move_on()
 }
 
-// The game stays where it is when its crater gets a new par or a new name.
-fn replay_in_latest_crater() {
-  latest = @saved?.crater else return
+// Keeps the game in hand where it is, when its crater gets a new par or a new name.
+pub fn replay_in_latest_crater() {
+  latest = current.saved?.crater else return
   if Frozen.of(latest) == @game.crater { return }
   @session = Bookmark { ..bookmark_of(@session), made: @game.moves.size }.open(latest)
 }
 
-fn save(win: List<Move>? = none) { @place.save(bookmark_of(@session), win: win) }
+fn save(win: List<Move>? = none) { current.place.save(bookmark_of(@session), win: win) }
 
 pub fn point_at(square: Square?) {
   if square != @cursor { @remark = none }

@@ -1,8 +1,8 @@
 // The workshop's panel, which has all that isn't set or seen on the map.
 import icons { Icon }
 import widgets/toasts
+import ./current
 import ./edits { Refusal, reason }
-import ./play
 import ./tools { Tools }
 import ./words { listed, meters }
 import ./workshop
@@ -20,13 +20,13 @@ pub view Settings() {
 view Faults() {
   <section>
     <h3>
-      if play.faults.is_empty() { "Ready to play" } else { "Before it can be played" }
+      if current.faults.is_empty() { "Ready to play" } else { "Before it can be played" }
     </h3>
     <ul class="faults bad">
-      for at, fault in play.faults key at { <li>{fault.reason()}</li> }
+      for at, fault in current.faults key at { <li>{fault.reason()}</li> }
     </ul>
     // These words never change, or leaving a field could shift the button that's being pressed.
-    if play.faults.is_empty() {
+    if current.faults.is_empty() {
       <p>
         "A win sets the par, and lets you share. Any edit but a new name, a slide or a rotation "
         "clears the par, your score and your game, and Undo brings them back."

@@ -3,13 +3,14 @@ import browser
 import icons { Icon }
 import router
 import widgets/dialog
+import ./current
 import ./link { Arrival, pack, receive }
-import ./play
 import ./shelf
+import ./visits
 
 // The data goes after the "#", which no server is sent.
 pub live is_link_waiting =
-  not router.fragment().is_empty() and not shelf.is_loading and not play.is_resuming
+  not router.fragment().is_empty() and not shelf.is_loading and not visits.is_resuming
 
 var is_refused = false
 
@@ -21,7 +22,7 @@ pub fn open_link() {
   @is_refused = arrival is none
   Arrival { id, made } = arrival else return
   if id is some(known) { shelf.put(known, made) }
-  play.visit(:made(id else shelf.add(made)))
+  visits.visit(:made(id else shelf.add(made)))
 }
 
 const refusal = "It doesn’t hold a crater that can be played and won. Ask for it to be sent again."
@@ -48,13 +49,13 @@ pub view ShareButton() {
   action share() {
     restart if running
 
-    address = "{window.origin}/#{pack(play.made else return)}"
+    address = "{window.origin}/#{pack(current.made else return)}"
     @link = address
     @is_copied = none
     @is_copied = await Clipboard.write(address)
   }
 
-  <button disabled={play.made?.win.is_empty() else true} on.click={share()}>
+  <button disabled={current.made?.win.is_empty() else true} on.click={share()}>
     <Icon name={icons.link}/>"Share"
   </button>
   if @link is some(link) {

@@ -1,15 +1,15 @@
 // Which way the player is looking at the crater.
 import ./camera { Angle, mix }
+import ./current
 import ./grid { Direction }
 import ./motion
-import ./play
 
 var turns = 0
 
 // The workshop starts from above, where no cliff can hide a square.
 var is_flat_to_play = false
 var is_flat_to_build = true
-pub live is_flat = if play.is_building { @is_flat_to_build } else { @is_flat_to_play }
+pub live is_flat = if current.is_building { @is_flat_to_build } else { @is_flat_to_play }
 
 live goal = Angle { turns: F64(@turns), tilt: if @is_flat { 0.0 } else { 1.0 } }
 
@@ -17,7 +17,7 @@ live goal = Angle { turns: F64(@turns), tilt: if @is_flat { 0.0 } else { 1.0 } }
 pub var angle = Angle {}
 
 task follow_the_workshop {
-  restart on play.is_building
+  restart on current.is_building
 
   glide.stop()
   @angle = @goal
@@ -29,7 +29,7 @@ pub fn turn() {
 }
 
 pub fn toggle_flat() {
-  if play.is_building { @is_flat_to_build = not @is_flat } else { @is_flat_to_play = not @is_flat }
+  if current.is_building { @is_flat_to_build = not @is_flat } else { @is_flat_to_play = not @is_flat }
   glide()
 }
 

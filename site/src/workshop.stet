@@ -1,11 +1,11 @@
 // The crater that's being built, and what its maker can do to it.
 import ./bench { Bench }
+import ./current
 import ./design { Design, blank }
 import ./edits { Refusal, Stroked, stroked, with_mark, with_rains }
 import ./fleet { Boat }
 import ./grid { Square }
 import ./made { name_from }
-import ./play
 import ./scene { building }
 import ./shelf
 import ./shifts { Shift }
@@ -14,14 +14,13 @@ import ./words { centimeters, whole_number }
 
 // Each crater keeps its Undo until the page is closed, through any play and any visits to others.
 var benches = Map<Text, Bench>()
-live id = if play.place is :made(id) { some(id) } else { none }
-pub live can_undo = @id is some(id) and @benches.get(id)?.can_undo() == true
-pub live can_redo = @id is some(id) and @benches.get(id)?.can_redo() == true
+pub live can_undo = current.id is some(id) and @benches.get(id)?.can_undo() == true
+pub live can_redo = current.id is some(id) and @benches.get(id)?.can_redo() == true
 
 // The squares that a drag has been over. They show at once, and become one edit when it ends.
 var stroke = List<Square>()
 
-pub live design = play.made?.design else blank
+pub live design = current.design else blank
 pub live saved_scene = building(@design)
 
 live draft = if tools.paint is some(paint) {
@@ -37,14 +36,16 @@ pub var cursor: Square? = none
 // Why a slide, or some of the latest stroke, was refused. It shows until the maker moves on.
 pub var refusal: Refusal? = none
 
+// Another tab's edit turns this tab's Undo off at once, and not only when it's next pressed.
 task follow_the_shelf {
-  restart on play.made
+  restart on current.made
 
-  work(_ => {})
+  (some(id), some(made)) = (current.id, current.made) else return
+  if edit @benches.get(id) is some(bench) { bench.catch_up(made) }
 }
 
 task start_afresh {
-  restart on play.place, play.is_building
+  restart on current.place, current.is_building
 
   cancel_stroke()
   @cursor = none
@@ -52,11 +53,11 @@ task start_afresh {
 
 // Every edit goes through here, and so reaches only the crater that's open.
 fn work(change: fn(edit Bench)) {
-  (some(open), some(made)) = (@id, play.made) else return
-  edit bench = @benches.get_or_insert(open, Bench(made))
+  (some(id), some(made)) = (current.id, current.made) else return
+  edit bench = @benches.get_or_insert(id, Bench(made))
   bench.catch_up(made)
   change(edit bench)
-  shelf.put(open, bench.made)
+  shelf.put(id, bench.made)
 }
 
 pub fn point_at(square: Square?) {
