@@ -1,49 +1,20 @@
 // What has to hold for any crater that the workshop can make.
 import random
 import ./camera { Angle, Camera }
-import ./design { Design, blank }
-import ./edits { Paint, stroked, with_mark, with_rains }
+import ./edits { with_mark }
 import ./faults { faults_of }
-import ./fleet { Boat }
 import ./game { Game }
-import ./grid { Direction, named, squares }
+import ./grid { Direction, squares }
 import ./link { pack, unpack }
 import ./made { Made }
-import ./model { slowly_settled }
 import ./playback { Playback }
 import ./scene { building, choosing }
 import ./session { Session }
-import ./shifts { Shift, expect_the_same_play, shifted }
+import ./shifts { Shift, shifted }
 import ./signs { signs }
-
-// Rough ground of any size, with a few more edits on it that may or may not be allowed.
-pub fn random_design(seed: u64) -> Design {
-  var rng = random.new(seed)
-  (width, depth) = (2 + rng.below(9), 2 + rng.below(9))
-  patch = squares.filter(it => 1 <= grid.column(it) <= width and 1 <= grid.row(it) <= depth)
-  var design = blank
-  for square in patch {
-    design = stroked(design, [square], :rock(1 + rng.below(6))).design
-  }
-
-  var paints: List<Paint> = [:house, :outside, :rock(9), :water(rng.below(400)), :water(99_999)]
-  paints.retain(_ => rng.below(3) == 0)
-  boat = Boat.all[rng.below(3)]
-  for paint in paints + [:boat(boat), :jetty(boat), :ash(1), :ash(1 + rng.below(3))] {
-    design = stroked(design, [patch[rng.below(patch.size)]], paint).design
-  }
-
-  // A boat seldom shares a lake with its jetty by chance.
-  if rng.below(2) == 0 {
-    design = stroked(design, [named("B2"), named("C2")], :rock(1)).design
-    design = stroked(design, [named("B2")], :boat(boat)).design
-    design = stroked(design, [named("C2")], :jetty(boat)).design
-  }
-
-  rains = List.filled_by(1 + rng.below(4), _ => 1 + rng.below(100))
-  design.facing = Direction.all[rng.below(4)]
-  with_rains(design, rains) catch _ { panic("the rains are within the limits") }
-}
+import ./helpers/games { expect_the_same_play }
+import ./helpers/model { slowly_settled }
+import ./helpers/samples { random_design }
 
 fn levels(game: Game) -> List<Int> { game.water.surface.map(level => Int(level)) }
 

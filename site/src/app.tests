@@ -1,7 +1,7 @@
 import test_tabs { css, wait }
-import ./helpers { played }
-import ./maker { open_copy }
-import ./player { click, ledger_of, make_moves, open_game, play_by_keys, status, visit }
+import ./helpers/games { played }
+import ./helpers/maker { open_copy }
+import ./helpers/player { click, ledger_of, make_moves, open_game, play_by_keys, status, visit }
 
 with test_tabs
 

@@ -2,7 +2,8 @@ import ./bookmark { Bookmark }
 import ./crater { Rain }
 import ./grid { named, squares }
 import ./land { Move }
-import ./samples { game_in, moves, ponds, with_paint }
+import ./helpers/games { game_in, moves }
+import ./helpers/samples { ponds, with_paint }
 
 const solved = Made {
   name: "Ponds",

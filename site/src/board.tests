@@ -1,8 +1,10 @@
 import test_tabs { BrowserTab, wait }
-import ./grid { named }
 import ./camera { Angle, middle }
-import ./helpers { played }
-import ./player { blue_among, click, color_of, hover, make_moves, map, open_game, place, visit }
+import ./grid { named }
+import ./helpers/games { played }
+import ./helpers/player {
+  blue_among, click, color_of, hover, make_moves, map, open_game, place, visit,
+}
 
 with test_tabs
 

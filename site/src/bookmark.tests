@@ -1,6 +1,6 @@
 import ./crater { written_move }
 import ./craters { craters }
-import ./helpers { played }
+import ./helpers/games { played }
 
 test "a bookmark brings back the very session, with its Undo and Redo" (
   pick: u8,

@@ -1,6 +1,8 @@
 import test_tabs { BrowserTab, css }
-import ./maker { choose, enter, faults_shown, new_crater, open_copy, open_ponds, paint, shown_at }
-import ./player { heading, map, open_game, status }
+import ./helpers/maker {
+  choose, enter, faults_shown, new_crater, open_copy, open_ponds, paint, shown_at,
+}
+import ./helpers/player { heading, map, open_game, status }
 
 with test_tabs
 

@@ -1,7 +1,7 @@
 import test_tabs { BoundingBox, BrowserTab, css, open_blank_tab }
 import ./crater { written_move }
 import ./craters { craters }
-import ./player { move_by_keys, open_game, status, visit }
+import ./helpers/player { move_by_keys, open_game, status, visit }
 
 with test_tabs
 

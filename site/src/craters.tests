@@ -1,9 +1,9 @@
 import ./game { Game }
 import ./grid { Square, squares, squares_where }
 import ./land { Land }
-import ./model { slowly_settled }
 import ./reach { spread }
 import ./water { Water }
+import ./helpers/model { slowly_settled }
 
 test "every crater is won by its solution, and no sooner" {
   crater = craters[each(0..craters.size)]

@@ -1,7 +1,8 @@
 import ./craters { craters }
 import ./game { Game }
 import ./grid { named }
-import ./samples { basin, game_in, ledger, ponds }
+import ./helpers/games { game_in, ledger }
+import ./helpers/samples { basin, ponds }
 
 test "Ponds starts with two lakes, and is won in two moves or in one" {
   start = game_in(ponds)

@@ -1,8 +1,8 @@
 // A double click or a double tap whose first press closes a dialog.
 import test_tabs { BrowserTab, css, role, wait }
-import ./maker { open_copy, shown_at }
-import ./player { heading, link_to, map, open_game, play_by_keys, your_craters }
-import ./samples { ponds }
+import ./helpers/maker { open_copy, shown_at }
+import ./helpers/player { heading, link_to, map, open_game, play_by_keys, your_craters }
+import ./helpers/samples { ponds }
 
 with test_tabs
 

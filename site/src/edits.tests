@@ -1,6 +1,7 @@
 import ./design { blank }
 import ./grid { named }
-import ./samples { game_in, ledger, ponds, with_paint }
+import ./helpers/games { game_in, ledger }
+import ./helpers/samples { ponds, with_paint }
 
 test "Ponds can be built from nothing" {
   var design = with_paint(blank, "A1 B1 C1 D1 E1 F1 A2 A3 C3 E3 F3", :rock(5))

@@ -2,7 +2,7 @@ import random
 import ./craters { craters }
 import ./design { blank, design_of }
 import ./edits { stroked }
-import ./samples { basin, ponds, with_paint }
+import ./helpers/samples { basin, ponds, with_paint }
 
 fn reasons(design: Design) -> List<Text> { faults_of(design).map(fault => fault.reason()) }
 

@@ -1,8 +1,8 @@
 import random
 import ./chart { Chart }
 import ./grid { name, named, squares }
-import ./model { slowly_settled }
 import ./water { block }
+import ./helpers/model { slowly_settled }
 
 // Rains on a chart, and pours some more on each square that's marked with a "~".
 fn rain_on(drawing: Str, rain: Size, extra: Size = 0, facing: Direction = :north) -> Settled {

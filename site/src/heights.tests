@@ -5,9 +5,9 @@ import ./craters { craters }
 import ./fleet { Boat }
 import ./grid { name, named, squares }
 import ./land { Land }
-import ./player { link_to, map, open_game, visit }
-import ./samples { ponds }
 import ./scene { whole_map }
+import ./helpers/player { link_to, map, open_game, visit }
+import ./helpers/samples { ponds }
 
 with test_tabs
 

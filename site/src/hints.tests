@@ -1,9 +1,9 @@
-import test_tabs { css, wait }
+import test_tabs { css }
 import ./crater { written_move }
 import ./craters { craters }
-import ./helpers { played }
-import ./player { make_moves, open_game, status, visit }
-import ./samples { basin, game_in, ponds }
+import ./helpers/games { game_in, played }
+import ./helpers/player { make_moves, open_game, status, visit }
+import ./helpers/samples { basin, ponds }
 
 expect hint(played(1, moves: "E6-E7")) == :make(written_move("E7-D7"))
 expect hint(played(1, moves: "E6-D6")) == :make(written_move("D6-D7"))

@@ -1,8 +1,8 @@
 import test_tabs { BrowserTab, css, wait }
 import ./camera { Angle }
-import ./helpers { played }
-import ./maker { open_copy }
-import ./player { make_moves, map, open_game, place, status, visit }
+import ./helpers/games { played }
+import ./helpers/maker { open_copy }
+import ./helpers/player { make_moves, map, open_game, place, status, visit }
 
 with test_tabs
 

@@ -2,7 +2,8 @@ import ./bookmark { Bookmark }
 import ./craters { craters }
 import ./design { Fixture, design_of }
 import ./grid { Direction, named }
-import ./samples { basin, moves, ponds, with_paint }
+import ./helpers/games { moves }
+import ./helpers/samples { basin, ponds, with_paint }
 
 const slow = Made { name: "Ponds", design: ponds, win: moves("C2-C1 B3-B2") }
 const quick = Made { ..slow, win: moves("C2-B2") }

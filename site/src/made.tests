@@ -1,6 +1,7 @@
 import ./craters { craters }
 import ./design { blank, design_of }
-import ./samples { moves, ponds, with_paint }
+import ./helpers/games { moves }
+import ./helpers/samples { ponds, with_paint }
 
 test "par is the shortest win so far" {
   var made = Made { name: "Ponds", design: ponds }

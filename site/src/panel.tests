@@ -1,6 +1,6 @@
 import test_tabs { BrowserTab, css }
-import ./helpers { played }
-import ./player { click, hover, make_moves, open_game, visit }
+import ./helpers/games { played }
+import ./helpers/player { click, hover, make_moves, open_game, visit }
 
 with test_tabs
 

@@ -18,8 +18,10 @@ pub fn Saved.open(self) -> Session { @bookmark.open(@crater) }
 // This is none if the crater has been deleted.
 pub fn Place.saved(self) -> Saved? {
   match self {
-    :built_in(number) =>
-      Saved { crater: craters[number], bookmark: progress.bookmark(craters[number]) }
+    :built_in(number) => Saved {
+      crater: craters[number],
+      bookmark: progress.bookmark(craters[number]),
+    }
     :made(id) => shelf.all.get(id).map(it => Saved { crater: it.crater(), bookmark: it.bookmark })
   }
 }

@@ -1,5 +1,5 @@
 import ./grid { name, named }
-import ./helpers { played }
+import ./helpers/games { played }
 
 // The leak is plugged, and the lake rises from 2.00 m to 2.32 m.
 fn plugging(seconds: F64) -> Playback {

@@ -1,7 +1,7 @@
-import test_tabs { wait }
-import ./helpers { played }
-import ./player {
-  blue_among, click, hover, ledger_of, make_moves, map, open_game, place, status, touch, visit,
+import test_tabs
+import ./helpers/games { played }
+import ./helpers/player {
+  click, hover, ledger_of, make_moves, map, open_game, place, status, touch, visit,
 }
 
 with test_tabs

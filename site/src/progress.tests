@@ -2,7 +2,7 @@ import random
 import test_tabs { BrowserTab, css, open_tab, wait }
 import ./crater { written_move }
 import ./game { Game }
-import ./player { make_moves, move_by_keys, open_game, visit }
+import ./helpers/player { make_moves, move_by_keys, open_game, visit }
 
 with test_tabs
 

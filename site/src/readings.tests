@@ -1,5 +1,5 @@
 import ./crater { Crater }
-import ./helpers { played }
+import ./helpers/games { played }
 
 expect boat_report(played(0), 0) == "Aground · 97 cm too low"
 expect boat_report(played(1), 0) == "Aground · jetty is dry"

@@ -3,7 +3,7 @@ import ./camera { Angle, Camera, middle }
 import ./crater { Crater }
 import ./craters { craters }
 import ./grid { name }
-import ./player { map, open_game }
+import ./helpers/player { map, open_game }
 
 test "the rulers name every column and row of the crater" {
   land = craters[1].land

@@ -1,10 +1,10 @@
 import random
 import ./camera { Angle }
-import ./craters { craters }
 import ./crater { written_move }
+import ./craters { craters }
 import ./grid { name, named, neighbors }
-import ./helpers { played }
-import ./samples { ledger, ponds, with_paint }
+import ./helpers/games { ledger, played }
+import ./helpers/samples { ponds, with_paint }
 
 test "the streams run through the notch, and out over the rim" {
   shown = Scene(played(0, moves: "C4-D4")).streams.filter(stream => stream.barrels > 20)

@@ -1,10 +1,10 @@
 import test_tabs { BrowserTab, css, wait }
 import ./link { forged }
 import ./made { Name }
-import ./player {
+import ./helpers/player {
   heading, ledger_of, link_to, open_game, play_by_keys, shared_link, status, visit, your_craters,
 }
-import ./samples { basin, ponds, with_paint }
+import ./helpers/samples { basin, ponds, with_paint }
 
 with test_tabs
 

@@ -1,11 +1,11 @@
 import ./craters { craters }
 import ./design { blank, design_of }
 import ./edits { reason }
-import ./game { Game }
 import ./grid { name, named }
 import ./link { pack, receive, unpack }
 import ./made { copy_of, is_won_in_par }
-import ./samples { basin, moves, ponds, with_paint }
+import ./helpers/games { expect_the_same_play, moves }
+import ./helpers/samples { basin, ponds, with_paint }
 
 const shifts: List<Shift> = Direction.all.map(way => Shift.slide(way)) + [Shift.rotate]
 
@@ -55,24 +55,6 @@ test refusal_of {
 test "an empty map stays as it is" {
   empty = Made { name: "Untitled", design: blank }
   expect shifted(empty, shifts[each(0..5)]) == empty
-}
-
-// Plays the moves in the crater and in the shifted one, and compares every square after each.
-pub fn expect_the_same_play(made: Made, shift: Shift, played: [Move]) {
-  var game = Game(made.crater()), moved = Game(shifted(made, shift).crater())
-  for turn in 0..=played.size {
-    for square in squares {
-      there = shift.carry(square)
-      expect moved.water.surface[there] == game.water.surface[square]
-      expect moved.water.spare[there] == game.water.spare[square]
-    }
-
-    expect (moved.fallen, moved.lost, moved.outcome()) == (game.fallen, game.lost, game.outcome())
-    expect moved.boats == game.boats.map(boat => shift.carry(boat))
-    if turn == played.size { break }
-    game = game.after(played[turn]) else panic("not allowed")
-    moved = moved.after(shift.carry_moves(played)[turn]) else panic("not allowed")
-  }
 }
 
 // Five of these have a win that depends on which way the water goes in a tie.

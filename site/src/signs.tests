@@ -1,5 +1,4 @@
 import random
-import ./any_design { random_design }
 import ./camera { Angle, middle }
 import ./crater { Crater }
 import ./craters { craters }
@@ -9,6 +8,7 @@ import ./grid { is_on_map, named }
 import ./rulers { ticks }
 import ./scene { building, choosing }
 import ./session { Session }
+import ./helpers/samples { random_design }
 
 fn signs_for(session: Session, width: F64) -> List<Sign> {
   signs(choosing(session, none), Camera(session.game.land, Angle {}, width, width))

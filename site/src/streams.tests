@@ -1,12 +1,12 @@
 import random
-import ./any_design { random_design }
 import ./crater { Crater, written_move }
 import ./craters { craters }
 import ./game { Game }
 import ./grid { name }
-import ./model { slowly_settled }
 import ./scene { Scene, choosing }
 import ./session { Session }
+import ./helpers/model { slowly_settled }
+import ./helpers/samples { random_design }
 
 // Whether drawn streams lead to the square from a lake, over ground that's level with it.
 fn is_fed(scene: Scene, square: Square, is_lake: pure fn(Square) -> Bool) -> Bool {

@@ -1,10 +1,11 @@
 import test_tabs { BrowserTab, css, open_blank_tab, wait }
 import ./camera { Angle, Camera, middle }
 import ./grid { is_on_map, name, named, squares }
-import ./maker { choose, faults_shown, new_crater, open_ponds, paint, plot, point_to }
-import ./player { heading, hover, link_to, map, open_game, shared_link, status }
-import ./samples { basin, game_in, ponds }
 import ./scene { whole_map }
+import ./helpers/games { game_in }
+import ./helpers/maker { choose, faults_shown, new_crater, open_ponds, paint, plot, point_to }
+import ./helpers/player { heading, hover, link_to, map, open_game, shared_link, status }
+import ./helpers/samples { basin, ponds }
 
 with test_tabs
 

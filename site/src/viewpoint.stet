@@ -29,7 +29,12 @@ pub fn turn() {
 }
 
 pub fn toggle_flat() {
-  if current.is_building { @is_flat_to_build = not @is_flat } else { @is_flat_to_play = not @is_flat }
+  if current.is_building {
+    @is_flat_to_build = not @is_flat
+  } else {
+    @is_flat_to_play = not @is_flat
+  }
+
   glide()
 }
 

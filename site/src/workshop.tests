@@ -1,9 +1,9 @@
 import test_tabs { css, wait }
-import ./maker { enter, faults_shown, new_crater, open_ponds, paint }
-import ./player {
+import ./helpers/maker { enter, faults_shown, new_crater, open_ponds, paint }
+import ./helpers/player {
   heading, ledger_of, link_to, open_game, play_by_keys, shared_link, status, visit, your_craters,
 }
-import ./samples { ponds }
+import ./helpers/samples { ponds }
 
 with test_tabs
 

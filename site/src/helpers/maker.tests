@@ -1,10 +1,10 @@
 // What a person does in the workshop, for the page tests.
 import test_tabs { BrowserTab, css }
-import ./camera { Angle, Camera, Point, middle }
-import ./grid { named }
+import ../camera { Angle, Camera, Point, middle }
+import ../grid { named }
+import ../scene { whole_map }
 import ./player { link_to, map, open_game, status }
 import ./samples { ponds }
-import ./scene { whole_map }
 
 pub fn new_crater(tab: BrowserTab) {
   tab.click("Craters")

@@ -1,11 +1,12 @@
 // Sliding and rotating a crater, through the page.
 import test_tabs { BrowserTab, css, open_blank_tab, wait }
 import ./link { unpack }
-import ./maker { enter, faults_shown, new_crater, open_copy, open_ponds, paint, shown_at }
-import ./player {
+import ./helpers/games { moves }
+import ./helpers/maker { enter, faults_shown, new_crater, open_copy, open_ponds, paint, shown_at }
+import ./helpers/player {
   heading, ledger_of, link_to, open_game, play_by_keys, shared_link, status, visit, your_craters,
 }
-import ./samples { basin, moves, ponds }
+import ./helpers/samples { basin, ponds }
 
 with test_tabs
 

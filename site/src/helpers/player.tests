@@ -1,15 +1,14 @@
 // What a person does with the page, for the page tests.
-import test_tabs { BrowserTab, TestColor, css, open_blank_tab, role, wait }
-import ./camera { Angle, Camera, Point, in_blocks, middle }
-import ./craters { craters }
-import ./design { Design }
-import ./helpers { played }
-import ./game { Game }
-import ./grid { Direction, named, step }
-import ./land { Move }
-import ./link { pack }
-import ./made { Made, Name }
-import ./samples { moves }
+import test_tabs { BrowserTab, TestColor, css, open_blank_tab, wait }
+import ../camera { Angle, Camera, Point, in_blocks, middle }
+import ../craters { craters }
+import ../design { Design }
+import ../game { Game }
+import ../grid { Direction, named, step }
+import ../land { Move }
+import ../link { pack }
+import ../made { Made, Name }
+import ./games { moves, played }
 
 pub const map = css(".stage canvas")
 
