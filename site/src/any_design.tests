@@ -4,7 +4,7 @@ import ./camera { Angle, Camera }
 import ./edits { with_mark }
 import ./faults { faults_of }
 import ./game { Game }
-import ./grid { Direction, squares }
+import ./grid { Direction }
 import ./link { pack, unpack }
 import ./made { Made }
 import ./playback { Playback }
@@ -12,7 +12,7 @@ import ./scene { building, choosing }
 import ./session { Session }
 import ./shifts { Shift, shifted }
 import ./signs { signs }
-import ./helpers/games { expect_the_same_play }
+import ./helpers/games { expect_the_same_play, modeled_turn, preview_move }
 import ./helpers/model { slowly_settled }
 import ./helpers/samples { random_design }
 
@@ -41,8 +41,7 @@ test "a crater with no faults has a move until it's over, and each goes as previ
     before = copy session.game
     moves = before.allowed_moves()
     move = moves[rng.below(moves.size)]
-    session.lift(move.from)
-    session.aim(move.to)
+    preview_move(edit session, move)
     previewed = choosing(session, none)
     session.drop()
     game = copy session.game
@@ -51,14 +50,7 @@ test "a crater with no faults has a move until it's over, and each goes as previ
       expect Playback { before, after: game, seconds }.scene().boats.size == game.boats.size
     }
 
-    ground = game.water.ground.map(level => Int(level))
-    poured = squares.map(square => {
-      before.water.depth(square)
-        + before.water.spare[square]
-        + if ground[square] > 0 { Int(rain) } else { 0 }
-    })
-
-    expect levels(game) == slowly_settled(ground, poured, rotations: Int(design.facing)).surface
+    expect levels(game) == modeled_turn(before, move, rain, rotations: Int(design.facing)).surface
     if game.outcome() != :playing { break }
   }
 

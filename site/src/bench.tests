@@ -2,7 +2,7 @@ import ./bookmark { Bookmark }
 import ./crater { Rain }
 import ./grid { named, squares }
 import ./land { Move }
-import ./helpers/games { game_in, moves }
+import ./helpers/games { moves, played_in }
 import ./helpers/samples { ponds, with_paint }
 
 const solved = Made {
@@ -22,7 +22,7 @@ test "an edit clears the par, the score and the game, and Undo brings them back"
   bench.redesign(raised)
   expect bench.made == Made { name: "The Leak", design: raised }
 
-  game = game_in(raised, written: "C2-B2")
+  game = played_in(raised, moves: "C2-B2")
   expect game.water.surface[named("E2")] == 212 and game.outcome() == :playing
   played = Made { ..bench.made, bookmark: Bookmark { moves: game.moves, made: 1 } }
   bench.catch_up(played)

@@ -1,6 +1,5 @@
-import ./crater { written_move }
 import ./craters { craters }
-import ./helpers/games { played }
+import ./helpers/games { make_move, moves, played }
 
 test "a bookmark brings back the very session, with its Undo and Redo" (
   pick: u8,
@@ -13,9 +12,7 @@ test "a bookmark brings back the very session, with its Undo and Redo" (
     moves = session.game.allowed_moves()
     if moves.is_empty() { break }
     move = moves[Int(choice) % moves.size]
-    session.lift(move.from)
-    session.aim(move.to)
-    session.drop()
+    make_move(edit session, move)
   }
 
   for _ in 0..=Int(undos) % 7 { session.undo() }
@@ -23,7 +20,6 @@ test "a bookmark brings back the very session, with its Undo and Redo" (
 }
 
 test "a bookmark that doesn't fit its crater is followed as far as it can be" {
-  moves = "E6-E7 A3-A4 E7-D7".words().list().map(written_move)
-  session = Bookmark { moves, made: 9 }.open(craters[1])
+  session = Bookmark { moves: moves("E6-E7 A3-A4 E7-D7"), made: 9 }.open(craters[1])
   expect session.game == played(1, moves: "E6-E7") and not session.can_redo()
 }

@@ -2,13 +2,9 @@ import test_tabs { BrowserTab, css }
 import ./helpers/maker {
   choose, enter, faults_shown, new_crater, open_copy, open_ponds, paint, shown_at,
 }
-import ./helpers/player { heading, map, open_game, status }
+import ./helpers/player { heading, map, open_game, press_all, status }
 
 with test_tabs
-
-fn press_all(tab: BrowserTab, keys: Str) {
-  for key in keys.words() { tab.press(key) }
-}
 
 test "a crater can be built by keyboard" {
   set_time_limit(120s)

@@ -3,6 +3,7 @@ import ./grid { Square, squares, squares_where }
 import ./land { Land }
 import ./reach { spread }
 import ./water { Water }
+import ./helpers/games { modeled_turn }
 import ./helpers/model { slowly_settled }
 
 test "every crater is won by its solution, and no sooner" {
@@ -57,15 +58,7 @@ test "each turn of a game leaves the water that the model says" (pick: u8, choic
     if game.outcome() != :playing { break }
     moves = game.allowed_moves()
     move = moves[Int(choice) % moves.size]
-    var ground = game.water.ground.map(level => Int(level))
-    ground[move.from] -= 100
-    ground[move.to] += 100
-    poured = squares.map(square => {
-      rain = if ground[square] > 0 { Int(game.crater.forecast[turn]) } else { 0 }
-      game.water.depth(square) + game.water.spare[square] + rain
-    })
-
-    model = slowly_settled(ground, poured)
+    model = modeled_turn(game, move, game.crater.forecast[turn])
     next = game.after(move) else panic("not allowed")
     expect next.water.surface.map(level => Int(level)) == model.surface
     expect next.lost == game.lost + model.lost

@@ -1,28 +1,28 @@
 import ./craters { craters }
 import ./game { Game }
 import ./grid { named }
-import ./helpers/games { game_in, ledger }
+import ./helpers/games { ledger, played_in }
 import ./helpers/samples { basin, ponds }
 
 test "Ponds starts with two lakes, and is won in two moves or in one" {
-  start = game_in(ponds)
+  start = played_in(ponds)
   expect ["B2", "D2", "E2"].map(name => Int(start.water.surface[named(name)])) == [400, 102, 102]
   expect ledger(start) == "204 = 204 + 0"
 
-  first = game_in(ponds, written: "C2-C1")
+  first = played_in(ponds, moves: "C2-C1")
   expect ledger(first) == "294 = 224 + 70" and first.outcome() == :playing
   expect first.boats == [named("E2")] and first.water.surface[named("E2")] == 162
 
-  second = game_in(ponds, written: "C2-C1 B3-B2")
+  second = played_in(ponds, moves: "C2-C1 B3-B2")
   expect ledger(second) == "384 = 200 + 184" and second.outcome() == :won
 
-  quick = game_in(ponds, written: "C2-B2")
+  quick = played_in(ponds, moves: "C2-B2")
   expect ledger(quick) == "294 = 200 + 94" and quick.outcome() == :won
 }
 
 test "a crater that fills the map is won on the eighth move" {
-  expect ledger(game_in(basin)) == "64 = 64 + 0"
-  game = game_in(basin, written: "E5-F5 F5-E5 ".repeat(4))
+  expect ledger(played_in(basin)) == "64 = 64 + 0"
+  game = played_in(basin, moves: "E5-F5 F5-E5 ".repeat(4))
   expect ledger(game) == "80064 = 51100 + 28964" and game.outcome() == :won
 }
 

@@ -1,6 +1,6 @@
 import ./design { blank }
 import ./grid { named }
-import ./helpers/games { game_in, ledger }
+import ./helpers/games { ledger, played_in }
 import ./helpers/samples { ponds, with_paint }
 
 test "Ponds can be built from nothing" {
@@ -61,7 +61,7 @@ test "marks and rains are refused just outside their limits" {
 }
 
 test "water that overflows before the first move never counts as fallen" {
-  expect ledger(game_in(with_paint(ponds, "B2", :water(5000)))) == "400 = 400 + 0"
+  expect ledger(played_in(with_paint(ponds, "B2", :water(5000)))) == "400 = 400 + 0"
 }
 
 test "a boat or a jetty moves, a jetty keeps its mark, and houses add up" {

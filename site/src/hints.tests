@@ -1,7 +1,7 @@
 import test_tabs { css }
 import ./crater { written_move }
 import ./craters { craters }
-import ./helpers/games { game_in, played }
+import ./helpers/games { played, played_in }
 import ./helpers/player { make_moves, open_game, status, visit }
 import ./helpers/samples { basin, ponds }
 
@@ -10,8 +10,8 @@ expect hint(played(1, moves: "E6-D6")) == :make(written_move("D6-D7"))
 expect hint(played(9, moves: "G8-G9 G3-G2 G2-G1")) == :undo(2)
 
 // With no par, only a move that wins at once is offered.
-expect hint(game_in(ponds)) == :make(written_move("C2-B2"))
-expect hint(game_in(basin)) == :unknown and hint(game_in(basin, written: "E5-F5")) == :unknown
+expect hint(played_in(ponds)) == :make(written_move("C2-B2"))
+expect hint(played_in(basin)) == :unknown and hint(played_in(basin, moves: "E5-F5")) == :unknown
 
 test "the hints lead to a win from wherever the player has got to" (
   pick: u8,

@@ -2,13 +2,9 @@ import test_tabs { BrowserTab, css, wait }
 import ./camera { Angle }
 import ./helpers/games { played }
 import ./helpers/maker { open_copy }
-import ./helpers/player { make_moves, map, open_game, place, status, visit }
+import ./helpers/player { make_moves, map, open_game, place, press_all, status, visit }
 
 with test_tabs
-
-fn press_all(tab: BrowserTab, keys: Str) {
-  for key in keys.words() { tab.press(key) }
-}
 
 test "a crater can be won by keyboard, without waiting for the rain to stop" {
   tab = open_game()

@@ -1,9 +1,8 @@
 import random
 import ./camera { Angle }
-import ./crater { written_move }
 import ./craters { craters }
 import ./grid { name, named, neighbors }
-import ./helpers/games { ledger, played }
+import ./helpers/games { ledger, make_move, played, previewing }
 import ./helpers/samples { ponds, with_paint }
 
 test "the streams run through the notch, and out over the rim" {
@@ -14,23 +13,10 @@ test "the streams run through the notch, and out over the rim" {
 
 test "nothing runs before the first rain" { expect Scene(played(0)).streams.is_empty() }
 
+fn preview_of(crater: Int, moves: Str) -> Scene { choosing(previewing(crater, moves), none) }
+
 test "a preview shows the streams that the move then makes" {
-  var session = Session(craters[0])
-  session.lift(named("C4"))
-  session.aim(named("D4"))
-  expect choosing(session, none).streams == Scene(played(0, moves: "C4-D4")).streams
-}
-
-// The preview of the last of these moves.
-fn preview_of(crater: Int, moves: Str) -> Scene {
-  var session = Session(craters[crater])
-  for move in moves.words().list().map(written_move) {
-    session.drop()
-    session.lift(move.from)
-    session.aim(move.to)
-  }
-
-  choosing(session, none)
+  expect preview_of(0, "C4-D4").streams == Scene(played(0, moves: "C4-D4")).streams
 }
 
 // The streams that run to or from these squares.
@@ -85,11 +71,7 @@ test "the pointer finds whichever square is drawn under it, with or without a bl
   var rng = random.new(seed)
   crater = craters[rng.below(craters.size)]
   var session = Session(crater)
-  for move in crater.solution[..rng.below(crater.par())] {
-    session.lift(move.from)
-    session.aim(move.to)
-    session.drop()
-  }
+  for move in crater.solution[..rng.below(crater.par())] { make_move(edit session, move) }
 
   moves = session.game.allowed_moves()
   move = moves[rng.below(moves.size)]

@@ -1,20 +1,15 @@
+import ./crater { written_move }
 import ./craters { craters }
 import ./grid { name, named, neighbors }
-
-fn aiming(from: Str, to: Str) -> Session {
-  var session = Session(craters[1])
-  session.lift(named(from))
-  session.aim(named(to))
-  session
-}
+import ./helpers/games { make_move, preview_move, previewing }
 
 test "rock stays where it is" {
-  session = aiming("A3", "A4")
+  session = previewing(1, "A3-A4")
   expect session.held is none and session.preview is none
 }
 
 test "aiming too far clears the preview, and then nothing drops" {
-  var session = aiming("E6", "E7")
+  var session = previewing(1, "E6-E7")
   expect session.drops().map(name) == ["E5", "F6", "E7", "D6"]
   session.aim(named("D7"))
   session.drop()
@@ -22,14 +17,13 @@ test "aiming too far clears the preview, and then nothing drops" {
 }
 
 test "undo and redo bring back every barrel, and empty the hand" {
-  var session = aiming("E6", "E7")
+  var session = previewing(1, "E6-E7")
   start = session.game
   session.drop()
   moved = session.game
   expect moved != start
 
-  session.lift(named("E7"))
-  session.aim(named("D7"))
+  preview_move(edit session, written_move("E7-D7"))
   session.undo()
   expect session.game == start and session.held is none and not session.can_undo()
   session.redo()
@@ -83,9 +77,7 @@ test "the longest solution can be undone to its start, and redone to its end" {
   var session = Session(craters[9]), games = List<Game>()
   for move in craters[9].solution {
     games.push(session.game)
-    session.lift(move.from)
-    session.aim(move.to)
-    session.drop()
+    make_move(edit session, move)
   }
 
   end = session.game

@@ -4,10 +4,11 @@ import ./crater { Crater }
 import ./craters { craters }
 import ./design { Plot, blank }
 import ./game { Game }
-import ./grid { is_on_map, named }
+import ./grid { is_on_map }
 import ./rulers { ticks }
 import ./scene { building, choosing }
 import ./session { Session }
+import ./helpers/games { preview_move, previewing }
 import ./helpers/samples { random_design }
 
 fn signs_for(session: Session, width: F64) -> List<Sign> {
@@ -15,21 +16,15 @@ fn signs_for(session: Session, width: F64) -> List<Sign> {
 }
 
 test "the signs give the marks, and the levels that a dam would leave on each side" {
-  var session = Session(craters[2])
-  expect signs_for(session, 800.0).map(sign => sign.text) == ["2.40", "2.00", "1.79"]
-  session.lift(named("E4"))
-  session.aim(named("E5"))
-  session.drop()
-  session.lift(named("E6"))
-  session.aim(named("E5"))
-  expect signs_for(session, 800.0).map(sign => sign.text) == ["2.40", "2.00", "2.00 → 2.37", "2.00"]
+  expect signs_for(Session(craters[2]), 800.0).map(sign => sign.text) == ["2.40", "2.00", "1.79"]
+  dam = previewing(2, "E4-E5 E6-E5")
+  expect signs_for(dam, 800.0).map(sign => sign.text) == ["2.40", "2.00", "2.00 → 2.37", "2.00"]
 }
 
 test "on a phone, no sign covers another" {
   var session = Session(craters[each(0..craters.size)])
   for move in copy session.game.crater.solution {
-    session.lift(move.from)
-    session.aim(move.to)
+    preview_move(edit session, move)
     shown = signs_for(session, 360.0)
     expect shown.all(sign => shown.count(other => other.overlaps(sign)) == 1)
     session.drop()
@@ -87,8 +82,7 @@ test "from above, no sign covers anything in the ten, in play or in a preview" {
   var session = Session(craters[each(0..craters.size)])
   var scenes: List<Scene> = [Scene(session.game)]
   for move in copy session.game.crater.solution {
-    session.lift(move.from)
-    session.aim(move.to)
+    preview_move(edit session, move)
     scenes.push(choosing(session, none))
     session.drop()
     scenes.push(Scene(session.game))

@@ -1,11 +1,12 @@
 import random
-import ./crater { Crater, written_move }
+import ./crater { Crater }
 import ./craters { craters }
 import ./game { Game }
 import ./grid { name }
+import ./land { Move }
 import ./scene { Scene, choosing }
 import ./session { Session }
-import ./helpers/model { slowly_settled }
+import ./helpers/games { after_moves, modeled_turn, preview_move }
 import ./helpers/samples { random_design }
 
 // Whether drawn streams lead to the square from a lake, over ground that's level with it.
@@ -25,20 +26,14 @@ fn is_fed(scene: Scene, square: Square, is_lake: pure fn(Square) -> Bool) -> Boo
 }
 
 // Checks the preview of the session's move, and returns the number of spills in it.
-fn expect_true_streams(session: Session) -> Int {
+fn expect_true_streams(session: Session, move: Move) -> Int {
   scene = choosing(session, none)
   (before, after) = (session.game, scene.coming else panic("there's no preview"))
   rain = before.crater.forecast[before.moves.size]
-  ground = after.water.ground.map(level => Int(level))
-  poured = squares.map(square => {
-    before.water.depth(square)
-      + before.water.spare[square]
-      + if ground[square] > 0 { Int(rain) } else { 0 }
-  })
+  model = modeled_turn(before, move, rain, rotations: Int(before.crater.facing))
 
   // An outlet that ends up under water has joined two lakes into one.
-  model = slowly_settled(ground, poured, rotations: Int(before.crater.facing))
-  spills = model.spills.filter(spill => model.surface[spill.drop] == ground[spill.drop])
+  spills = model.spills.filter(spill => model.surface[spill.drop] == model.ground[spill.drop])
   for spill in spills {
     expect scene.streams.any(stream => stream.from == spill.drop and stream.to == spill.foot)
     expect is_fed(scene, Square(spill.drop), square => after.water.is_wet(square))
@@ -58,9 +53,8 @@ fn spills_in_a_game(crater: Crater, seed: u64) -> Int {
     moves = session.game.allowed_moves()
     if moves.is_empty() { return spills }
     move = moves[rng.below(moves.size)]
-    session.lift(move.from)
-    session.aim(move.to)
-    spills += expect_true_streams(session)
+    preview_move(edit session, move)
+    spills += expect_true_streams(session, move)
     session.drop()
   }
 }
@@ -85,7 +79,7 @@ test "a puddle that's let out is drawn from its shore, though it drains dry" {
     3A 3  2
     """
   start = Game(Crater("Puddle", chart: chart, marks: [400], forecast: [10]))
-  game = start.after(written_move("C2-C3")) else panic("not allowed")
+  game = after_moves(start, "C2-C3")
   expect Scene(game).streams.map(it => "{name(it.from)}-{name(it.to)}: {it.barrels}").sorted()
     == ["B2-C2: 11", "C2-D2: 21"]
 }

@@ -1,29 +1,26 @@
-import test_tabs { BrowserTab, css, open_blank_tab, wait }
+import test_tabs { css, open_blank_tab, wait }
 import ./camera { Angle, Camera, middle }
 import ./grid { is_on_map, name, named, squares }
 import ./scene { whole_map }
-import ./helpers/games { game_in }
-import ./helpers/maker { choose, faults_shown, new_crater, open_ponds, paint, plot, point_to }
+import ./helpers/games { played_in }
+import ./helpers/maker {
+  choose, faults_shown, new_crater, open_ponds, paint, plot, point_to, shown_at,
+}
 import ./helpers/player { heading, hover, link_to, map, open_game, shared_link, status }
 import ./helpers/samples { basin, ponds }
 
 with test_tabs
 
-fn describe(tab: BrowserTab, square: Str) -> Text {
-  point_to(tab, square)
-  status(tab)
-}
-
 test "a quick drag paints every square on its way, as one step" {
   tab = open_game()
   new_crater(tab)
   paint(tab, "Rock 3", "A1-D1-D2")
-  expect describe(tab, "B1") == "B1: 3 m of rock." and describe(tab, "C1") == "C1: 3 m of rock."
-  expect describe(tab, "C2") == "C2 is outside the crater."
+  expect shown_at(tab, "B1") == "B1: 3 m of rock." and shown_at(tab, "C1") == "C1: 3 m of rock."
+  expect shown_at(tab, "C2") == "C2 is outside the crater."
   tab.click("Undo")
-  expect tab.is_disabled("Undo") and describe(tab, "B1") == "B1 is outside the crater."
+  expect tab.is_disabled("Undo") and shown_at(tab, "B1") == "B1 is outside the crater."
   tab.click("Redo")
-  expect tab.is_disabled("Redo") and describe(tab, "D2") == "D2: 3 m of rock."
+  expect tab.is_disabled("Redo") and shown_at(tab, "D2") == "D2: 3 m of rock."
 }
 
 test "the lakes follow a drag before it ends" {
@@ -59,9 +56,9 @@ test "a drag paints the squares that it may, and says why it left another" {
   tab = open_ponds()
   paint(tab, "Ash 2", "C3-E3")
   expect status(tab) == "D3 has a house. Remove that first."
-  expect describe(tab, "C3") == "C3: 5 m of rock, 2 blocks of ash."
-  expect describe(tab, "D3") == "D3: 3 m of rock, a house."
-  expect describe(tab, "B2") == "B2: 2 m of rock, 200 barrels poured, under 200 cm of water."
+  expect shown_at(tab, "C3") == "C3: 5 m of rock, 2 blocks of ash."
+  expect shown_at(tab, "D3") == "D3: 3 m of rock, a house."
+  expect shown_at(tab, "B2") == "B2: 2 m of rock, 200 barrels poured, under 200 cm of water."
 }
 
 test "a wet house and a missing jetty are both listed, before and after a reload" {
@@ -87,7 +84,7 @@ test "a stroke that's interrupted, or a second finger, paints nothing" {
   tab.finger_down(map, second.x, second.y, finger: 2)
   tab.finger_up(finger: 2)
   tab.finger_up()
-  expect describe(tab, "G1") == "G1: 5 m of rock." and faults_shown(tab) == []
+  expect shown_at(tab, "G1") == "G1: 5 m of rock." and faults_shown(tab) == []
 }
 
 test "on a phone, a finger can edit every square of the largest crater" {
@@ -127,7 +124,7 @@ test "on the tilted map, a drag paints what was under it, and not what has risen
   wait(1s)
   expect "E3 E4 E5 E6 E7 F6 F7".words()
       .list()
-      .filter(square => describe(tab, square).contains("9 m"))
+      .filter(square => shown_at(tab, square).contains("9 m"))
     == ["E4", "E5", "E6"]
 }
 
@@ -140,8 +137,8 @@ test "a finger that was down as the map went away doesn't block the next" {
     tab.finger_up()
   }
 
-  expect tab.is_disabled("Undo") and describe(tab, "A1") == "A1: 5 m of rock."
+  expect tab.is_disabled("Undo") and shown_at(tab, "A1") == "A1: 5 m of rock."
   tab.click("Play")
-  hover(tab, game_in(ponds), "A1")
+  hover(tab, played_in(ponds), "A1")
   expect status(tab) == "A1: solid rock, 5 m up."
 }

@@ -1,20 +1,10 @@
-import ./crater { written_move }
-import ./craters { craters }
+import ./helpers/games { previewing }
 
 // What the page says while the last of these moves is being previewed.
-fn previewing(crater: Int, moves: Str) -> Text {
-  var session = Session(craters[crater])
-  for move in moves.words().list().map(written_move) {
-    session.drop()
-    session.lift(move.from)
-    session.aim(move.to)
-  }
-
-  advice(session, none)
-}
+fn advice_for(crater: Int, moves: Str) -> Text { advice(previewing(crater, moves), none) }
 
 // The Leak's forecast is 10, 20, 20 and 10.
-test previewing {
+test advice_for {
   1, "E6-F6"                   => "This is the flood after 10 cm of rain."
   1, "E6-F6 F6-G6"             => "This is the flood after 20 cm of rain."
   1, "E6-F6 F6-G6 G6-G5 G5-G4" => "This is the last rain, and it doesn’t bring every boat home."

@@ -6,24 +6,61 @@ import ../game { Game }
 import ../grid { squares }
 import ../land { Move }
 import ../made { Made }
+import ../session { Session }
 import ../shifts { Shift, shifted }
+import ./model { Model, slowly_settled }
 
-// The game in a crater after some moves, such as "C4-D4 D4-D3".
-pub fn played(crater: Int, moves: Str = "") -> Game {
-  var game = Game(craters[crater])
-  for move in moves.words() {
-    game = game.after(written_move(move)) else panic("not allowed")
-  }
+// Reads some moves, such as "C4-D4 D4-D3".
+pub fn moves(written: Str) -> List<Move> { written.words().list().map(written_move) }
 
+pub fn after_moves(take game: Game, written: Str) -> Game {
+  for move in moves(written) { game = game.after(move) else panic("not allowed") }
   game
 }
 
-pub fn moves(written: Str) -> List<Move> { written.words().list().map(written_move) }
+// The game in one of the ten, after those moves.
+pub fn played(crater: Int, moves: Str = "") -> Game { after_moves(Game(craters[crater]), moves) }
 
-pub fn game_in(design: Design, written: Str = "") -> Game {
-  var game = Game(design.crater())
-  for move in moves(written) { game = game.after(move) else panic("not allowed") }
-  game
+// The same for a made crater.
+pub fn played_in(design: Design, moves: Str = "") -> Game {
+  after_moves(Game(design.crater()), moves)
+}
+
+// Lifts the move's block, and holds it over its square.
+pub fn preview_move(edit session: Session, move: Move) {
+  session.lift(move.from)
+  session.aim(move.to)
+}
+
+pub fn make_move(edit session: Session, move: Move) {
+  preview_move(edit session, move)
+  session.drop()
+}
+
+// One of the ten, while the last of these moves is being previewed.
+pub fn previewing(crater: Int, written: Str) -> Session {
+  var session = Session(craters[crater])
+  for move in moves(written) {
+    session.drop()
+    preview_move(edit session, move)
+  }
+
+  session
+}
+
+// What the slow model says that a move and its rain leave. The rain and the rotations are the
+// caller's to give, so that a test can take them from somewhere other than the game.
+pub fn modeled_turn(before: Game, move: Move, rain: Int, rotations: Int = 0) -> Model {
+  var ground = before.water.ground.map(level => Int(level))
+  ground[move.from] -= 100
+  ground[move.to] += 100
+  poured = squares.map(square => {
+    before.water.depth(square)
+      + before.water.spare[square]
+      + if ground[square] > 0 { rain } else { 0 }
+  })
+
+  slowly_settled(ground, poured, rotations: rotations)
 }
 
 pub fn ledger(game: Game) -> Text { "{game.fallen} = {game.water.barrels()} + {game.lost}" }

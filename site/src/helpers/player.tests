@@ -85,6 +85,11 @@ pub fn make_moves(tab: BrowserTab, crater: Int, moves: Str) {
   wait(4s)
 }
 
+// Presses some keys in turn, such as "a enter down".
+pub fn press_all(tab: BrowserTab, keys: Str) {
+  for key in keys.words() { tab.press(key) }
+}
+
 // Makes a move on a map that hasn't been turned.
 pub fn move_by_keys(tab: BrowserTab, move: Move) {
   for _ in 0..10 {
