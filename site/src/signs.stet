@@ -3,7 +3,7 @@ import ./camera { Camera, Point, Spot, in_blocks }
 import ./fleet { Boat }
 import ./grid { Square, column, neighbors, row, squares }
 import ./room { Rect, around, nearest_room, taken }
-import ./scene { Scene }
+import ./scene { Jetty, Scene }
 import ./words { meters }
 
 // `boat` is the one whose mark this is. A sign that had to leave its square is tied to it at
@@ -24,56 +24,87 @@ fn Sign.rect(self) -> Rect { Rect { center: @center, width: @width(), height: @h
 
 fn Sign.overlaps(self, other: Sign) -> Bool { @rect().overlaps(other.rect()) }
 
-pub fn signs(scene: Scene, camera: Camera) -> List<Sign> {
+// What a sign has to say, before it has a place. It's about the surface at `top`, and it's a flag
+// if it has a jetty.
+data Notice { text: Text, top: Spot, jetty: Jetty? = none }
+
+fn Notice.sign_at(self, center: Point, camera: Camera) -> Sign {
   font_size = (camera.scale * 0.21).clamp(9.0, 14.0).round()
-  var wanted = List<(Sign, Spot)>()
-  for jetty in scene.jetties {
-    top = scene.top(jetty.square)
-    center = camera.project(signpost_top(camera, top, in_blocks(jetty.mark)))
-    var flag = Sign { text: meters(jetty.mark), center, font_size, boat: jetty.boat }
-    flag.center.x += flag.width() / 2.0 - 2.0
+  Sign { text: @text, center, font_size, boat: @jetty?.boat }
+}
 
-    // A made crater may have a jetty at its very edge, or a mark far above its ground.
-    flag.center.x = min(flag.center.x, camera.limit.x - flag.width() / 2.0)
-    flag.center.y = max(flag.center.y, flag.height() / 2.0)
-    wanted.push((flag, top))
+pub fn signs(scene: Scene, camera: Camera) -> List<Sign> {
+  wanted = notices(scene, camera)
+  if camera.is_above() {
+    placed_from_above(wanted, scene, camera)
+  } else {
+    placed_when_tilted(wanted, camera)
   }
+}
 
-  if scene.is_settled {
-    for lake in (scene.coming else scene.game).water.lakes() {
-      square = clearest(scene, lake)
-      text = level_text(scene, square, has_room: camera.scale > 45.0 and lake.size > 2)
-      top = scene.top(square)
-      wanted.push((Sign { text, center: camera.project(top), font_size }, top))
-    }
-  }
+// The flags come first, so they get the best places.
+fn notices(scene: Scene, camera: Camera) -> List<Notice> {
+  flags = scene.jetties.map(jetty => Notice {
+    text: meters(jetty.mark),
+    top: scene.top(jetty.square),
+    jetty,
+  })
 
-  if camera.is_above() { return placed_from_above(wanted, scene, camera) }
+  if not scene.is_settled { return flags }
+  levels = (scene.coming else scene.game).water.lakes().map(lake => {
+    square = clearest(scene, lake)
+    text = level_text(scene, square, has_room: camera.scale > 45.0 and lake.size > 2)
+    Notice { text, top: scene.top(square) }
+  })
+
+  flags + levels
+}
+
+// A flag flies from its post, and a level lies on its lake. Each slides down until it's clear of
+// the others.
+fn placed_when_tilted(wanted: [Notice], camera: Camera) -> List<Sign> {
   var placed = List<Sign>()
-  for (sign, _) in wanted { place(edit placed, sign) }
+  for notice in wanted {
+    var sign = if notice.jetty is some(jetty) {
+      flag_on_its_post(notice, jetty, camera)
+    } else {
+      notice.sign_at(camera.project(notice.top), camera)
+    }
+
+    while placed.any(other => other.overlaps(sign)) { sign.center.y += 2.0 }
+    placed.push(sign)
+  }
+
   placed
+}
+
+fn flag_on_its_post(notice: Notice, jetty: Jetty, camera: Camera) -> Sign {
+  post = signpost_top(camera, notice.top, in_blocks(jetty.mark))
+  var flag = notice.sign_at(camera.project(post), camera)
+  flag.center.x += flag.width() / 2.0 - 2.0
+
+  // A made crater may have a jetty at its very edge, or a mark far above its ground.
+  flag.center.x = min(flag.center.x, camera.limit.x - flag.width() / 2.0)
+  flag.center.y = max(flag.center.y, flag.height() / 2.0)
+  flag
 }
 
 pub fn signpost_top(camera: Camera, surface: Spot, mark: F64) -> Spot {
   camera.beside(surface, 0.33, -0.4).at_height(max(mark, surface.z) + 1.3)
 }
 
-fn place(edit placed: List<Sign>, take sign: Sign) {
-  while placed.any(other => other.overlaps(sign)) { sign.center.y += 2.0 }
-  placed.push(sign)
-}
-
 // Each sign goes on its square, halfway between two rows of heights, or else as near as there's
 // room.
-fn placed_from_above(wanted: [(Sign, Spot)], scene: Scene, camera: Camera) -> List<Sign> {
+fn placed_from_above(wanted: [Notice], scene: Scene, camera: Camera) -> List<Sign> {
   var obstacles = taken(scene, camera), placed = List<Sign>()
-  for (sign, top) in wanted {
-    home = camera.project(camera.beside(top, if sign.boat is none { 0.0 } else { 0.15 }, 0.22))
-    var moved = Sign { ..sign, center: home }
-    moved.center = nearest_room(moved.rect(), obstacles, camera) else home
-    if not moved.rect().overlaps(around(camera, top, 0.0, 0.0, 1.1)) { moved.anchor = home }
-    obstacles.push(moved.rect())
-    placed.push(moved)
+  for notice in wanted {
+    right = if notice.jetty is none { 0.0 } else { 0.15 }
+    home = camera.project(camera.beside(notice.top, right, 0.22))
+    var sign = notice.sign_at(home, camera)
+    sign.center = nearest_room(sign.rect(), obstacles, camera) else home
+    if not sign.rect().overlaps(around(camera, notice.top, 0.0, 0.0, 1.1)) { sign.anchor = home }
+    obstacles.push(sign.rect())
+    placed.push(sign)
   }
 
   placed
