@@ -3,6 +3,7 @@ import ./camera { Camera, Point, Spot }
 import ./grid { squares }
 import ./rulers { ticks }
 import ./scene { Scene }
+import ./shapes { Patch, room_for_a_boat, room_for_houses }
 
 // A part of the canvas, in pixels.
 pub data Rect { center: Point, width: F64, height: F64 }
@@ -21,10 +22,14 @@ pub fn taken(scene: Scene, camera: Camera) -> List<Rect> {
   heights = squares
     .filter(square => scene.land.is_inside(square))
     .map(square => lettering(camera.corner_of(scene.top(square)), 1, camera.height_font_size()))
+
+  // `paint_labels` stands the rulers on the land as it was before any move. The land gives a tick
+  // only its height, so the two agree on the flat map, and can differ only while it's tilting.
   rulers = ticks(scene.frame(), scene.land, camera.turns)
     .map(tick => lettering(camera.project(tick.spot), tick.text.size, camera.ruler_font_size()))
-  houses = scene.game.crater.village.map(house => around(camera, scene.top(house), 0.03, 0.0, 0.8))
-  boats = scene.boats.map(boat => around(camera, boat, 0.14, 0.06, 0.7))
+
+  houses = scene.game.crater.village.map(house => around(camera, scene.top(house), room_for_houses))
+  boats = scene.boats.map(boat => around(camera, boat, room_for_a_boat))
   spills = scene.streams
     .filter(stream => stream.is_spill and scene.coming is not none)
     .map(
@@ -40,10 +45,9 @@ fn lettering(center: Point, letters: Int, font_size: F64) -> Rect {
   Rect { center, width: 0.7 * font_size * F64(letters) + 2.5, height: 0.8 * font_size + 2.5 }
 }
 
-// `right`, `down` and `size` are in squares.
-pub fn around(camera: Camera, spot: Spot, right: F64, down: F64, size: F64) -> Rect {
-  center = camera.project(camera.beside(spot, right, down))
-  Rect { center, width: size * camera.scale, height: size * camera.scale }
+pub fn around(camera: Camera, spot: Spot, patch: Patch) -> Rect {
+  center = camera.project(camera.beside(spot, patch.right, patch.down))
+  Rect { center, width: patch.size * camera.scale, height: patch.size * camera.scale }
 }
 
 fn between(from: Point, to: Point) -> Rect {

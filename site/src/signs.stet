@@ -4,6 +4,7 @@ import ./fleet { Boat }
 import ./grid { Square, column, neighbors, row, squares }
 import ./room { Rect, around, nearest_room, taken }
 import ./scene { Jetty, Scene }
+import ./shapes { Patch }
 import ./words { meters }
 
 // `boat` is the one whose mark this is. A sign that had to leave its square is tied to it at
@@ -93,6 +94,9 @@ pub fn signpost_top(camera: Camera, surface: Spot, mark: F64) -> Spot {
   camera.beside(surface, 0.33, -0.4).at_height(max(mark, surface.z) + 1.3)
 }
 
+// A sign that touches this needs no line back to its square.
+const own_square = Patch { right: 0.0, down: 0.0, size: 1.1 }
+
 // Each sign goes on its square, halfway between two rows of heights, or else as near as there's
 // room.
 fn placed_from_above(wanted: [Notice], scene: Scene, camera: Camera) -> List<Sign> {
@@ -102,7 +106,7 @@ fn placed_from_above(wanted: [Notice], scene: Scene, camera: Camera) -> List<Sig
     home = camera.project(camera.beside(notice.top, right, 0.22))
     var sign = notice.sign_at(home, camera)
     sign.center = nearest_room(sign.rect(), obstacles, camera) else home
-    if not sign.rect().overlaps(around(camera, notice.top, 0.0, 0.0, 1.1)) { sign.anchor = home }
+    if not sign.rect().overlaps(around(camera, notice.top, own_square)) { sign.anchor = home }
     obstacles.push(sign.rect())
     placed.push(sign)
   }

@@ -7,6 +7,7 @@ import ../signs { Sign, signs }
 import ./brush { Brush, night, rgb, white }
 
 pub fn paint_labels(brush: Brush, scene: Scene) {
+  // The rulers stand on the land as it was at the start, so that no move shifts them.
   brush.set_font(brush.camera.ruler_font_size())
   for tick in ticks(scene.frame(), scene.game.crater.land, brush.camera.turns) {
     brush.write_edged(tick.text, brush.camera.project(tick.spot))

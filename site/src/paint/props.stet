@@ -1,7 +1,8 @@
 // Houses, jetties and boats.
 import browser
-import ../camera { Spot, mix }
+import ../camera { Spot }
 import ../grid { Direction }
+import ../shapes { large_house, mooring_from_above, mooring_when_tilted, small_house }
 import ../signs { signpost_top }
 import ./brush { Brush, Color, night, rgb, white }
 
@@ -12,9 +13,9 @@ const timber = rgb(0xc8935a)
 const tar = rgb(0x4a2f22)
 
 pub fn paint_houses(brush: Brush, ground: Spot) {
-  large = brush.camera.beside(ground, 0.2, -0.14)
-  small = brush.camera.beside(ground, -0.2, 0.2)
-  var houses = [(large, 0.38), (small, 0.28)]
+  large = brush.camera.beside(ground, large_house.right, large_house.down)
+  small = brush.camera.beside(ground, small_house.right, small_house.down)
+  var houses = [(large, large_house.size), (small, small_house.size)]
   if brush.camera.is_nearer(large, small) { houses.reverse() }
   for (spot, size) in houses { paint_house(brush, spot, size) }
 }
@@ -31,7 +32,7 @@ fn paint_house(brush: Brush, ground: Spot, size: F64) {
   }
 
   for side in Direction.all.sorted_by(side => brush.camera.facing(side)) {
-    (left, right) = eaves.edge(side, size: size * 1.2)
+    (left, right) = eaves.edge(side, size: size * shapes.roof_spread)
     brush.fill([left, right, peak], tiles.toward(night, [0.3, 0.38, 0.0, 0.14][Int(side)]))
   }
 }
@@ -66,25 +67,22 @@ pub fn paint_jetty(brush: Brush, surface: Spot, mark: F64, color: Color) {
 
 // A boat always shows its side. It bobs if it's afloat, and lies over if it's aground.
 pub fn paint_boat(brush: Brush, spot: Spot, is_afloat: Bool, color: Color) {
-  // From above, it keeps to the right of its square's height, with its sail inside the square.
-  tilt = brush.camera.tilt
-  keel = brush.camera.beside(spot, mix(0.15, -0.12, tilt), mix(0.33, -0.1, tilt))
+  mooring = mooring_from_above.toward(mooring_when_tilted, brush.camera.tilt)
+  keel = brush.camera.beside(spot, mooring.right, mooring.down)
   point = brush.camera.project(keel)
-  brush.dots(
-    [keel],
-    mix(0.17, 0.27, tilt),
-    if is_afloat { white.faded(0.22) } else { night.faded(0.22) },
-  )
+  shadow = if is_afloat { white } else { night }
+  brush.dots([keel], mooring.size / 2.0, shadow.faded(0.22))
   pen = brush.pen
   pen.save()
   pen.translate(point.x, point.y)
   pen.scale(brush.camera.scale / 100.0, brush.camera.scale / 100.0)
-  pen.rotate(if is_afloat { 0.06 * (brush.time * 1.8 + spot.x).sin() } else { -0.35 })
-  fill_figure(pen, [(-1, -64), (2, -64), (2, -8), (-1, -8)], tar)
-  fill_figure(pen, [(4, -62), (18, -40), (27, -15), (4, -15)], color)
-  fill_figure(pen, [(-3, -54), (-3, -15), (-23, -15)], plaster)
-  fill_figure(pen, [(-31, -11), (31, -11), (25, 0), (17, 7), (-16, 7), (-25, 0)], tar)
-  fill_figure(pen, [(-31, -11), (31, -11), (28, -5), (-28, -5)], color)
+  sway = (brush.time * 1.8 + spot.x).sin()
+  pen.rotate(if is_afloat { shapes.rocking * sway } else { shapes.heel })
+  fill_figure(pen, shapes.mast, tar)
+  fill_figure(pen, shapes.mainsail, color)
+  fill_figure(pen, shapes.jib, plaster)
+  fill_figure(pen, shapes.hull, tar)
+  fill_figure(pen, shapes.stripe, color)
   pen.restore()
 }
 
