@@ -140,7 +140,11 @@ pub fn Camera.height_font_size(self) -> F64 { max(@scale * 0.18, 9.0) }
 
 pub fn Camera.ruler_font_size(self) -> F64 { (@scale * 0.26).clamp(10.0, 15.0) }
 
+// Which layout the signs and the heights have. It changes halfway between the two views.
 pub fn Camera.is_above(self) -> Bool { @tilt < 0.5 }
+
+// With any tilt at all, a cliff has some height on the screen, even while `is_above` holds.
+pub fn Camera.shows_cliffs(self) -> Bool { @tilt > 0.0 }
 
 // A spot that's east and south of another when the map is tilted. From above it's to the right and
 // below, however the map is turned, so that what stands there never comes round to a height.

@@ -23,7 +23,7 @@ pub fn taken(scene: Scene, camera: Camera) -> List<Rect> {
     .filter(square => scene.land.is_inside(square))
     .map(square => lettering(camera.corner_of(scene.top(square)), 1, camera.height_font_size()))
 
-  // `paint_labels` stands the rulers on the land as it was before any move. The land gives a tick
+  // `paint_rulers` stands the rulers on the land as it was before any move. The land gives a tick
   // only its height, so the two agree on the flat map, and can differ only while it's tilting.
   rulers = ticks(scene.frame(), scene.land, camera.turns)
     .map(tick => lettering(camera.project(tick.spot), tick.text.size, camera.ruler_font_size()))

@@ -1,4 +1,4 @@
-// Paints the rulers and the signs, on top of everything else.
+// Paints the rulers and the signs.
 import browser
 import math { tau }
 import ../rulers { ticks }
@@ -6,13 +6,23 @@ import ../scene { Scene }
 import ../signs { Sign, signs }
 import ./brush { Brush, night, rgb, white }
 
+// This puts the pen's font back, since the heights may be still to come.
 pub fn paint_labels(brush: Brush, scene: Scene) {
-  // The rulers stand on the land as it was at the start, so that no move shifts them.
+  brush.pen.save()
+  paint_rulers(brush, scene)
+  paint_signs(brush, scene)
+  brush.pen.restore()
+}
+
+// They stand on the land as it was at the start, so that no move shifts them.
+fn paint_rulers(brush: Brush, scene: Scene) {
   brush.set_font(brush.camera.ruler_font_size())
   for tick in ticks(scene.frame(), scene.game.crater.land, brush.camera.turns) {
     brush.write_edged(tick.text, brush.camera.project(tick.spot))
   }
+}
 
+fn paint_signs(brush: Brush, scene: Scene) {
   pen = brush.pen
   shown = signs(scene, brush.camera)
   for sign in shown { paint_tether(brush, sign) }

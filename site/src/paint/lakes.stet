@@ -81,7 +81,8 @@ pub fn paint_coming_spills(brush: Brush, scene: Scene) {
     (from, brink, foot, to) = bends(scene, stream)
     start = if water.is_wet(stream.from) { from.toward(brink, 0.5) } else { from }
     end = if water.is_wet(stream.to) { to.toward(foot, 0.5) } else { to }
-    is_behind = brush.camera.tilt > 0.0 and from.z > to.z and not brush.camera.is_nearer(to, from)
+    is_behind =
+      brush.camera.shows_cliffs() and from.z > to.z and not brush.camera.is_nearer(to, from)
     courses.push(if is_behind { [start, brink] } else { [start, brink, foot, end] })
   }
 
