@@ -18,25 +18,25 @@ const raised = with_paint(ponds, "F2", :rock(4))
 test "an edit clears the par, the score and the game, and Undo brings them back" {
   var bench = Bench(solved)
   bench.rename("The Leak")
-  expect bench.made == Made { ..solved, name: "The Leak" }
+  expect bench.made() == Made { ..solved, name: "The Leak" }
   bench.redesign(raised)
-  expect bench.made == Made { name: "The Leak", design: raised }
+  expect bench.made() == Made { name: "The Leak", design: raised }
 
   game = played_in(raised, moves: "C2-B2")
   expect game.water.surface[named("E2")] == 212 and game.outcome() == :playing
-  played = Made { ..bench.made, bookmark: Bookmark { moves: game.moves, made: 1 } }
+  played = Made { ..bench.made(), bookmark: Bookmark { moves: game.moves, made: 1 } }
   bench.catch_up(played)
   bench.undo()
-  expect bench.made == Made { ..solved, name: "The Leak" }
+  expect bench.made() == Made { ..solved, name: "The Leak" }
   bench.redo()
-  expect bench.made == played
+  expect bench.made() == played
 }
 
 test "an edit that changes nothing clears nothing, and isn't a step" {
   var bench = Bench(solved)
   bench.redesign(with_paint(ponds, "F2", :rock(2)))
   bench.rename("Ponds")
-  expect bench.made == solved and not bench.can_undo()
+  expect bench.made() == solved and not bench.can_undo()
 }
 
 test "undoing a new name keeps a win that came after it" {
@@ -44,10 +44,10 @@ test "undoing a new name keeps a win that came after it" {
   bench.rename("Ponds")
   bench.catch_up(solved)
   bench.undo()
-  expect bench.made == Made { ..solved, name: "Draft" }
-  bench.catch_up(Made { ..bench.made, best: 1 })
+  expect bench.made() == Made { ..solved, name: "Draft" }
+  bench.catch_up(Made { ..bench.made(), best: 1 })
   bench.redo()
-  expect bench.made == Made { ..solved, best: 1 }
+  expect bench.made() == Made { ..solved, best: 1 }
 }
 
 test "Undo can't erase another tab's edit" {
@@ -59,20 +59,20 @@ test "Undo can't erase another tab's edit" {
 
 test "Undo and Redo of a slide or a rotation keep what was won since" {
   var bench = Bench(Made { ..solved, best: none })
-  before = copy bench.made
+  before = copy bench.made()
   bench.shift(each(Shift.slide(:south), Shift.rotate))
-  won = Made { ..bench.made, best: 1 }
+  won = Made { ..bench.made(), best: 1 }
   bench.catch_up(won)
   bench.undo()
-  expect bench.made == Made { ..before, best: 1 } and not bench.can_undo()
+  expect bench.made() == Made { ..before, best: 1 } and not bench.can_undo()
   bench.redo()
-  expect bench.made == won
+  expect bench.made() == won
 }
 
 test "a slide that's refused isn't a step" {
   var bench = Bench(solved)
   expect bench.shift(:slide(:north)) fails _
-  expect bench.made == solved and not bench.can_undo()
+  expect bench.made() == solved and not bench.can_undo()
 }
 
 type Deed = repaint | rename | shift(Shift) | play(best: u8) | undo | redo
@@ -98,8 +98,8 @@ test "only a repainting parts a crater from its par, score and game, however Und
     match deed {
       :repaint => {
         design = Design {
-          ..bench.made.design,
-          forecast: [Rain(bench.made.design.forecast[0] % 100 + 1)],
+          ..bench.made().design,
+          forecast: [Rain(bench.made().design.forecast[0] % 100 + 1)],
         }
 
         bench.redesign(design)
@@ -143,6 +143,6 @@ test "only a repainting parts a crater from its par, score and game, however Und
       stages.push(next)
     }
 
-    expect bench.made == stages[at].made(craters)
+    expect bench.made() == stages[at].made(craters)
   }
 }

@@ -11,6 +11,9 @@ part proofs/shifts
 
 pub type Shift = slide(Direction) | rotate
 
+// Whether a change is being made or taken back.
+pub type Course = forward | back
+
 // Where a square goes. In a slide, the empty margin that's pushed out comes in on the other side,
 // so every square has a place of its own.
 pub fn Shift.carry(self, square: Square) -> Square {
@@ -41,12 +44,11 @@ fn Shift.source(self, square: Square) -> Square {
   }
 }
 
-fn Shift.carry_moves(self, moves: [Move]) -> List<Move> {
-  moves.map(move => Move { from: @carry(move.from), to: @carry(move.to) })
-}
-
-fn Shift.carry_moves_back(self, moves: [Move]) -> List<Move> {
-  moves.map(move => Move { from: @source(move.from), to: @source(move.to) })
+fn Shift.carry_moves(self, moves: [Move], course: Course) -> List<Move> {
+  moves.map(move => match course {
+    :forward => Move { from: @carry(move.from), to: @carry(move.to) }
+    :back => Move { from: @source(move.from), to: @source(move.to) }
+  })
 }
 
 fn Shift.carry_plots(self, plots: [Plot; area]) -> [Plot; area] {
@@ -57,16 +59,15 @@ fn Shift.carry_plots(self, plots: [Plot; area]) -> [Plot; area] {
       and result.count(plot => plot.has_jetty(boat)) == plots.count(plot => plot.has_jetty(boat))
   }
 
-  var carried = [Plot {}; area]
+  var moved = [Plot {}; area]
   for square in 0..area {
     invariant every other: Square {
-      carried[@carry(other)] == if other < square { plots[other] } else { Plot {} }
+      moved[@carry(other)] == if other < square { plots[other] } else { Plot {} }
     }
 
     invariant every boat: Boat {
-      carried.count(plot => plot.has_boat(boat))
-          == plots[..square].count(plot => plot.has_boat(boat))
-        and carried.count(plot => plot.has_jetty(boat))
+      moved.count(plot => plot.has_boat(boat)) == plots[..square].count(plot => plot.has_boat(boat))
+        and moved.count(plot => plot.has_jetty(boat))
           == plots[..square].count(plot => plot.has_jetty(boat))
     }
 
@@ -74,10 +75,10 @@ fn Shift.carry_plots(self, plots: [Plot; area]) -> [Plot; area] {
       carry_has_an_inverse(self, other)
     }
 
-    carried[@carry(square)] = plots[square]
+    moved[@carry(square)] = plots[square]
   }
 
-  carried
+  moved
 }
 
 // The crater plays just as it did, so its par, score and game still hold.
@@ -109,30 +110,17 @@ pub fn shifted(made: Made, shift: Shift) -> Made {
   }
 
   if made.design.is_empty() { return made }
-  carried_on(made, shift, shifted_design(made.design, shift))
+  carried(made, shift, :forward, shifted_design(made.design, shift))
 }
 
-// Carries the par, the score and the game to the design that the shift leads to.
-pub fn carried_on(made: Made, shift: Shift, take design: Design) -> Made {
+// Carries the par, the score and the game to the design that the shift leads to, or back to the one
+// that it started from.
+pub fn carried(made: Made, shift: Shift, course: Course, take design: Design) -> Made {
   Made {
     ..made,
     design,
-    win: shift.carry_moves(made.win),
-    bookmark: Bookmark { ..made.bookmark, moves: shift.carry_moves(made.bookmark.moves) },
-  }
-}
-
-// Carries them to the design that the shift started from.
-pub fn carried_back(made: Made, shift: Shift, take design: Design) -> Made {
-  claim carried_on(result, shift, made.design) == made
-
-  prove every square: Square { shift.carry(shift.source(square)) == square }
-
-  Made {
-    ..made,
-    design,
-    win: shift.carry_moves_back(made.win),
-    bookmark: Bookmark { ..made.bookmark, moves: shift.carry_moves_back(made.bookmark.moves) },
+    win: shift.carry_moves(made.win, course),
+    bookmark: Bookmark { ..made.bookmark, moves: shift.carry_moves(made.bookmark.moves, course) },
   }
 }
 

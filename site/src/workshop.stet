@@ -57,7 +57,7 @@ fn work(change: fn(edit Bench)) {
   edit bench = @benches.get_or_insert(id, Bench(made))
   bench.catch_up(made)
   change(edit bench)
-  shelf.put(id, bench.made)
+  shelf.put(id, bench.made())
 }
 
 pub fn point_at(square: Square?) {

@@ -3,10 +3,16 @@ part of shifts
 
 pub proof fn carrying_back_undoes_a_shift(made: Made, shift: Shift) {
   claim if not made.design.is_empty() and shifted(made, shift) succeeds {
-    carried_back(shifted(made, shift), shift, made.design) == made
+    carried(shifted(made, shift), shift, :back, made.design) == made
   }
 
   prove every square: Square { shift.source(shift.carry(square)) == square }
+}
+
+pub proof fn carrying_back_loses_nothing(made: Made, shift: Shift, design: Design) {
+  claim carried(carried(made, shift, :back, design), shift, :forward, made.design) == made
+
+  prove every square: Square { shift.carry(shift.source(square)) == square }
 }
 
 pub proof fn four_rotations_change_nothing(made: Made) {
