@@ -1,5 +1,5 @@
 import test_tabs { BrowserTab, wait }
-import ./camera { Angle, middle }
+import ./camera { Angle, Camera, middle }
 import ./grid { named }
 import ./helpers/games { played }
 import ./helpers/player {

@@ -1,16 +1,15 @@
 // Turns presses into moves. A block can be dragged, or lifted by one click and dropped by another.
 // A finger can't hover, so its first tap on a square previews the move, and its second makes it.
-import ./camera { Camera, Point }
+import ./camera { Point }
 import ./grid { Square }
 import ./play
 import ./scene { Scene, square_seen }
-
-pub data Pointing { camera: Camera, point: Point }
+import ./surface { Pointing }
 
 type Intent = lift | put_back | preview | drop(Square)
-data Press { pointer: Int, intent: Intent }
 
-var press: Press? = none
+// What the latest press set out to do.
+var intent = Intent.lift
 
 // Where the latest block was lifted, until the pointer leaves that spot.
 var grip: Point? = none
@@ -28,13 +27,13 @@ fn square_under(pointing: Pointing) -> Square? {
   square_seen(play.session, pointing.camera, pointing.point)
 }
 
-pub fn down(pointer: Int, pointing: Pointing) {
-  if is_another(pointer) { return }
+pub fn point(pointing: Pointing) { play.point_at(square_under(pointing)) }
+
+pub fn press(pointing: Pointing) {
   square = square_under(pointing)
-  intent = intent_at(square)
-  @press = Press { pointer, intent }
+  @intent = intent_at(square)
   play.point_at(square)
-  if intent == :lift {
+  if @intent == :lift {
     play.lift()
     @grip = pointing.point
   }
@@ -47,34 +46,13 @@ fn intent_at(pressed: Square?) -> Intent {
   if play.session.drops().has(square) { :preview } else { :lift }
 }
 
-pub fn move(pointer: Int, pointing: Pointing) {
-  if not is_another(pointer) { play.point_at(square_under(pointing)) }
-}
-
-pub fn leave(pointer: Int) {
-  if not is_another(pointer) { play.point_at(none) }
-}
-
-pub fn up(pointer: Int, pointing: Pointing) {
-  if is_another(pointer) { return }
-  ended = @press.take() else return
+pub fn release(pointing: Pointing) {
   square = square_under(pointing)
   play.point_at(square)
-  match ended.intent {
+  match @intent {
     :put_back if square == play.session.held => play.put_back()
     :lift | :put_back => play.drop()
     :drop(target) if square == target => play.drop()
     :drop(_) | :preview => return
   }
 }
-
-pub fn cancel(pointer: Int) {
-  if is_another(pointer) { return }
-  if @press.take() is not none { play.put_back() }
-}
-
-// A press can't outlast its map, since nothing would hear it end.
-pub fn forget() { @press = none }
-
-// While one finger is down, the others are ignored.
-fn is_another(pointer: Int) -> Bool { @press is some(press) and press.pointer != pointer }
