@@ -1,6 +1,7 @@
 // Building by keyboard.
 import widgets/shortcuts { Command, Keys }
 import ./grid { Direction, Square, is_on_map, named, step }
+import ./map_keys { Look }
 import ./shifts { Shift }
 import ./tools { Tool }
 import ./typing
@@ -15,8 +16,7 @@ pub type Key =
   | shift(Shift)
   | undo
   | redo
-  | turn
-  | flatten
+  | look(Look)
 
 pub const commands: List<Command<Key>> = Tool.all.map(tool => Command {
   id: Key.tool(tool),
@@ -37,31 +37,19 @@ pub const commands: List<Command<Key>> = Tool.all.map(tool => Command {
   ]
 
 // The help has these in a sentence, or among the keys for playing.
-const unlisted: List<Command<Key>> = Direction.all.flat_map(arrows_for)
+const unlisted: List<Command<Key>> = map_keys.arrows(way => Key.arrow(way))
+  + map_keys.arrows(way => Key.drag(way), held: "shift+")
+  + map_keys.for_looking(how => Key.look(how))
   + List.filled_by(10, digit => Command {
     id: Key.amount(digit),
     label: "{digit}",
     keys: Keys("{digit}"),
   })
-  + [
-    Command { id: Key.turn, label: "Turn the map", keys: "t" },
-    Command { id: Key.flatten, label: "Look from above", keys: "f" },
-  ]
-
-fn arrows_for(direction: Direction) -> List<Command<Key>> {
-  arrow = ["up", "right", "down", "left"][Int(direction)]
-  [
-    Command { id: Key.arrow(direction), label: arrow, keys: Keys(arrow) },
-    Command { id: Key.drag(direction), label: "Paint {arrow}", keys: Keys("shift+{arrow}") },
-  ]
-}
 
 var listener = shortcuts.Listener()
 
 pub fn press(event: KeyEvent) {
-  // A field keeps Ctrl+Z and its like only while it's being typed in.
-  in_text_field = event.in_text_field and (typing.is_under_way or not (event.ctrl or event.meta))
-  key = @listener.press(KeyEvent { ..event, in_text_field }, commands + unlisted) else return
+  key = @listener.press(typing.for_shortcuts(event), commands + unlisted) else return
   match key {
     :arrow(direction) => workshop.point_at(next(direction))
     :drag(direction) => {
@@ -74,12 +62,10 @@ pub fn press(event: KeyEvent) {
     :shift(how) => workshop.shift(how)
     :undo => workshop.undo()
     :redo => workshop.redo()
-    :turn => viewpoint.turn()
-    :flatten => viewpoint.toggle_flat()
+    :look(how) => map_keys.look(how)
   }
 
-  // Enter should now act on the map, and not on the last button that was clicked.
-  if key is :arrow(_) | :drag(_) | :tool(_) | :amount(_) { Window.focus("map") }
+  if key is :arrow(_) | :drag(_) | :tool(_) | :amount(_) { map_keys.focus_the_map() }
 }
 
 // Enter and Space use the tool on the cursor's square.

@@ -1,19 +1,11 @@
 // Playing by keyboard.
 import widgets/shortcuts { Command }
 import ./grid { Direction, Square, step }
+import ./map_keys { Look }
 import ./play
 import ./viewpoint
 
-pub type Key =
-  | arrow(Direction)
-  | next_ash
-  | put_back
-  | hint
-  | undo
-  | redo
-  | start_over
-  | turn
-  | flatten
+pub type Key = arrow(Direction) | next_ash | put_back | hint | undo | redo | start_over | look(Look)
 
 pub const commands: List<Command<Key>> = [
   Command { id: Key.next_ash, label: "Go to the next ash", keys: "a" },
@@ -22,21 +14,15 @@ pub const commands: List<Command<Key>> = [
   Command { id: Key.undo, label: "Undo", keys: "z" },
   Command { id: Key.redo, label: "Redo", keys: "y" },
   Command { id: Key.start_over, label: "Start over", keys: "r" },
-  Command { id: Key.turn, label: "Turn the map", keys: "t" },
-  Command { id: Key.flatten, label: "Look from above", keys: "f" },
-]
+] + map_keys.for_looking(how => Key.look(how))
 
-const arrows: List<Command<Key>> = [
-  Command { id: Key.arrow(:north), label: "Up", keys: "up" },
-  Command { id: Key.arrow(:east), label: "Right", keys: "right" },
-  Command { id: Key.arrow(:south), label: "Down", keys: "down" },
-  Command { id: Key.arrow(:west), label: "Left", keys: "left" },
-]
+// The help has these in a sentence.
+const unlisted = map_keys.arrows(way => Key.arrow(way))
 
 var listener = shortcuts.Listener()
 
 pub fn press(event: KeyEvent) {
-  key = @listener.press(event, commands + arrows) else return
+  key = @listener.press(event, commands + unlisted) else return
   match key {
     :arrow(direction) => go(viewpoint.on_map(direction))
     :next_ash => play.point_at(next_ash())
@@ -45,12 +31,10 @@ pub fn press(event: KeyEvent) {
     :undo => play.undo()
     :redo => play.redo()
     :start_over => play.start_over()
-    :turn => viewpoint.turn()
-    :flatten => viewpoint.toggle_flat()
+    :look(how) => map_keys.look(how)
   }
 
-  // Enter should now act on the map, and not on the last button that was clicked.
-  if key is :arrow(_) | :next_ash | :hint { Window.focus("map") }
+  if key is :arrow(_) | :next_ash | :hint { map_keys.focus_the_map() }
 }
 
 // Enter and Space lift a block, drop it, or put it back if it isn't aimed anywhere.
