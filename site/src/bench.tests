@@ -10,7 +10,7 @@ const solved = Made {
   design: ponds,
   win: moves("C2-B2"),
   best: 2,
-  bookmark: Bookmark { moves: moves("C2-C1"), made: 1 },
+  bookmark: Bookmark { moves: moves("C2-C1"), played: 1 },
 }
 
 const raised = with_paint(ponds, "F2", :rock(4))
@@ -24,7 +24,7 @@ test "an edit clears the par, the score and the game, and Undo brings them back"
 
   game = played_in(raised, moves: "C2-B2")
   expect game.water.surface[named("E2")] == 212 and game.outcome() == :playing
-  played = Made { ..bench.made(), bookmark: Bookmark { moves: game.moves, made: 1 } }
+  played = Made { ..bench.made(), bookmark: Bookmark { moves: game.moves, played: 1 } }
   bench.catch_up(played)
   bench.undo()
   expect bench.made() == Made { ..solved, name: "The Leak" }
@@ -122,7 +122,7 @@ test "only a repainting parts a crater from its par, score and game, however Und
           ..crater,
           win: game + game,
           best: Size(best),
-          bookmark: Bookmark { moves: game, made: 1 },
+          bookmark: Bookmark { moves: game, played: 1 },
         }
 
         bench.catch_up(next.made(craters))

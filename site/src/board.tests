@@ -3,7 +3,7 @@ import ./camera { Angle, Camera, middle }
 import ./grid { named }
 import ./helpers/games { played }
 import ./helpers/player {
-  blue_among, click, color_of, hover, make_moves, map, open_game, place, visit,
+  blue_among, click, color_of, hover, make_moves, map, map_point, open_game, visit,
 }
 
 with test_tabs
@@ -67,7 +67,7 @@ test "a preview that would flood the village paints its ground red" {
 
 // Whether a stream's dark edges and bright middle lie across this point of a square of The Moat.
 fn has_spill(tab: BrowserTab, angle: Angle, name: Str, south: F64) -> Bool {
-  point = place(tab, played(8, moves: "G4-G5"), name, angle: angle, east: 0.0, south: south)
+  point = map_point(tab, played(8, moves: "G4-G5"), name, angle: angle, east: 0.0, south: south)
   blues = List.filled_by(9, at => tab.color_at(map, point.x - 4.0 + F64(at), point.y).b)
   blues[4] > 220 and blues[..4].any(blue => blue < 140) and blues[5..].any(blue => blue < 140)
 }
@@ -94,7 +94,7 @@ test "a preview's spill shows over today's water and under the block in hand" {
 // The cursor is a white line just inside a square's edge, and no rock is that pale.
 fn has_cursor(tab: BrowserTab, crater: Int, name: Str) -> Bool {
   [-0.3, 0.0, 0.3].all(east => {
-    point = place(tab, played(crater), name, east: east, south: -0.475)
+    point = map_point(tab, played(crater), name, east: east, south: -0.475)
     tab.color_at(map, point.x, point.y).b > 190
   })
 }

@@ -4,15 +4,16 @@ import ./crater { Crater }
 import ./land { Move }
 import ./session { Session }
 
-// The first `made` moves are on the map, and Redo brings back the rest.
-pub data Bookmark { moves: List<Move> = [], made: Size = 0 }
-Bookmark is Json
+// The first `played` moves are on the map, and Redo brings back the rest. Saves call that count
+// "made", which has nothing to do with a made crater.
+pub data Bookmark { moves: List<Move> = [], played: Size = 0 }
+Bookmark is Json { played as "made" }
 
 // A game that's over is marked at its start, ready to be played again.
 pub fn bookmark_of(take session: Session) -> Bookmark {
-  made = if session.game.outcome() == :playing { session.game.moves.size } else { 0 }
+  played = if session.game.outcome() == :playing { session.game.moves.size } else { 0 }
   while session.can_redo() { session.redo() }
-  Bookmark { moves: session.game.moves, made }
+  Bookmark { moves: session.game.moves, played }
 }
 
 // The crater may have been redrawn since, so this stops at the first move that isn't allowed.
@@ -25,6 +26,6 @@ pub fn Bookmark.open(self, crater: Crater) -> Session {
     session.drop()
   }
 
-  for _ in @made..session.game.moves.size { session.undo() }
+  for _ in @played..session.game.moves.size { session.undo() }
   session
 }

@@ -20,6 +20,6 @@ test "a bookmark brings back the very session, with its Undo and Redo" (
 }
 
 test "a bookmark that doesn't fit its crater is followed as far as it can be" {
-  session = Bookmark { moves: moves("E6-E7 A3-A4 E7-D7"), made: 9 }.open(craters[1])
+  session = Bookmark { moves: moves("E6-E7 A3-A4 E7-D7"), played: 9 }.open(craters[1])
   expect session.game == played(1, moves: "E6-E7") and not session.can_redo()
 }

@@ -153,13 +153,13 @@ pub fn Camera.beside(self, spot: Spot, x: F64, y: F64) -> Spot {
   spot.plus(x * cosine - y * sine, x * sine + y * cosine, 0.0)
 }
 
-// How squarely a wall faces the viewer, from 1 down to 0 or less if it can't be seen.
-pub fn Camera.facing(self, direction: Direction) -> F64 {
+// How squarely a wall is turned to the viewer, from 1 down to 0 or less if it can't be seen.
+pub fn Camera.exposure(self, direction: Direction) -> F64 {
   @nearness(F64(direction.columns), F64(direction.rows))
 }
 
 pub fn Camera.visible_sides(self) -> List<Direction> {
-  Direction.all.filter(direction => @facing(direction) > 0.0)
+  Direction.all.filter(direction => @exposure(direction) > 0.0)
 }
 
 pub fn Camera.back_to_front(self) -> List<Square> {

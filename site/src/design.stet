@@ -40,8 +40,8 @@ pub fn Plot.has_jetty(self, boat: Boat) -> Bool {
   @fixture is some(:jetty(owner, _)) and owner == boat
 }
 
-// `facing` is where the crater's own north points. The water settles its ties from there, so that a
-// rotated crater plays as it did.
+// `facing` is the crater's rotation, as the way that its own north points, and has that name in
+// saves and links. The water settles its ties from there, so that a rotated crater plays as it did.
 pub data Design { plots: [Plot; area], forecast: Forecast, facing: Direction = :north }
   where squares.all(square => is_on_map(square) or plots[square].rock == 0)
     and Boat.all.all(boat => plots.count(plot => plot.has_boat(boat)) <= 1)

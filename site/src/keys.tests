@@ -2,7 +2,7 @@ import test_tabs { BrowserTab, css, wait }
 import ./camera { Angle }
 import ./helpers/games { played }
 import ./helpers/maker { open_copy }
-import ./helpers/player { make_moves, map, open_game, place, press_all, status, visit }
+import ./helpers/player { make_moves, map, map_point, open_game, press_all, status, visit }
 
 with test_tabs
 
@@ -33,7 +33,7 @@ test "the arrows and the pointer follow the map when it's turned and flattened" 
   wait(2s)
   press_all(tab, "a up")
   expect status(tab) == "B4: solid rock, 4 m up."
-  point = place(tab, played(0), "E6", angle: Angle { turns: 1.0, tilt: 0.0 })
+  point = map_point(tab, played(0), "E6", angle: Angle { turns: 1.0, tilt: 0.0 })
   tab.point_at(map, point.x, point.y)
   expect status(tab) == "E6: Poppy’s jetty, 1 m up, under 3 cm of water."
 }

@@ -9,7 +9,7 @@ const slow = Made { name: "Ponds", design: ponds, win: moves("C2-C1 B3-B2") }
 const quick = Made { ..slow, win: moves("C2-B2") }
 
 test "a link holds the crater and its win, and none of the sender's score or game" {
-  played = Made { ..slow, best: 2, bookmark: Bookmark { moves: moves("C2-C1"), made: 1 } }
+  played = Made { ..slow, best: 2, bookmark: Bookmark { moves: moves("C2-C1"), played: 1 } }
   expect receive(pack(played), Map()) == Arrival { id: none, made: slow }
 }
 
@@ -25,7 +25,7 @@ test "the largest crater's link is short enough for a chat" {
 }
 
 test "a crater that's there already keeps its game and score, and takes the shorter par" {
-  mine = Made { ..slow, best: 2, bookmark: Bookmark { moves: moves("C2-C1"), made: 1 } }
+  mine = Made { ..slow, best: 2, bookmark: Bookmark { moves: moves("C2-C1"), played: 1 } }
   var kept = Map<Text, Made>()
   kept["renamed"] = Made { ..slow, name: "ponds" }
   kept["edited"] = Made { name: "Ponds", design: with_paint(ponds, "A1", :rock(6)) }

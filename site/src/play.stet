@@ -27,7 +27,7 @@ pub fn load_saved_game() {
 pub fn replay_in_latest_crater() {
   latest = current.saved?.crater else return
   if Frozen.of(latest) == @game.crater { return }
-  @session = Bookmark { ..bookmark_of(@session), made: @game.moves.size }.open(latest)
+  @session = Bookmark { ..bookmark_of(@session), played: @game.moves.size }.open(latest)
 }
 
 fn save(win: List<Move>? = none) { current.place.save(bookmark_of(@session), win: win) }

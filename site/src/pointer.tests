@@ -1,7 +1,7 @@
 import test_tabs
 import ./helpers/games { played }
 import ./helpers/player {
-  click, hover, ledger_of, make_moves, map, open_game, place, status, touch, visit,
+  click, hover, ledger_of, make_moves, map, map_point, open_game, status, touch, visit,
 }
 
 with test_tabs
@@ -95,7 +95,7 @@ test "a block can be dropped on ground that lifting it brought into view" {
   make_moves(tab, 2, "E4-E5")
   game = played(2, moves: "E4-E5")
   click(tab, game, "E6")
-  uncovered = place(tab, game, "E5", east: 0.3, south: 0.1)
+  uncovered = map_point(tab, game, "E5", east: 0.3, south: 0.1)
   tab.point_at(map, uncovered.x, uncovered.y)
   expect status(tab) == "This brings every boat home."
   tab.pointer_down()
@@ -106,7 +106,7 @@ test "a block can be dropped on ground that lifting it brought into view" {
 test "a shaky click on a block's far edge only lifts it, and another puts it back" {
   tab = open_game()
   visit(tab, 2)
-  edge = place(tab, played(2), "E6", east: 0.0, south: -0.42)
+  edge = map_point(tab, played(2), "E6", east: 0.0, south: -0.42)
   for expected in ["Choose a square next to it", "E6: 1 block of ash"] {
     tab.point_at(map, edge.x, edge.y)
     tab.pointer_down()

@@ -51,7 +51,7 @@ test "a preview shows each boat where the move then leaves it" {
 
 // Walks up the line of sight, with a little room to spare, and looks for anything in the way.
 fn is_in_view(scene: Scene, camera: Camera, spot: Spot) -> Bool {
-  (east, south) = (camera.facing(:east), camera.facing(:south))
+  (east, south) = (camera.exposure(:east), camera.exposure(:south))
   here = camera.project(spot).y
   climb = (camera.project(spot.plus(east, south, 0.0)).y - here)
     / (here - camera.project(spot.plus(0.0, 0.0, 1.0)).y)

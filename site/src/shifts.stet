@@ -11,7 +11,7 @@ part proofs/shifts
 
 pub type Shift = slide(Direction) | rotate
 
-// Whether a change is being made or taken back.
+// Whether a change is being done or undone.
 pub type Course = forward | back
 
 // Where a square goes. In a slide, the empty margin that's pushed out comes in on the other side,
@@ -97,7 +97,7 @@ pub fn shifted(made: Made, shift: Shift) -> Made {
     result.name == made.name
       and result.best == made.best
       and result.design.forecast == made.design.forecast
-      and result.bookmark.made == made.bookmark.made
+      and result.bookmark.played == made.bookmark.played
       and (every square: Square {
         result.design.plots[shift.carry(square)] == made.design.plots[square]
       })

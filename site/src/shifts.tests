@@ -14,7 +14,7 @@ const solved = Made {
   design: ponds,
   win: moves("C2-B2"),
   best: 2,
-  bookmark: Bookmark { moves: moves("C2-C1 B3-B2"), made: 1 },
+  bookmark: Bookmark { moves: moves("C2-C1 B3-B2"), played: 1 },
 }
 
 expect shifts.map(shift => name(shift.carry(named("C2")))) == ["C1", "D2", "C3", "B2", "I3"]
@@ -33,7 +33,7 @@ test "everything on the map moves together, with the moves of the par and the ga
     ..solved,
     design: moved.design,
     win: moves("I3-I2"),
-    bookmark: Bookmark { moves: moves("I3-J3 H2-I2"), made: 1 },
+    bookmark: Bookmark { moves: moves("I3-J3 H2-I2"), played: 1 },
   }
 }
 

@@ -4,7 +4,7 @@ import ./grid { is_on_map, name, named, squares }
 import ./scene { whole_map }
 import ./helpers/games { played_in }
 import ./helpers/maker {
-  choose, faults_shown, new_crater, open_ponds, paint, plot, point_to, shown_at,
+  choose, faults_shown, new_crater, open_ponds, paint, point_to, shown_at, workshop_point,
 }
 import ./helpers/player { heading, hover, link_to, map, open_game, shared_link, status }
 import ./helpers/samples { basin, ponds }
@@ -30,7 +30,7 @@ test "the lakes follow a drag before it ends" {
   tab.pointer_down()
   expect tab.texts(css(".lakes li")) == ["B2 at 4.00 m"]
   wait(300ms)
-  (lake, drained) = (plot(tab, "B2"), plot(tab, "E2"))
+  (lake, drained) = (workshop_point(tab, "B2"), workshop_point(tab, "E2"))
   expect tab.color_at(map, lake.x + 14.0, lake.y + 18.0).b > 150
   expect tab.color_at(map, drained.x - 14.0, drained.y + 18.0).b < 100
 }
@@ -76,7 +76,7 @@ test "a wet house and a missing jetty are both listed, before and after a reload
 
 test "a stroke that's interrupted, or a second finger, paints nothing" {
   tab = open_ponds()
-  (first, second) = (plot(tab, "G1"), plot(tab, "J10"))
+  (first, second) = (workshop_point(tab, "G1"), workshop_point(tab, "J10"))
   tab.finger_down(map, first.x, first.y)
   tab.cancel_touch()
   expect tab.is_disabled("Undo") and heading(tab) == "Workshop · Par 1"
@@ -98,7 +98,7 @@ test "on a phone, a finger can edit every square of the largest crater" {
   choose(tab, "Rock 4")
   expect not tab.overflows_horizontally(css("html"))
   for square in squares.filter(is_on_map) {
-    point = plot(tab, name(square))
+    point = workshop_point(tab, name(square))
     tab.finger_down(map, point.x, point.y)
     tab.finger_up()
     expect status(tab).starts_with("{name(square)}: 4 m of rock")
@@ -131,7 +131,7 @@ test "on the tilted map, a drag paints what was under it, and not what has risen
 test "a finger that was down as the map went away doesn't block the next" {
   tab = open_ponds()
   for button in ["Play", "Build"] {
-    point = plot(tab, "J10")
+    point = workshop_point(tab, "J10")
     tab.finger_down(map, point.x, point.y)
     tab.press_in(button, "enter")
     tab.finger_up()

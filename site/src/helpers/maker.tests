@@ -26,13 +26,13 @@ pub fn open_ponds() -> BrowserTab {
 }
 
 // Where a square is on the workshop's map, as it's first seen.
-pub fn plot(tab: BrowserTab, name: Str) -> Point {
+pub fn workshop_point(tab: BrowserTab, name: Str) -> Point {
   box = tab.bounding_box(map)
   Camera(whole_map, Angle { tilt: 0.0 }, box.width, box.height).project(middle(named(name), 0.0))
 }
 
 pub fn point_to(tab: BrowserTab, name: Str) {
-  point = plot(tab, name)
+  point = workshop_point(tab, name)
   tab.point_at(map, point.x, point.y)
 }
 

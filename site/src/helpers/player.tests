@@ -21,7 +21,7 @@ pub fn open_game(address: Str = "/", browser: Str = "tab") -> BrowserTab {
 }
 
 // Where a square of this game is on the canvas. It's off center, to be clear of signs and streams.
-pub fn place(
+pub fn map_point(
   tab: BrowserTab,
   game: Game,
   name: Str,
@@ -36,7 +36,7 @@ pub fn place(
 }
 
 pub fn hover(tab: BrowserTab, game: Game, name: Str) {
-  point = place(tab, game, name)
+  point = map_point(tab, game, name)
   tab.point_at(map, point.x, point.y)
 }
 
@@ -47,12 +47,12 @@ pub fn click(tab: BrowserTab, game: Game, name: Str) {
 }
 
 pub fn touch(tab: BrowserTab, game: Game, name: Str, finger: Int = 1) {
-  point = place(tab, game, name)
+  point = map_point(tab, game, name)
   tab.finger_down(map, point.x, point.y, finger: finger)
 }
 
 pub fn color_of(tab: BrowserTab, game: Game, name: Str) -> TestColor {
-  point = place(tab, game, name)
+  point = map_point(tab, game, name)
   tab.color_at(map, point.x, point.y)
 }
 
@@ -76,10 +76,10 @@ pub fn visit(tab: BrowserTab, crater: Int) {
 
 // Clicks through some moves, such as "C4-D4 D4-D3", from the start of a crater.
 pub fn make_moves(tab: BrowserTab, crater: Int, moves: Str) {
-  var made = ""
+  var so_far = ""
   for move in moves.words() {
-    for name in move.split('-') { click(tab, played(crater, moves: made), name) }
-    made.add(" {move}")
+    for name in move.split('-') { click(tab, played(crater, moves: so_far), name) }
+    so_far.add(" {move}")
   }
 
   wait(4s)

@@ -92,11 +92,11 @@ pub fn Brush.dots(self, spots: [Spot], radius: F64, color: Color) {
 }
 
 // A wall is darker the more that it's turned away.
-pub fn shaded(color: Color, facing: F64) -> Color { color.toward(night, 0.5 - 0.28 * facing) }
+pub fn shaded(color: Color, exposure: F64) -> Color { color.toward(night, 0.5 - 0.28 * exposure) }
 
 pub fn Brush.box(self, top: Spot, bottom: F64, size: F64, color: Color) {
   for side in @camera.visible_sides() {
-    @fill(top.wall(side, bottom, size: size), shaded(color, @camera.facing(side)))
+    @fill(top.wall(side, bottom, size: size), shaded(color, @camera.exposure(side)))
   }
 
   @fill(top.tile(size: size), color)

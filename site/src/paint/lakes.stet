@@ -19,7 +19,7 @@ pub fn paint_water(brush: Brush, scene: Scene, square: Square) {
   color =
     ground_color(scene.land, square).toward(shallows.toward(deeps, min(depth / 2.0, 1.0)), cover)
   for side in brush.camera.visible_sides() {
-    brush.fill(top.wall(side, top.z - depth), shaded(color, brush.camera.facing(side)))
+    brush.fill(top.wall(side, top.z - depth), shaded(color, brush.camera.exposure(side)))
   }
 
   brush.fill(top.tile(), color)

@@ -31,7 +31,7 @@ fn paint_house(brush: Brush, ground: Spot, size: F64) {
     brush.fill([a, b, b.plus(0.0, 0.0, size), a.plus(0.0, 0.0, size)], lamplight)
   }
 
-  for side in Direction.all.sorted_by(side => brush.camera.facing(side)) {
+  for side in Direction.all.sorted_by(side => brush.camera.exposure(side)) {
     (left, right) = eaves.edge(side, size: size * shapes.roof_spread)
     brush.fill([left, right, peak], tiles.toward(night, [0.3, 0.38, 0.0, 0.14][Int(side)]))
   }

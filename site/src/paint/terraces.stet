@@ -44,15 +44,15 @@ fn height_beside(land: Land, square: Square, side: Direction) -> Int {
 
 // Each block is a stripe of its own, so that a cliff's height can be counted.
 fn paint_wall(brush: Brush, land: Land, square: Square, side: Direction) {
-  facing = brush.camera.facing(side)
+  exposure = brush.camera.exposure(side)
   for layer in height_beside(land, square, side)..land.height(square) {
     top = middle(square, F64(layer + 1))
     stone = basalt.toward(night, 0.3 - 0.045 * F64(layer) + 0.1 * F64(layer % 2))
     face = top.wall(side, F64(layer))
-    brush.fill(face, shaded(if layer < land.rock[square] { stone } else { ash }, facing))
+    brush.fill(face, shaded(if layer < land.rock[square] { stone } else { ash }, exposure))
     brush.line(face[2..], night.faded(0.25), 0.012)
     if layer + 1 == land.height(square) {
-      brush.fill(top.wall(side, top.z - 0.16), shaded(ground_color(land, square), facing))
+      brush.fill(top.wall(side, top.z - 0.16), shaded(ground_color(land, square), exposure))
     }
   }
 }
